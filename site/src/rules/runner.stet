@@ -1,0 +1,117 @@
+// How the runner moves, a tick at a time. She's told only her arena's walls and the player's input,
+// and never her size, which is why a jump is the same at every size.
+import ./arena { Block, Direction, Walls }
+import ./body { Point, fits, slide }
+import ./sponge { Offset }
+
+pub const ticks_per_second = 100
+
+// Speeds are in units a tick, and a tile is 10,000 units.
+const run_speed = 700
+const ground_grip = 90
+const air_grip = 55
+const gravity = 34
+const jump_speed = 1_100
+const kick_speed = 620
+const fastest_fall = 1_800
+const wall_slide_speed = 280
+
+// A wall can be kicked from a little way off, and a press that's a little early still counts.
+const kick_reach = 2_500
+const press_memory = 12
+
+// After a kick the wall's push wins for a moment, even if she's steered back at it.
+const kick_ticks = 10
+
+pub data Input { steer: Offset = 0, holds_jump: Bool = false, presses_jump: Bool = false }
+
+// Something that she did in a tick, for the page to show and sound.
+pub type Feat = jumped | kicked | landed
+
+pub data Runner {
+  at: Point,
+  speed_x: Int = 0,
+  speed_y: Int = 0,
+  facing: Direction = :right,
+  jump_wish: Int = 0,
+  kick_left: Int = 0,
+}
+
+// She starts at the bottom of a block, which is the floor if that's the lowest of its room.
+pub fn Runner.standing_in(block: Block) -> Runner {
+  claim if block.is_room() { fits(:thick, result.at) and fits(:drilled, result.at) }
+
+  center = body.center_of(block.center())
+  Runner { at: center.toward(:down, body.tile_size * 3 / 2 - body.half_height) }
+}
+
+pub fn Runner.touches(self, walls: Walls, direction: Direction, reach: Int = 1) -> Bool {
+  not fits(walls, @at.toward(direction, reach))
+}
+
+pub fn Runner.is_grounded(self, walls: Walls) -> Bool { @touches(walls, :down) }
+
+pub fn Runner.step(edit self, walls: Walls, input: Input) -> Feat? {
+  claim if fits(walls, old @at) { fits(walls, @at) }
+
+  @jump_wish = if input.presses_jump { press_memory } else { max(@jump_wish - 1, 0) }
+  @run(walls, input)
+  @fall(walls, input)
+  leap = @try_jump(walls)
+  was_falling = @speed_y > wall_slide_speed
+  @travel(walls)
+  if was_falling and @is_grounded(walls) { :landed } else { leap }
+}
+
+fn Runner.run(edit self, walls: Walls, input: Input) {
+  if @kick_left > 0 {
+    @kick_left -= 1
+    return
+  }
+
+  if input.steer != 0 {
+    @facing = if input.steer < 0 { :left } else { :right }
+  }
+
+  grip = if @is_grounded(walls) { ground_grip } else { air_grip }
+  @speed_x += (input.steer * run_speed - @speed_x).clamp(-grip, grip)
+}
+
+// Letting go of the button cuts a jump short, and leaning on a wall slows a fall.
+fn Runner.fall(edit self, walls: Walls, input: Input) {
+  pull = if @speed_y < 0 and not input.holds_jump { gravity * 2 } else { gravity }
+  is_leaning = input.steer != 0 and @touches(walls, @facing)
+  @speed_y = min(@speed_y + pull, if is_leaning { wall_slide_speed } else { fastest_fall })
+}
+
+fn Runner.try_jump(edit self, walls: Walls) -> Feat? {
+  if @jump_wish == 0 { return none }
+  is_grounded = @is_grounded(walls)
+  if not is_grounded {
+    @facing = try @way_off_wall(walls)
+    @speed_x = @facing.dx * kick_speed
+    @kick_left = kick_ticks
+  }
+
+  @jump_wish = 0
+  @speed_y = -jump_speed
+  if is_grounded { :jumped } else { :kicked }
+}
+
+fn Runner.way_off_wall(self, walls: Walls) -> Direction? {
+  if @touches(walls, :left, reach: kick_reach) { return :right }
+  if @touches(walls, :right, reach: kick_reach) { return :left }
+  none
+}
+
+fn Runner.travel(edit self, walls: Walls) {
+  claim if fits(walls, old @at) { fits(walls, @at) }
+
+  across: Direction = if @speed_x < 0 { :left } else { :right }
+  @at = slide(walls, @at, across, @speed_x.abs())
+  if @touches(walls, across) { @speed_x = 0 }
+
+  vertical: Direction = if @speed_y < 0 { :up } else { :down }
+  @at = slide(walls, @at, vertical, @speed_y.abs())
+  if @touches(walls, vertical) { @speed_y = 0 }
+}
