@@ -2,6 +2,7 @@
 // and never her size, which is why a jump is the same at every size.
 import ./arena { Block, Direction, Walls }
 import ./body { Point, fits, slide }
+import ./dash
 import ./sponge { Offset }
 
 pub const ticks_per_second = 100
@@ -23,18 +24,42 @@ const press_memory = 12
 // After a kick the wall's push wins for a moment, even if she's steered back at it.
 const kick_ticks = 10
 
-pub data Input { steer: Offset = 0, holds_jump: Bool = false, presses_jump: Bool = false }
+const dash_speed = 2_400
+const dash_ticks = 12
+const dash_rest_ticks = 10
+
+// She hangs for a moment beyond a wall, which is time enough to dash on along the same line.
+pub const emerging_ticks = 10
+
+// A dash goes the way that she's facing, unless it's aimed.
+pub data Input {
+  steer: Offset = 0,
+  aim: Direction? = none,
+  holds_jump: Bool = false,
+  presses_jump: Bool = false,
+  presses_dash: Bool = false,
+}
 
 // Something that she did in a tick, for the page to show and sound.
-pub type Feat = jumped | kicked | landed
+pub type Feat = jumped | kicked | landed | dashed | pierced | bumped
+
+pub type Motion =
+  | free
+  | dashing(direction: Direction, ticks_left: Int)
+  | emerging(from: Point, ticks_left: Int)
 
 pub data Runner {
   at: Point,
   speed_x: Int = 0,
   speed_y: Int = 0,
   facing: Direction = :right,
+  motion: Motion = :free,
+  has_dash: Bool = true,
   jump_wish: Int = 0,
+  dash_wish: Int = 0,
+  dash_aim: Direction? = none,
   kick_left: Int = 0,
+  rest_left: Int = 0,
 }
 
 // She starts at the bottom of a block, which is the floor if that's the lowest of its room.
@@ -54,7 +79,65 @@ pub fn Runner.is_grounded(self, walls: Walls) -> Bool { @touches(walls, :down) }
 pub fn Runner.step(edit self, walls: Walls, input: Input) -> Feat? {
   claim if fits(walls, old @at) { fits(walls, @at) }
 
-  @jump_wish = if input.presses_jump { press_memory } else { max(@jump_wish - 1, 0) }
+  @remember(input)
+  match @motion {
+    :dashing(direction, ticks_left) => @dash_on(walls, direction, ticks_left)
+    :emerging(from, ticks_left) => {
+      @motion = if ticks_left > 1 { :emerging(from, ticks_left - 1) } else { :free }
+      none
+    }
+    :free => if @try_dash() { :dashed } else { @move_freely(walls, input) }
+  }
+}
+
+// A press that's made during a dash waits for it to end.
+fn Runner.remember(edit self, input: Input) {
+  if @motion is :free {
+    (@jump_wish, @dash_wish) = (max(@jump_wish - 1, 0), max(@dash_wish - 1, 0))
+  }
+
+  if input.presses_jump { @jump_wish = press_memory }
+  if input.presses_dash { (@dash_wish, @dash_aim) = (press_memory, input.aim) }
+}
+
+fn Runner.try_dash(edit self) -> Bool {
+  if @dash_wish == 0 or not @has_dash or @rest_left > 0 { return false }
+  direction = @dash_aim else @facing
+  if direction.dx != 0 { @facing = direction }
+  @motion = :dashing(direction, dash_ticks)
+  (@speed_x, @speed_y) = (direction.dx * run_speed, direction.dy * run_speed)
+  (@has_dash, @dash_wish, @kick_left) = (false, 0, 0)
+  true
+}
+
+// She crosses a thin wall within one tick, so there's no moment at which she's inside it.
+fn Runner.dash_on(edit self, walls: Walls, direction: Direction, ticks_left: Int) -> Feat? {
+  claim if fits(walls, old @at) { fits(walls, @at) }
+
+  @at = slide(walls, @at, direction, dash_speed)
+  is_blocked = @touches(walls, direction)
+  if is_blocked and dash.pierce(walls, @at, direction) is some(out) {
+    @motion = :emerging(@at, emerging_ticks)
+    @at = out
+    @has_dash = true
+    return :pierced
+  }
+
+  if is_blocked or ticks_left <= 1 {
+    @motion = :free
+    @rest_left = dash_rest_ticks
+  } else {
+    @motion = :dashing(direction, ticks_left - 1)
+  }
+
+  if is_blocked { :bumped } else { none }
+}
+
+fn Runner.move_freely(edit self, walls: Walls, input: Input) -> Feat? {
+  claim if fits(walls, old @at) { fits(walls, @at) }
+
+  @rest_left = max(@rest_left - 1, 0)
+  if @is_grounded(walls) { @has_dash = true }
   @run(walls, input)
   @fall(walls, input)
   leap = @try_jump(walls)

@@ -67,3 +67,45 @@ test "leaning on a wall slows her fall" {
   _ = hold(edit falling, Input {}, 50)
   expect leaning.speed_y == 280 and falling.speed_y == 1_700
 }
+
+// Dashes, and returns all that she does in the next half second.
+fn dash_toward(edit runner: Runner, walls: Walls, aim: Direction?) -> List<Feat> {
+  List
+    .filled_by(50, tick => runner.step(walls, Input { aim, presses_dash: tick == 0 }))
+    .filter_map(feat => feat)
+}
+
+test "from a pocket she can dash to the next one in each direction" {
+  aim = each(Direction.left, Direction.right, Direction.up, Direction.down)
+  pocket = Block { x: 8, y: 8 }.center()
+  var runner = Runner { at: body.center_of(pocket) }
+  expect dash_toward(edit runner, :drilled, aim).has(:pierced)
+  expect runner.at.tile() == pocket.toward(aim, steps: 3)
+}
+
+test "the same wall stops a dash before the drilling, and lets it through afterward" {
+  walls = each(Walls.thick, Walls.drilled)
+  var runner = in_hall()
+  expect dash_toward(edit runner, walls, :down).has(:bumped) == (walls == :thick)
+  expect runner.at.tile() == arena.Tile { x: 13, y: if walls == :thick { 17 } else { 19 } }
+}
+
+test "a dash along the floor misses the thin wall above it, but a small hop is enough" {
+  height = each(0, 3_000)
+  var runner = Runner { at: Point { x: 170_000, y: floor_y - height } }
+  expect dash_toward(edit runner, :drilled, none).has(:pierced) == (height > 0)
+}
+
+test "she can't dash out of her arena" {
+  var runner = Runner { at: body.center_of(Block { x: 0, y: 0 }.center()) }
+  expect dash_toward(edit runner, :drilled, each(Direction.left, Direction.up)).has(:bumped)
+  expect runner.at.tile() == arena.Tile { x: 1, y: 1 }
+}
+
+test "she has one dash in the air, and gets it back on landing" {
+  var runner = in_hall()
+  expect dash_toward(edit runner, :thick, :up) == [:dashed]
+  expect not dash_toward(edit runner, :thick, :up).has(:dashed)
+  _ = hold(edit runner, Input {}, 50)
+  expect dash_toward(edit runner, :thick, :up) == [:dashed]
+}
