@@ -1,0 +1,77 @@
+// The two things that can catch the runner: bits that are left turning in holes, and the drill that
+// hunts her. Neither changes what's solid, and each marks a block before it bites there.
+import ./arena { Block }
+import ./body { Point, tile_size }
+
+// No block is bitten until it has been marked for this long.
+pub const warning_ticks = 80
+
+// The numbers count the ticks since the mark or the bite began.
+pub type Danger = clear | marked(ticks: Int) | biting(ticks: Int)
+
+pub const beat_ticks = 60
+pub const bite_ticks = 70
+const cycle_ticks = 4 * beat_ticks
+
+// A jammed bit never stops. A pulsing one bites once in every four beats.
+pub type Beat = Int where 0 <= it <= 3
+pub type Rhythm = jammed | pulsing(Beat)
+
+pub data Bit { block: Block, rhythm: Rhythm }
+
+// A level's clock starts as she arrives, and its round of drilling falls at this tick.
+pub const fuse_ticks = 220
+
+// Bits come in with the round, so until then each one only marks its block.
+pub fn Bit.danger(self, clock: Size) -> Danger {
+  if clock < fuse_ticks { return :marked(max(clock - (fuse_ticks - warning_ticks), 0)) }
+  :pulsing(beat) = @rhythm else return :biting(clock - fuse_ticks)
+  phase = (clock - fuse_ticks + (4 - beat) * beat_ticks) % cycle_ticks
+  if phase < warning_ticks { return :marked(phase) }
+  if phase < warning_ticks + bite_ticks { :biting(phase - warning_ticks) } else { :clear }
+}
+
+pub proof fn a_bit_never_bites_unannounced(bit: Bit, clock: Size, earlier: Size) {
+  require bit.danger(clock) is :biting(_) and clock - warning_ticks <= earlier <= clock
+  claim clock >= warning_ticks
+  claim bit.danger(earlier) is not :clear
+}
+
+// After it bites, the drill takes a moment to pull out.
+const plunge_ticks = 35
+const recovery_ticks = 50
+
+pub data Strike { block: Block, age: Int = 0 }
+
+pub fn Strike.danger(self) -> Danger {
+  if @age < warning_ticks { return :marked(@age) }
+  if @age < warning_ticks + plunge_ticks { :biting(@age - warning_ticks) } else { :clear }
+}
+
+// The drill glides over the face of the sponge, so walls don't slow it.
+pub data Drill { at: Point, strike: Strike? = none }
+
+pub fn Drill.hunt(edit self, runner: Point, speed: Int) {
+  require runner.tile().is_inside()
+
+  // A strike is never moved or hurried, so its block is marked for the whole of the warning.
+  claim if @strike is some(strike) {
+    strike.age == 0 or old @strike == Strike { block: strike.block, age: strike.age - 1 }
+  }
+
+  if edit @strike is some(strike) {
+    @at = approach(@at, body.center_of(strike.block.center()), tile_size / 20)
+    strike.age += 1
+    if strike.age >= warning_ticks + plunge_ticks + recovery_ticks { @strike = none }
+  } else if speed > 0 {
+    @at = approach(@at, runner, speed)
+    if @at.is_within(tile_size, runner) { @strike = Strike { block: runner.tile().block() } }
+  }
+}
+
+fn approach(from: Point, to: Point, speed: Int) -> Point {
+  (across, down) = (to.x - from.x, to.y - from.y)
+  distance = (across * across + down * down).isqrt()
+  if distance <= speed { return to }
+  Point { x: from.x + across * speed / distance, y: from.y + down * speed / distance }
+}
