@@ -64,6 +64,9 @@ pub data Block { x: BlockIndex, y: BlockIndex }
 pub fn Block.center(self) -> Tile { Tile { x: @x * 3 + 1, y: @y * 3 + 1 } }
 pub fn Block.is_room(self) -> Bool { Walls.thick.is_open(@center()) }
 
+pub type Room = Block where it.is_room()
+pub type Pocket = Block where not it.is_room()
+
 pub fn Block.toward(self, direction: Direction) -> Block? {
   Block { x: try BlockIndex.of(@x + direction.dx), y: try BlockIndex.of(@y + direction.dy) }
 }

@@ -1,0 +1,150 @@
+// One level in play: a round of drilling, some drops to gather, and a checkpoint to reach.
+import ./arena { Block, Room, Walls }
+import ./body { Point, fits, tile_size }
+import ./course { Course }
+import ./hazards { Danger, Drill, fuse_ticks }
+import ./runner { Feat, Input, Runner }
+
+const drop_reach = 9_000
+const caught_ticks = 70
+
+pub type State = running | caught(ticks_left: Int) | escaped
+
+// Something that happened in a tick, for the page to show and sound.
+pub type Event =
+  | moved(Feat)
+  | drilled
+  | gathered(Block)
+  | targeted
+  | struck(Block)
+  | was_caught
+  | returned
+  | reached_checkpoint
+
+pub type Level {
+  pub readonly course: Course,
+  pub readonly start: Room,
+  pub readonly clock: Size = 0,
+  pub readonly state: State = :running,
+  pub readonly runner: Runner,
+  pub readonly drill: Drill,
+  pub readonly drops_left: List<Block>,
+}
+  claim fits(walls_at(@clock), @runner.at)
+  claim if @state == :escaped {
+    @clock >= fuse_ticks
+      and @drops_left.is_empty()
+      and @runner.at.tile() == @course.checkpoint.center()
+  }
+
+pub fn walls_at(clock: Int) -> Walls {
+  if clock < fuse_ticks { :thick } else { :drilled }
+}
+
+pub fn Level.new(course: Course, start: Room) -> Level {
+  (runner, drill) = (Runner.standing_in(start), waiting_drill(start))
+  Level { course, start, runner, drill, drops_left: course.drops }
+}
+
+fn waiting_drill(start: Block) -> Drill {
+  center = body.center_of(start.center())
+  Drill { at: Point { x: center.x - 9 * tile_size, y: center.y - 4 * tile_size } }
+}
+
+pub fn Level.walls(self) -> Walls { walls_at(@clock) }
+
+// Every block that a bit or the drill has its eye on. Both the picture and the catch go by this.
+pub fn Level.dangers(self) -> List<(Block, Danger)> {
+  var found = @course.bits.map(bit => (bit.block, bit.danger(@clock)))
+  if @drill.strike is some(strike) { found.push((strike.block, strike.danger())) }
+  found
+}
+
+fn Level.is_bitten(self) -> Bool {
+  here = @runner.at.tile().block()
+  @dangers().any(((block, danger)) => block == here and danger is :biting(_))
+}
+
+pub fn Level.tick(edit self, input: Input) -> List<Event> {
+  claim @clock == old @clock + 1
+  claim @course == old @course and @start == old @start
+
+  // Nothing but the walls and the player has any say in where she goes.
+  claim if old @state == :running { @runner.at == stepped(old @runner, @walls(), input).at }
+  claim if old @state == :running {
+    (@state is :caught(_)) == is_under_a_bite(@course.bits, @drill, @clock, @runner.at)
+  }
+
+  var events = List<Event>()
+  @clock += 1
+  if @clock == fuse_ticks { events.push(:drilled) }
+  match @state {
+    :running => @play(input, edit events)
+    :caught(ticks_left) if ticks_left > 1 => @state = :caught(ticks_left - 1)
+    :caught(_) => {
+      @return_to_start()
+      events.push(:returned)
+    }
+    :escaped => {}
+  }
+
+  events
+}
+
+spec fn stepped(runner: Runner, walls: Walls, input: Input) -> Runner {
+  var moved = runner
+  _ = moved.step(walls, input)
+  moved
+}
+
+spec fn is_under_a_bite(bits: [hazards.Bit], drill: Drill, clock: Size, at: Point) -> Bool {
+  here = at.tile().block()
+  by_bit = any bit in bits { bit.block == here and bit.danger(clock) is :biting(_) }
+  by_drill = drill.strike is some(strike)
+    and strike.block == here
+    and strike.age >= hazards.warning_ticks
+    and strike.danger() is not :clear
+  by_bit or by_drill
+}
+
+fn Level.play(edit self, input: Input, edit events: List<Event>) {
+  require @state == :running
+
+  if @runner.step(@walls(), input) is some(feat) { events.push(:moved(feat)) }
+  if @walls() == :drilled { @move_drill(edit events) }
+  @gather(edit events)
+  if @is_bitten() {
+    @state = :caught(caught_ticks)
+    events.push(:was_caught)
+  } else if @drops_left.is_empty() and @runner.at.tile() == @course.checkpoint.center() {
+    // A pocket is solid until the round, so she can't be here any sooner.
+    proof body.no_part_of_her_is_in_a_wall(@walls(), @runner.at, @runner.at)
+    @state = :escaped
+    events.push(:reached_checkpoint)
+  }
+}
+
+fn Level.move_drill(edit self, edit events: List<Event>) {
+  @drill.hunt(@runner.at, @course.drill_speed)
+  strike = @drill.strike else return
+  if strike.age == 0 { events.push(:targeted) }
+  if strike.danger() == :biting(0) { events.push(:struck(strike.block)) }
+}
+
+// A drop also gives her dash back.
+fn Level.gather(edit self, edit events: List<Event>) {
+  at = @runner.at
+  index = @drops_left.find_where(drop => at.is_within(drop_reach, body.center_of(drop.center())))
+    else return
+  events.push(:gathered(@drops_left.remove(index)))
+  @runner.has_dash = true
+}
+
+// She keeps the drops that she has, and the drilling isn't undone.
+pub fn Level.return_to_start(edit self) {
+  claim @drops_left == old @drops_left and @clock == old @clock
+
+  @state = :running
+  @runner = Runner.standing_in(@start)
+  @drill = waiting_drill(@start)
+}
