@@ -34,6 +34,7 @@ pub fn covered_tiles(at: Point) -> [Tile; 4] {
 }
 
 pub fn fits(walls: Walls, at: Point) -> Bool {
+  if not at.tile().is_inside() { return false }
   [a, b, c, d] = covered_tiles(at)
   walls.is_open(a) and walls.is_open(b) and walls.is_open(c) and walls.is_open(d)
 }

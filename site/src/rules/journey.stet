@@ -1,0 +1,90 @@
+// The whole descent: one level inside another, with the drilling rounds counted from the top.
+import ./arena { Block, Pocket, Room }
+import ./course { Course }
+import ./endless
+import ./hazards { fuse_ticks }
+import ./level { Event, Level }
+import ./runner { Input }
+import ./sponge { Ninth, middle }
+import ./story { Chapter }
+
+// The camera pulls back to show the whole sponge after this many checkpoints.
+pub const levels_per_descent = 9
+
+// The address of an arena. It never steps into a middle, since that would be one great hole.
+pub type Path = List<Ninth> where not it.has(middle)
+
+// The hole that a level starts in. It's all that's needed to take up a journey again.
+pub data Hideout { path: Path, room: Room }
+
+pub const first_hideout = Hideout { path: [], room: Block { x: 3, y: 5 } }
+
+pub fn Hideout.depth(self) -> Size { @path.size }
+pub fn Hideout.address(self) -> List<Ninth> { @path + @room.center().address()[..3] }
+pub fn Hideout.chapter(self) -> Chapter? { Chapter.all.get(@depth()) }
+
+fn Hideout.course(self) -> Course { @chapter()?.course() else endless.course_at(@depth(), @room) }
+
+// The ninth of the arena that holds the pocket becomes the next arena, and the pocket one of its
+// rooms.
+pub fn Hideout.shrunk_into(self, pocket: Pocket) -> Hideout {
+  claim result.depth() == @depth() + 1
+
+  // She shrinks where she is, so her new room is the very same square of the sponge.
+  claim result.address() == @path + pocket.center().address()
+
+  tile = pocket.center()
+  ninth = Ninth { column: tile.x / 27, row: tile.y / 27 }
+  Hideout { path: (copy @path) + [ninth], room: Block { x: tile.x % 27, y: tile.y % 27 } }
+}
+
+pub data Tally { ticks: Size = 0, catches: Size = 0 }
+
+pub type Journey {
+  pub readonly hideout: Hideout,
+  pub readonly level: Level,
+  pub readonly tally: Tally,
+}
+
+pub fn Journey.new(hideout: Hideout, tally: Tally) -> Journey {
+  Journey { hideout, level: Level(hideout.course(), hideout.room), tally }
+}
+
+pub fn Journey.depth(self) -> Size { @hideout.depth() }
+
+// How many rounds of drilling the whole sponge has had.
+pub fn Journey.round(self) -> Int { @depth() + @level.walls().rounds }
+
+pub fn Journey.tick(edit self, input: Input) -> List<Event> {
+  claim @hideout == old @hideout
+
+  // The only round is the one at the end of the level's countdown.
+  claim @round() == old @round() + if @level.clock == fuse_ticks { 1 } else { 0 }
+
+  events = @level.tick(input)
+  @tally.ticks += 1
+  if events.has(:was_caught) { @tally.catches += 1 }
+  events
+}
+
+// Does nothing unless she has reached the checkpoint.
+pub fn Journey.shrink(edit self) {
+  claim if old @level.state == :escaped {
+    @depth() == old @depth() + 1 and @level.clock == 0
+  } else {
+    identical(self, old self)
+  }
+
+  // Shrinking shows more of the sponge, and changes none of it.
+  claim @round() == old @round()
+
+  if @level.state != :escaped { return }
+  self = Journey(@hideout.shrunk_into(@level.course.checkpoint), @tally)
+}
+
+// Takes her back to her room, at the player's wish. That doesn't count as being caught.
+pub fn Journey.retry(edit self) {
+  claim @round() == old @round()
+
+  if @level.state == :running { @level.return_to_start() }
+}
