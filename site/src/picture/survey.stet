@@ -36,7 +36,7 @@ fn Shot.anchor(self, screen: Rect) -> Anchor {
 fn offset(ninth: Ninth) -> Vector { Vector { x: F64(ninth.column), y: F64(ninth.row) } }
 
 // Holes in a square that's smaller than this are too many to list, and are drawn from a stamp.
-pub const stamp_size = 81.0
+const stamp_size = 81.0
 
 // A mark that's smaller than this couldn't be seen.
 const smallest_mark = 1.5

@@ -1,5 +1,3 @@
-import ./sponge
-
 fn row(walls: Walls, y: Int) -> Text {
   List.filled_by(27, x => if walls.is_open(Tile { x, y }) { "." } else { "#" }).join("")
 }
