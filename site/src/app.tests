@@ -1,7 +1,9 @@
-import test_tabs { css, open_tab }
+import test_tabs { css, open_tab, wait }
 
-test "the sponge is bright where it's solid, and dark in its holes" with test_tabs {
+test "the camera follows her as she runs to the far wall" with test_tabs {
   tab = open_tab("/")
-  expect tab.color_at(css("canvas"), 640.0, 400.0).r < 60
-  expect tab.color_at(css("canvas"), 720.0, 400.0).r > 200
+  expect tab.color_at(css("canvas"), 720.0, 380.0).r < 90
+  tab.key_down("right")
+  wait(2s)
+  expect tab.color_at(css("canvas"), 720.0, 380.0).r > 190
 }

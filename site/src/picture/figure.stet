@@ -1,0 +1,100 @@
+// Draws the runner, in tiles.
+import browser
+import ../rules/arena { Walls }
+import ../rules/runner { Runner }
+import ./geometry { Vector, polar }
+import ./palette { night }
+import ./pen { Pen, add_line, fill, fill_circle, placed, stroke, stroke_line }
+import ./pose { Pose }
+
+const coat = "#fffaf0"
+const skin = "#ffd9b8"
+const hair = "#ff7a45"
+
+// Her scarf is bright when she has a dash, and gray when it's spent.
+const ready_scarf = "#4de8ff"
+const spent_scarf = "#77738f"
+
+// `at` is where she's shown in this frame, which is usually between two ticks.
+pub data Figure { runner: Runner, walls: Walls, pose: Pose, at: Vector, scale: F64 = 1.0 }
+
+pub fn Figure.draw(self, pen: Pen) {
+  placed(pen, @at, @scale, () => {
+    pen.line_cap = :round
+    pen.line_join = :round
+    draw_glow(pen)
+    @draw_scarf(pen)
+
+    // She stretches from her feet, and leans into a run.
+    pen.translate(0, 0.36)
+    pen.scale(F64(@runner.facing.dx) * (1.0 - @pose.stretch * 0.7), 1.0 + @pose.stretch)
+    pen.rotate(@lean())
+    pen.translate(0, -0.36)
+    @draw_legs(pen)
+    draw_coat(pen)
+    draw_head(pen)
+  })
+}
+
+fn Figure.lean(self) -> F64 {
+  if @runner.motion is :free {
+    F64(@runner.speed_x.abs()) / 4_000.0
+  } else {
+    F64(@runner.speed_x.abs()) / 1_400.0
+  }
+}
+
+fn draw_glow(pen: Pen) {
+  glow = pen.create_radial_gradient(0, 0, 0, 0, 0, 1.6)
+  glow.add_color_stop(0, "rgb(190 240 255 / 0.3)")
+  glow.add_color_stop(1, "rgb(190 240 255 / 0)")
+  pen.fill_style = glow
+  pen.fill_rect(-1.6, -1.6, 3.2, 3.2)
+}
+
+fn Figure.draw_scarf(self, pen: Pen) {
+  points = @pose.scarf.map(link => link - @pose.at)
+  stroke_line(pen, points, night, 0.17)
+  stroke_line(pen, points, if @runner.has_dash { ready_scarf } else { spent_scarf }, 0.11)
+}
+
+// Her stride follows the ground that she covers, so her feet don't slip.
+fn Figure.draw_legs(self, pen: Pen) {
+  swing = if not @runner.is_grounded(@walls) {
+    0.75
+  } else if @runner.speed_x == 0 {
+    0.2
+  } else {
+    (@at.x * 3.6).sin()
+  }
+
+  hip = Vector { x: 0.0, y: 0.14 }
+  straight_down = 1.57
+  legs = [hip + polar(straight_down + swing, 0.19), hip, hip + polar(straight_down - swing, 0.19)]
+  stroke_line(pen, legs, night, 0.14)
+  stroke_line(pen, legs, coat, 0.08)
+}
+
+fn draw_coat(pen: Pen) {
+  pen.begin_path()
+  add_line(pen, [
+    Vector { x: -0.09, y: -0.1 },
+    Vector { x: 0.09, y: -0.1 },
+    Vector { x: 0.17, y: 0.19 },
+    Vector { x: -0.19, y: 0.19 },
+  ])
+  pen.close_path()
+  stroke(pen, night, 0.06)
+  fill(pen, coat)
+}
+
+fn draw_head(pen: Pen) {
+  head = Vector { x: 0.0, y: -0.21 }
+  bun = Vector { x: -0.17, y: -0.3 }
+  fill_circle(pen, head, 0.19, night)
+  fill_circle(pen, bun, 0.11, night)
+  fill_circle(pen, bun, 0.08, hair)
+  fill_circle(pen, head, 0.16, hair)
+  fill_circle(pen, head + Vector { x: 0.045, y: 0.03 }, 0.115, skin)
+  fill_circle(pen, head + Vector { x: 0.085, y: 0.015 }, 0.028, night)
+}

@@ -1,0 +1,55 @@
+// How the runner looks from moment to moment. None of this affects where she can go.
+import ../rules/arena { Tile }
+import ../rules/body { Point, tile_size }
+import ../rules/runner { Feat, Runner, emerging_ticks }
+import ./geometry { Vector }
+
+// Things in an arena are drawn in tiles, from its top left corner.
+pub fn in_tiles(point: Point) -> Vector {
+  Vector { x: F64(point.x), y: F64(point.y) } / F64(tile_size)
+}
+
+pub fn middle_of(tile: Tile) -> Vector { in_tiles(body.center_of(tile)) }
+
+const scarf_links = 7
+const scarf_link_length = 0.11
+pub const neck = Vector { x: 0.0, y: -0.08 }
+
+// `stretch` is above zero when she's taller and thinner than usual, and below when she's squashed.
+pub data Pose { at: Vector, previous: Vector, scarf: List<Vector>, stretch: F64 = 0.0 }
+
+pub fn Pose.new(runner: Runner) -> Pose {
+  at = in_tiles(runner.at)
+  Pose { at, previous: at, scarf: List.filled(scarf_links, at + neck) }
+}
+
+// The rules put her beyond a wall at once, and the picture shows her passing through it.
+fn shown_at(runner: Runner) -> Vector {
+  :emerging(from, ticks_left) = runner.motion else return in_tiles(runner.at)
+  remaining = F64(ticks_left) / F64(emerging_ticks)
+  in_tiles(runner.at).toward(in_tiles(from), remaining * remaining)
+}
+
+pub fn Pose.tick(edit self, runner: Runner, seconds: F64) {
+  @previous = @at
+  @at = shown_at(runner)
+  @stretch *= 0.9
+
+  var ahead = @at + neck
+  for i in 0..@scarf.size {
+    flutter = (seconds * 11.0 - F64(i) * 0.9).sin() * 0.012
+    drift = Vector { x: F64(-runner.facing.dx) * 0.012, y: 0.002 + flutter }
+    pull = @scarf[i] + drift - ahead
+    reach = if i == 0 { 0.0 } else { scarf_link_length }
+    ahead += pull * min(1.0, reach / max(pull.length(), 0.001))
+    @scarf[i] = ahead
+  }
+}
+
+pub fn Pose.react(edit self, feat: Feat) {
+  match feat {
+    :jumped | :kicked => @stretch = 0.3
+    :landed | :bumped => @stretch = -0.3
+    :dashed | :pierced => {}
+  }
+}
