@@ -2,7 +2,7 @@
 import browser
 import ./picture/frame
 import ./picture/geometry { Rect }
-import ./picture/pen { Pen }
+import ./picture/strokes { Pen }
 import ./session
 
 // Twice the width of the largest stamp, so that it's sharp on a dense screen.

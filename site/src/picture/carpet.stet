@@ -2,7 +2,7 @@
 import browser
 import ./geometry { Rect, Vector, share, square }
 import ./palette { Palette }
-import ./pen { Pen, add_line, add_rect, fill_rects, fill_shape, stroke }
+import ./strokes { Pen, add_line, add_rect, fill_rects, fill_shape, stroke }
 import ./survey { Shot, Survey, outer_parts }
 
 // `urgency` runs from 0 to 1 as the next round comes closer.

@@ -4,7 +4,7 @@ import ../rules/arena { Walls }
 import ../rules/runner { Runner }
 import ./geometry { Vector, polar }
 import ./palette { night }
-import ./pen { Pen, add_line, fill, fill_circle, placed, stroke, stroke_line }
+import ./strokes { Pen, add_line, draw_glow, fill, fill_circle, placed, stroke, stroke_line }
 import ./pose { Pose }
 
 const coat = "#fffaf0"
@@ -22,7 +22,7 @@ pub fn Figure.draw(self, pen: Pen) {
   placed(pen, @at, @scale, () => {
     pen.line_cap = :round
     pen.line_join = :round
-    draw_glow(pen)
+    draw_glow(pen, 1.6, "190 240 255", 0.3)
     @draw_scarf(pen)
 
     // She stretches from her feet, and leans into a run.
@@ -42,14 +42,6 @@ fn Figure.lean(self) -> F64 {
   } else {
     F64(@runner.speed_x.abs()) / 1_400.0
   }
-}
-
-fn draw_glow(pen: Pen) {
-  glow = pen.create_radial_gradient(0, 0, 0, 0, 0, 1.6)
-  glow.add_color_stop(0, "rgb(190 240 255 / 0.3)")
-  glow.add_color_stop(1, "rgb(190 240 255 / 0)")
-  pen.fill_style = glow
-  pen.fill_rect(-1.6, -1.6, 3.2, 3.2)
 }
 
 fn Figure.draw_scarf(self, pen: Pen) {

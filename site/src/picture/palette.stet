@@ -1,6 +1,10 @@
 // The sponge's color turns once around the wheel in nine levels, so each size has its own.
 
 pub const night = "#0d0b1c"
+pub const alarm = "#ff3b4e"
+pub const steel = "#d5d6e8"
+pub const dew = "#5cc8ff"
+pub const mint = "#6dffb4"
 
 pub data Palette {
   face: Text,

@@ -63,3 +63,12 @@ pub fn placed(pen: Pen, at: Vector, scale: F64, draw: fn()) {
   draw()
   pen.restore()
 }
+
+// A soft light around the origin. `rgb` is three numbers, such as "255 255 255".
+pub fn draw_glow(pen: Pen, radius: F64, rgb: Str, strength: F64) {
+  glow = pen.create_radial_gradient(0, 0, 0, 0, 0, radius)
+  glow.add_color_stop(0, "rgb({rgb} / {strength})")
+  glow.add_color_stop(1, "rgb({rgb} / 0)")
+  pen.fill_style = glow
+  pen.fill_rect(-radius, -radius, radius * 2.0, radius * 2.0)
+}
