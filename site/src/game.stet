@@ -1,10 +1,11 @@
 // A journey as it's watched: in frames of any length, and through a camera.
 import ./controls { Controls }
-import ./picture/geometry { Vector }
-import ./picture/pose { Pose }
-import ./rules/journey { Journey }
+import ./picture/geometry { Vector, eased, share }
+import ./picture/pose { Pose, in_tiles }
+import ./rules/journey { Journey, levels_per_descent }
 import ./rules/level { Event }
-import ./rules/runner { ticks_per_second }
+import ./rules/runner { Input, ticks_per_second }
+import ./scene { Scene, shrink_seconds }
 
 const tick_ms = 1_000.0 / F64(ticks_per_second)
 
@@ -13,6 +14,8 @@ const longest_frame_ms = 100.0
 
 pub type Game {
   pub readonly journey: Journey,
+  pub readonly scene: Scene = :title,
+  pub readonly scene_seconds: F64 = 0.0,
   pub readonly pose: Pose,
   // The place in the arena that the camera looks at, in tiles.
   pub readonly camera: Vector,
@@ -34,20 +37,26 @@ pub fn Game.advance(edit self, frame_ms: F64, edit controls: Controls) -> List<E
   var events = List<Event>()
   while @spare_ms >= tick_ms {
     @spare_ms -= tick_ms
-    events.append(@tick(edit controls))
+    events.append(@tick(controls.next_input()))
+  }
+
+  @scene_seconds += ms / 1_000.0
+  if @scene.duration(@journey.depth()) is some(duration) and @scene_seconds >= duration {
+    @finish_scene()
   }
 
   @follow_runner(ms / 1_000.0)
   events
 }
 
-fn Game.tick(edit self, edit controls: Controls) -> List<Event> {
-  events = @journey.tick(controls.next_input())
+fn Game.tick(edit self, input: Input) -> List<Event> {
+  events = if @scene == :playing { @journey.tick(input) } else { List<Event>() }
   @pose.tick(@journey.level.runner, @seconds)
   for event in events {
     match event {
       :moved(feat) => @pose.react(feat)
       :returned => @pose = Pose(@journey.level.runner)
+      :reached_checkpoint => @shrink()
       else => {}
     }
   }
@@ -55,8 +64,65 @@ fn Game.tick(edit self, edit controls: Controls) -> List<Event> {
   events
 }
 
-// Where to draw her, between her last two ticks.
-pub fn Game.runner_at(self) -> Vector { @pose.previous.toward(@pose.at, @spare_ms / tick_ms) }
+fn Game.show(edit self, scene: Scene) { (@scene, @scene_seconds) = (scene, 0.0) }
+
+// Zooms in on her from the whole sponge.
+pub fn Game.dive(edit self) {
+  if @scene is :title | :revealed { @show(:diving) }
+}
+
+// Goes on from a scene that has a set length, whether or not its time is up.
+pub fn Game.finish_scene(edit self) {
+  match @scene {
+    :diving => @show(:playing)
+    :shrinking(_, _) => @show(if @is_at_end() { :revealing } else { :playing })
+    :revealing => @show(:revealed)
+    :title | :playing | :revealed => {}
+  }
+}
+
+// Whether she has just made the last checkpoint of a descent, and the drill has yet to follow.
+pub fn Game.is_at_end(self) -> Bool {
+  match @scene {
+    :shrinking(_, _) => @journey.depth() % levels_per_descent == 0
+    :revealing | :revealed => true
+    :title | :diving | :playing => false
+  }
+}
+
+// The rules shrink her at once. The camera starts from the same view in the new arena's tiles, and
+// then zooms in.
+fn Game.shrink(edit self) {
+  checkpoint = @journey.level.course.checkpoint
+  corner = Vector { x: F64(checkpoint.x / 9), y: F64(checkpoint.y / 9) } * 27.0
+  drill = in_tiles(@journey.level.drill.at)
+  @show(:shrinking((@pose.at - corner) * 3.0, (drill - corner) * 3.0))
+  @camera = (@camera - corner) * 3.0
+  @journey.shrink()
+  @pose = Pose(@journey.level.runner)
+}
+
+// How much of a shrink is still to come, from 1 down to 0.
+pub fn Game.shrink_left(self) -> F64 {
+  if @scene is :shrinking(_, _) {
+    1.0 - eased(share(@scene_seconds, 0.1, shrink_seconds))
+  } else {
+    0.0
+  }
+}
+
+// Where to draw her, which is usually between her last two ticks.
+pub fn Game.runner_at(self) -> Vector {
+  at = @pose.previous.toward(@pose.at, @spare_ms / tick_ms)
+  :shrinking(from, _) = @scene else return at
+
+  // She settles in the middle of the pocket, and her feet stay on its floor as she gets smaller.
+  standing = at - Vector { y: 0.36 * (@runner_scale() - 1.0) }
+  from.toward(standing, eased(share(@scene_seconds, 0.0, 0.25)))
+}
+
+// She shrinks a little ahead of the camera, so that it's plain which of the two has changed.
+pub fn Game.runner_scale(self) -> F64 { 3.0.pow(@shrink_left().powi(3)) }
 
 // In a long fall the camera looks ahead, to show where she'll land.
 fn Game.follow_runner(edit self, seconds: F64) {

@@ -1,8 +1,27 @@
-import ./rules/journey { Tally, first_hideout }
+import ./rules/bot
+import ./rules/journey { Tally, hideout_at }
+
+fn playing_at(depth: Size) -> Game {
+  var game = Game(Journey(hideout_at(depth), Tally {}))
+  game.dive()
+  game.finish_scene()
+  game
+}
+
+fn wait(edit game: Game, seconds: F64) {
+  var controls = Controls()
+  for _ in 0..(seconds * 50.0).to_int_clamped() { _ = game.advance(20.0, edit controls) }
+}
+
+fn reach_checkpoint(edit game: Game) {
+  for move in bot.solve(game.journey.level) else panic("the bot found no way through") {
+    for input in bot.inputs(move) { _ = game.tick(input) }
+  }
+}
 
 test "the same buttons held for the same time go the same way at any frame rate" {
   frame_ms = each(4.0, 12.5, 20.0, 100.0)
-  var game = Game(Journey(first_hideout, Tally {})), controls = Controls()
+  var game = playing_at(0), controls = Controls()
   controls.hold("thumb", [:arrow(:right), :jump])
   for _ in 0..(300.0 / frame_ms).to_int_clamped() { _ = game.advance(frame_ms, edit controls) }
 
@@ -13,7 +32,38 @@ test "the same buttons held for the same time go the same way at any frame rate"
 }
 
 test "a frame after a long absence moves the game on by a tenth of a second" {
-  var game = Game(Journey(first_hideout, Tally {})), controls = Controls()
+  var game = playing_at(0), controls = Controls()
   _ = game.advance(60_000.0, edit controls)
   expect game.journey.tally.ticks == 10
+}
+
+test "the level's countdown doesn't run until the camera has arrived" {
+  var game = Game(Journey(hideout_at(0), Tally {}))
+  wait(edit game, 5.0)
+  game.dive()
+  wait(edit game, 1.4)
+  expect game.scene == :diving and game.journey.level.clock == 0
+  wait(edit game, 0.2)
+  expect game.scene == :playing
+}
+
+test "a checkpoint shrinks her to a third, and then the next level begins" {
+  var game = playing_at(0)
+  reach_checkpoint(edit game)
+  expect game.journey.depth() == 1 and game.runner_scale() == 3.0
+  wait(edit game, 1.5)
+  expect game.scene == :playing and game.runner_scale() == 1.0
+}
+
+test "every ninth checkpoint is followed by the zoom out, and she can then go on down" {
+  depth = each(8, 17)
+  var game = playing_at(depth)
+  reach_checkpoint(edit game)
+  wait(edit game, 1.5)
+  expect game.scene == :revealing
+  wait(edit game, 30.0)
+  expect game.scene == :revealed
+  game.dive()
+  wait(edit game, 6.1)
+  expect game.scene == :playing and game.journey.depth() == depth + 1
 }

@@ -8,5 +8,7 @@ var controls = Controls()
 
 pub fn advance(frame_ms: F64) { _ = @game.advance(frame_ms, edit @controls) }
 
+pub fn dive() { @game.dive() }
+
 pub fn hold(source: Str, buttons: [Button]) { @controls.hold(source, buttons) }
 pub fn release(source: Str) { @controls.release(source) }

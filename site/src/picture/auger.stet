@@ -19,6 +19,13 @@ pub fn Auger.of(level: Level) -> Auger {
   Auger { at: in_tiles(level.drill.at), lift: lift_in(level) }
 }
 
+// The last level's drill lunges at her new hole, is too big for it, and gives up.
+pub fn Auger.outgrown(from: Vector, hole: Vector, seconds: F64) -> Auger {
+  at = from.toward(hole + Vector { x: -2.4, y: -2.4 }, eased(share(seconds, 0.0, 0.5)))
+  lift = hover * share(seconds, 0.6, 0.45) + out_of_sight * share(seconds, 0.85, 1.4).powi(2)
+  Auger { at, lift, scale: 3.0 }
+}
+
 fn lift_in(level: Level) -> F64 {
   if level.drill.strike is some(strike) { return strike_lift(F64(strike.age - warning_ticks)) }
   since_round = F64(level.clock - fuse_ticks)

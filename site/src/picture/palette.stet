@@ -14,6 +14,7 @@ pub data Palette {
   back: Text,
   far: Text,
   ink: Text,
+  shadow: Text,
 }
 
 // `depth` can be between two levels, during a zoom.
@@ -27,6 +28,7 @@ pub fn Palette.at(depth: F64) -> Palette {
     back: shade(0.18, 0.04, 285.0),
     far: shade(0.207, 0.048, 288.0),
     ink: shade(0.4, 0.12, hue - 40.0),
+    shadow: shade(0.42, 0.16, hue - 55.0),
   }
 }
 

@@ -22,11 +22,13 @@ const moves: List<Input> = [
   Input { aim: :down, presses_dash: true },
 ]
 
-// Presses the move's buttons, and keeps holding them.
-pub fn make_move(edit level: Level, move: Input) {
-  _ = level.tick(move)
-  held = Input { ..move, presses_jump: false, presses_dash: false }
-  for _ in 1..move_ticks { _ = level.tick(held) }
+// A move presses its buttons, and then keeps holding them.
+pub fn inputs(move: Input) -> List<Input> {
+  [move] + List.filled(move_ticks - 1, Input { ..move, presses_jump: false, presses_dash: false })
+}
+
+fn make_move(edit level: Level, move: Input) {
+  for input in inputs(move) { _ = level.tick(input) }
 }
 
 // How many steps each block is from `target`, going around the jammed bits.

@@ -1,13 +1,8 @@
 import ./bot
 
-pub fn finish_level(edit journey: Journey) {
+fn finish_level(edit journey: Journey) {
   moves = bot.solve(journey.level) else panic("the bot found no way through")
-  for move in moves {
-    _ = journey.tick(move)
-    held = Input { ..move, presses_jump: false, presses_dash: false }
-    for _ in 1..bot.move_ticks { _ = journey.tick(held) }
-  }
-
+  for input in moves.flat_map(bot.inputs) { _ = journey.tick(input) }
   journey.shrink()
 }
 
