@@ -9,8 +9,10 @@ import ./dangers
 import ./figure { Figure }
 import ./geometry { Rect, share }
 import ./goals
+import ./nest
 import ./palette { Palette, night }
 import ./strokes { Pen, add_rect, placed }
+import ./survey { Shot }
 
 const title_round_seconds = 0.8
 
@@ -23,9 +25,17 @@ pub fn draw(pen: Pen, scratch: Pen, game: Game, screen: Rect) {
   (round, urgency) = drilling(game)
   Carpet { shot, round, urgency, colors }.draw(pen, scratch, screen)
 
+  if game.scene != :title { draw_arena(pen, game, shot, screen, colors) }
+  if game.scene is not (:playing | :shrinking(_, _)) {
+    label = if game.is_at_end() { "Her hiding place" } else { "She’s in here" }
+    nest.draw(pen, shot, screen, label, game.seconds)
+  }
+}
+
+fn draw_arena(pen: Pen, game: Game, shot: Shot, screen: Rect, colors: Palette) {
   arena = shot.ancestor(0).rect
   tile = arena.width() / 81.0
-  if game.scene == :title or tile < 0.5 { return }
+  if tile < 0.5 { return }
   draw_shade(pen, arena, screen, colors, share(shot.levels_out, 1.0, 0.0))
   placed(pen, arena.corner(), tile, () => {
     if not game.is_at_end() { draw_course(pen, game, in_arena(screen, arena)) }

@@ -1,0 +1,65 @@
+// On the way in and out, outlines each arena that she has been through and points to her hole.
+import browser
+import math { tau }
+import ../measure
+import ./geometry { Rect, Vector, share }
+import ./palette { night }
+import ./strokes { Pen, fill, stroke, stroke_line, stroke_rect }
+import ./survey { Shot }
+
+pub fn draw(pen: Pen, shot: Shot, screen: Rect, label: Str, seconds: F64) {
+  pen.save()
+  pen.font = "600 15px system-ui, sans-serif"
+  pen.text_baseline = :middle
+  pen.line_join = :round
+
+  // Only the arenas from a few levels either side of the camera's are of a size to see.
+  camera_level = shot.levels_out.floor().to_int_clamped()
+  for levels in max(camera_level - 6, 0)..=min(camera_level, shot.path.size) {
+    arena = shot.ancestor(levels)
+    pen.global_alpha = share(shot.levels_out, 0.0, 0.5) * share(arena.rect.width(), 3.0, 12.0)
+    draw_outline(pen, arena.rect, measure.arena_width(arena.address.size))
+  }
+
+  pen.global_alpha = share(shot.levels_out, 0.5, 1.2)
+  draw_pin(pen, shot.on_screen, screen, label, seconds)
+  pen.restore()
+}
+
+fn draw_outline(pen: Pen, rect: Rect, width: Str) {
+  stroke_rect(pen, rect, night, 4.0)
+  stroke_rect(pen, rect, "white", 2.0)
+  pen.global_alpha *= share(rect.width(), 100.0, 160.0)
+  draw_tag(pen, width, Vector { x: rect.center().x, y: rect.bottom })
+}
+
+// The label goes on whichever side of her has more room.
+fn draw_pin(pen: Pen, at: Vector, screen: Rect, label: Str, seconds: F64) {
+  radius = 13.0 + (seconds * 4.0).sin() * 2.0
+  side = if at.x < screen.right - 260.0 { 1.0 } else { -1.0 }
+  tag = at + Vector { x: side * 110.0, y: -44.0 }
+  leader = [
+    at + Vector { x: side, y: -1.0 } * (radius * 0.71),
+    at + Vector { x: side, y: -1.0 } * 44.0,
+    tag,
+  ]
+  for (color, width) in [(night, 6.0), ("white", 2.5)] {
+    stroke_line(pen, leader, color, width)
+    pen.begin_path()
+    pen.arc(at.x, at.y, radius, 0, tau)
+    stroke(pen, color, width)
+  }
+
+  draw_tag(pen, label, tag)
+}
+
+fn draw_tag(pen: Pen, text: Str, center: Vector) {
+  width = pen.measure_text(text).width + 20.0
+  pen.begin_path()
+  pen.round_rect(center.x - width / 2.0, center.y - 13.0, width, 26, 13)
+  stroke(pen, night, 4.0)
+  fill(pen, "white")
+  pen.fill_style = night
+  pen.text_align = :center
+  pen.fill_text(text, center.x, center.y + 1.0)
+}
