@@ -1,6 +1,67 @@
 @import "stet/look";
 
-@palette { color: #f0b64a }
+@palette { color: #e8b84f }
 
-canvas { position: fixed; inset: 0; width: 100%; height: 100% }
-button { position: relative }
+:root {
+  --night: #0d0b1c;
+  --gold: #e8b84f;
+  --dew: #5cc8ff;
+  --mint: #6dffb4;
+  --dim: #b9b4d6;
+  --glass: rgb(13 11 28 / 0.88);
+  --radius: 10px;
+  background: var(--night);
+}
+
+body { margin: 0; background: var(--night); overscroll-behavior: none }
+main { position: fixed; inset: 0; margin: 0; padding: 0; color: #fffaf0; outline: none }
+canvas { position: absolute; inset: 0; width: 100%; height: 100% }
+
+kbd {
+  display: inline-block;
+  min-width: 1.9em;
+  padding: 0.1em 0.5em;
+  border: 1px solid #5d5885;
+  border-bottom-width: 3px;
+  border-radius: 6px;
+  background: #26223f;
+  color: #fffaf0;
+  font: 600 0.9em/1.5 var(--font-sans);
+  text-align: center;
+}
+
+/* The title and the ending take the part of the window that camera.stet leaves free. */
+.screen {
+  position: absolute;
+  inset: 0 54% 0 0;
+  display: flex;
+  flex-direction: column;
+  justify-content: safe center;
+  gap: clamp(0.6rem, 3.2vh, 1.8rem);
+  padding: 1rem 1vw 1rem 5vw;
+  overflow-y: auto;
+  animation: appear 0.7s ease-out;
+}
+
+.screen h1, .screen h2 { margin: 0; font-weight: 800; line-height: 1.04; letter-spacing: -0.03em }
+.screen h1 { font-size: clamp(1.7rem, 4.9vw, 5.5rem) }
+.screen h2 { font-size: clamp(1.4rem, 3.7vw, 4rem) }
+.screen :is(h1, h2) span { display: block; color: var(--gold) }
+.screen button { min-height: 2.9rem; padding-inline: 1.3rem; font-size: 1.05rem }
+.lead { max-width: 32em; margin: 0; color: var(--dim); font-size: clamp(0.9rem, 1.4vw, 1.35rem); line-height: 1.5 }
+
+.moves, .tally { display: flex; flex-wrap: wrap; gap: 0.8rem 2rem; margin: 0 }
+.moves dt, .tally dt { margin-bottom: 0.25rem; color: var(--dim); font-size: 0.85rem }
+.moves dd { display: flex; align-items: center; gap: 0.35rem; margin: 0 }
+.tally dd { margin: 0; font-size: clamp(1.1rem, 2vw, 1.7rem); font-weight: 700 }
+
+.skip { position: absolute; right: 1rem; bottom: 1rem; background: var(--glass) }
+
+@keyframes appear { from { opacity: 0 } }
+
+@media (orientation: portrait) {
+  .screen { inset: 49% 0 0; gap: 1rem; padding: 0.5rem 7vw 1rem }
+  .screen h1 { font-size: clamp(1.7rem, 9.5vw, 4.5rem) }
+  .screen h2 { font-size: clamp(1.4rem, 7vw, 3.5rem) }
+  .lead { font-size: clamp(0.95rem, 2.6vw, 1.3rem) }
+}

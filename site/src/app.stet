@@ -1,20 +1,27 @@
+import widgets/dialog
 import ./controls
+import ./screens { Ending, Title }
 import ./session
 import ./stage { Stage }
 
 view Page() {
-  <main on.keydown={press(event)} on.keyup={session.release(event.code)}>
+  <main class="dark" on.keydown={press(event)} on.keyup={release(event)}>
     <Stage/>
-    if session.game.scene is :title | :revealed {
-      <button class="primary" autofocus on.click={session.dive()}>"Start"</button>
+    match session.scene {
+      :title => <Title/>
+      :revealed => <Ending/>
+      :revealing => <button class="skip" on.click={session.skip_zoom()}>"Skip"</button>
+      :diving | :playing | :shrinking(_, _) => {}
     }
+    <dialog.ConfirmDialog/>
   </main>
 }
 
 fn press(key: KeyEvent) {
   buttons = controls.buttons_for_key(key.code)
-  if session.game.scene is :title | :revealed { return }
-  if buttons.is_empty() or key.ctrl or key.meta or key.alt { return }
+  if buttons.is_empty() or not session.has_controls or key.ctrl or key.meta or key.alt { return }
   key.prevent_default()
   session.hold(key.code, buttons)
 }
+
+fn release(key: KeyEvent) { session.release(key.code) }

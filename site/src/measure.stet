@@ -1,4 +1,5 @@
 // How large things are, in words. She starts 1.62 m tall, which makes a tile 2.25 m wide.
+import ./rules/runner { ticks_per_second }
 
 const height_meters = 1.62
 const tile_meters = 2.25
@@ -69,4 +70,10 @@ pub table likeness(depth: Size) -> Str {
   30 or 31 => "the size of an atom's nucleus"
   32..=73  => "smaller than a proton"
   else     => "shorter than the Planck length"
+}
+
+// A time in ticks, as minutes and seconds.
+pub fn clock(ticks: Size) -> Text {
+  seconds = ticks / ticks_per_second
+  "{seconds / 60}:{(seconds % 60).zero_pad(2)}"
 }

@@ -1,14 +1,42 @@
 // The page's state, and everything that changes it.
+import json { Json }
+import storage
 import ./controls { Button, Controls }
 import ./game { Game }
-import ./rules/journey { Journey, Tally, first_hideout }
+import ./rules/journey { Hideout, Journey, Tally, first_hideout }
 
-pub var game = Game(Journey(first_hideout, Tally {}))
+// What's kept at each checkpoint.
+pub data Progress { hideout: Hideout = first_hideout, tally: Tally = Tally {} }
+pub Progress is Json
+
+live saved = storage.slot("progress", Progress {})
+
+pub var game = Game(Journey(@saved.value.hideout, @saved.value.tally))
 var controls = Controls()
 
-pub fn advance(frame_ms: F64) { _ = @game.advance(frame_ms, edit @controls) }
+// The game changes in every frame, so the views read these, which seldom do.
+pub live scene = @game.scene
+pub live depth = @game.journey.depth()
+pub live has_controls = @scene is :diving | :playing | :shrinking(_, _)
+
+pub fn advance(frame_ms: F64) {
+  events = @game.advance(frame_ms, edit @controls)
+  if events.has(:reached_checkpoint) { save() }
+}
+
+// Another tab may have gone deeper, and its progress is then the one to keep.
+fn save() {
+  reached = Progress { hideout: @game.journey.hideout, tally: @game.journey.tally }
+  @saved.change(it => if reached.hideout.depth() > it.hideout.depth() { it = copy reached })
+}
 
 pub fn dive() { @game.dive() }
+pub fn skip_zoom() { @game.finish_scene() }
+
+pub fn start_over() {
+  @saved.set(Progress {})
+  @game = Game(Journey(first_hideout, Tally {}))
+}
 
 pub fn hold(source: Str, buttons: [Button]) { @controls.hold(source, buttons) }
 pub fn release(source: Str) { @controls.release(source) }
