@@ -1,5 +1,6 @@
 import widgets/dialog
 import ./controls
+import ./hud { Hud }
 import ./screens { Ending, Title }
 import ./session
 import ./stage { Stage }
@@ -11,7 +12,8 @@ view Page() {
       :title => <Title/>
       :revealed => <Ending/>
       :revealing => <button class="skip" on.click={session.skip_zoom()}>"Skip"</button>
-      :diving | :playing | :shrinking(_, _) => {}
+      :playing | :shrinking(_, _) => <Hud/>
+      :diving => {}
     }
     <dialog.ConfirmDialog/>
   </main>

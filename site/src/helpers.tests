@@ -1,14 +1,56 @@
 // Steps that the page tests share.
 import json
-import test_tabs { BrowserTab, open_blank_tab, wait }
-import ./rules/journey { Tally, hideout_at }
+import test_tabs { BrowserTab, css, open_blank_tab, wait }
+import ./rules/bot
+import ./rules/journey { Journey, Tally, hideout_at }
+import ./rules/runner { Input }
 import ./session { Progress }
 
 // Opens the page for a player who has already passed this many checkpoints.
 pub fn open_at(depth: Size, tally: Tally = Tally {}) -> BrowserTab {
   tab = open_blank_tab()
+
+  // A frame is then exactly two ticks, so a test can repeat the bot's moves to the tick.
+  tab.set_frame_rate(50)
+  tab.resize(800, 600)
   tab.visit("/")
   tab.store(:local, "progress", json.encode(Progress { hideout: hideout_at(depth), tally }))
   tab.reload()
   tab
+}
+
+// Returns when the level's clock is at zero.
+pub fn start_level(tab: BrowserTab) {
+  tab.click(css("button.primary"))
+  while tab.count(css("progress")) == 0 { wait(20ms) }
+}
+
+pub fn playing_at(depth: Size) -> BrowserTab {
+  tab = open_at(depth)
+  start_level(tab)
+  tab
+}
+
+pub fn moves_at(depth: Size) -> List<Input> {
+  bot.solve(Journey(hideout_at(depth), Tally {}).level) else panic("the bot found no way through")
+}
+
+// Makes the bot's moves on the keyboard, and calls `watch` after each.
+pub fn play(tab: BrowserTab, moves: [Input], watch: fn()) {
+  var is_space_down = false
+  for move in moves {
+    holds_space = move.holds_jump and not move.presses_dash
+    if is_space_down and (move.presses_jump or not holds_space) { tab.key_up("space") }
+    if holds_space and move.presses_jump { tab.key_down("space") }
+    is_space_down = holds_space
+
+    arrow = move.aim?.name else ["left", "", "right"][move.steer + 1]
+    if arrow != "" { tab.key_down(arrow) }
+    if move.presses_dash { tab.press("x") }
+    wait(10ms * bot.move_ticks)
+    if arrow != "" { tab.key_up(arrow) }
+    watch()
+  }
+
+  if is_space_down { tab.key_up("space") }
 }

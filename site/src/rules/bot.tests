@@ -9,8 +9,11 @@ import ./runner { Input }
 pub const move_ticks = 20
 const most_tries = 20_000
 
+// Each of these can be made on a keyboard, where the up key also jumps.
 const moves: List<Input> = [
   Input {},
+  Input { steer: -1 },
+  Input { steer: 1 },
   Input { steer: -1, holds_jump: true },
   Input { steer: 1, holds_jump: true },
   Input { holds_jump: true, presses_jump: true },
@@ -18,7 +21,7 @@ const moves: List<Input> = [
   Input { steer: 1, holds_jump: true, presses_jump: true },
   Input { steer: -1, aim: :left, presses_dash: true },
   Input { steer: 1, aim: :right, presses_dash: true },
-  Input { aim: :up, presses_dash: true },
+  Input { aim: :up, holds_jump: true, presses_jump: true, presses_dash: true },
   Input { aim: :down, presses_dash: true },
 ]
 
@@ -67,6 +70,7 @@ fn reach_next_goal(from: Attempt) -> Attempt? {
     best = try open.pop((a, b) => a.cost < b.cost)
     if has_progressed(best.level, from.level) and is_safe_for_now(best.level) { return best }
     for move in moves {
+      if not can_follow(best.moves.last() else Input {}, move) { continue }
       var level = best.level
       make_move(edit level, move)
       if level.state is :caught(_) or seen.has(situation(level)) { continue }
@@ -78,6 +82,11 @@ fn reach_next_goal(from: Attempt) -> Attempt? {
   }
 
   none
+}
+
+// The jump button can only be held if it has been pressed.
+fn can_follow(last: Input, move: Input) -> Bool {
+  move.presses_jump or not move.holds_jump or (last.holds_jump and not last.presses_dash)
 }
 
 fn has_progressed(level: Level, before: Level) -> Bool {

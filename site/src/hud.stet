@@ -1,0 +1,82 @@
+// What's shown over a level.
+import icons { Icon }
+import ./lessons
+import ./measure
+import ./rules/hazards { fuse_ticks }
+import ./rules/journey { levels_per_descent }
+import ./session
+
+pub view Hud() {
+  <header class="hud">
+    <Place/>
+    <div class="plate score">
+      <Drops/>
+      <Time/>
+    </div>
+  </header>
+  if session.scene == :playing {
+    <Countdown/>
+    <Advice/>
+  } else if session.scene is :shrinking(_, _) {
+    <p class="plate banner" role="status">"Now she’s {measure.likeness(session.depth)}"</p>
+  }
+}
+
+view Place() {
+  live title = session.game.journey.hideout.chapter()?.title else "Below the Story"
+  live last_level = (session.depth / levels_per_descent + 1) * levels_per_descent
+
+  <div class="plate place">
+    <h1>{@title}</h1>
+    <p>
+      "Level {session.depth + 1} of {@last_level} · {measure.runner_height(session.depth)} tall"
+    </p>
+  </div>
+}
+
+view Drops() {
+  live total = session.game.journey.level.course.drops.size
+  live gathered = @total - session.game.journey.level.drops_left.size
+
+  <span class="drops" role="img" aria-label="{@gathered} of {@total} dewdrops">
+    for i in 0..@total {
+      <Icon name={icons.droplet} class.gathered={i < @gathered}/>
+    }
+  </span>
+}
+
+view Time() {
+  live time = measure.clock(session.game.journey.tally.ticks)
+
+  <span role="timer">{@time}</span>
+}
+
+view Countdown() {
+  live ticks_left = max(fuse_ticks - session.game.journey.level.clock, 0)
+
+  if @ticks_left > 0 {
+    <div class="plate banner">
+      <p>"Round {session.game.journey.round() + 1} takes every square marked ✕"</p>
+      <progress
+        aria-label="Time until the drilling"
+        max={fuse_ticks}
+        value={@ticks_left}
+      ></progress>
+    </div>
+  }
+}
+
+view Advice() {
+  live lesson = lessons.lesson_for(session.game.journey)
+
+  <div class="advice" role="status">
+    if @lesson is some(lesson) {
+      <p class="plate" key={lesson}>
+        <span class="words">{lesson.words}</span>
+        <span class="keys">
+          for i, name in lesson.keys.words().list() key i { <kbd>{name}</kbd> }
+        </span>
+      </p>
+    }
+  </div>
+}
