@@ -1,5 +1,6 @@
 // A journey as it's watched: in frames of any length, and through a camera.
 import ./controls { Controls }
+import ./picture/effects { Effects }
 import ./picture/geometry { Vector, eased, share }
 import ./picture/pose { Pose, in_tiles }
 import ./rules/journey { Journey, levels_per_descent }
@@ -17,6 +18,7 @@ pub type Game {
   pub readonly scene: Scene = :title,
   pub readonly scene_seconds: F64 = 0.0,
   pub readonly pose: Pose,
+  pub readonly effects: Effects = Effects(),
   // The place in the arena that the camera looks at, in tiles.
   pub readonly camera: Vector,
   // This drives whatever spins or bobs.
@@ -45,6 +47,7 @@ pub fn Game.advance(edit self, frame_ms: F64, edit controls: Controls) -> List<E
     @finish_scene()
   }
 
+  @effects.advance(ms / 1_000.0)
   @follow_runner(ms / 1_000.0)
   events
 }
@@ -52,6 +55,10 @@ pub fn Game.advance(edit self, frame_ms: F64, edit controls: Controls) -> List<E
 fn Game.tick(edit self, input: Input) -> List<Event> {
   events = if @scene == :playing { @journey.tick(input) } else { List<Event>() }
   @pose.tick(@journey.level.runner, @seconds)
+  if @journey.level.runner.motion is not :free and @journey.level.state == :running {
+    @effects.leave_trail(@pose.at)
+  }
+
   for event in events {
     match event {
       :moved(feat) => @pose.react(feat)
@@ -59,6 +66,8 @@ fn Game.tick(edit self, input: Input) -> List<Event> {
       :reached_checkpoint => @shrink()
       else => {}
     }
+
+    @effects.react(event, in_tiles(@journey.level.runner.at))
   }
 
   events
@@ -99,6 +108,7 @@ fn Game.shrink(edit self) {
   @show(:shrinking((@pose.at - corner) * 3.0, (drill - corner) * 3.0))
   @camera = (@camera - corner) * 3.0
   @journey.shrink()
+  @effects = Effects()
   @pose = Pose(@journey.level.runner)
 }
 

@@ -21,7 +21,8 @@ fn animate(canvas: HTMLCanvasElement) {
     session.advance(now - last_frame)
     last_frame = now
     screen = fit_to_window(canvas, pen)
-    frame.draw(pen, scratch, session.game, screen)
+    is_calm = Window.matches_media("(prefers-reduced-motion: reduce)")
+    frame.draw(pen, scratch, session.game, screen, not is_calm)
   }
 }
 

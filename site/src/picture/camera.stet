@@ -38,3 +38,9 @@ pub fn shot_of(game: Game, screen: Rect) -> Shot {
   slide = eased(share(levels_out, max(farthest - 2.5, 0.0), farthest))
   Shot { ..close, levels_out, on_screen: screen.center() + offset * slide }
 }
+
+// How far the picture is jolted in this frame.
+pub fn tremor(game: Game, screen: Rect) -> Vector {
+  wobble = Vector { x: (game.seconds * 83.0).sin(), y: (game.seconds * 107.0).cos() }
+  wobble * game.effects.shake * tile_pixels(screen)
+}

@@ -6,12 +6,13 @@ import ./auger { Auger }
 import ./camera
 import ./carpet { Carpet }
 import ./dangers
+import ./effects { Spark }
 import ./figure { Figure }
-import ./geometry { Rect, share }
+import ./geometry { Rect, share, square_around }
 import ./goals
 import ./nest
 import ./palette { Palette, night }
-import ./strokes { Pen, add_rect, placed }
+import ./strokes { Pen, add_rect, fill_rects, placed }
 import ./survey { Shot }
 
 const title_round_seconds = 0.8
@@ -19,8 +20,9 @@ const title_round_seconds = 0.8
 // Holes from later rounds than this are too small to see on the whole sponge.
 const last_title_round = 6
 
-pub fn draw(pen: Pen, scratch: Pen, game: Game, screen: Rect) {
-  shot = camera.shot_of(game, screen)
+pub fn draw(pen: Pen, scratch: Pen, game: Game, screen: Rect, may_shake: Bool) {
+  var shot = camera.shot_of(game, screen)
+  if may_shake { shot.on_screen += camera.tremor(game, screen) }
   colors = Palette.at(max(F64(game.journey.depth()) - shot.levels_out, 0.0))
   (round, urgency) = drilling(game)
   Carpet { shot, round, urgency, colors }.draw(pen, scratch, screen)
@@ -39,6 +41,7 @@ fn draw_arena(pen: Pen, game: Game, shot: Shot, screen: Rect, colors: Palette) {
   draw_shade(pen, arena, screen, colors, share(shot.levels_out, 1.0, 0.0))
   placed(pen, arena.corner(), tile, () => {
     if not game.is_at_end() { draw_course(pen, game, in_arena(screen, arena)) }
+    draw_sparks(pen, game.effects.sparks, colors)
     draw_runner(pen, game)
   })
 }
@@ -97,6 +100,19 @@ fn draw_course(pen: Pen, game: Game, view: Rect) {
   goals.draw(pen, level, game.seconds)
   Auger.of(level).draw(pen, game.seconds)
   if game.scene == :playing { goals.draw_pointer(pen, level, view) }
+}
+
+fn draw_sparks(pen: Pen, sparks: [Spark], colors: Palette) {
+  for spark in sparks {
+    color = match spark.tint {
+      :white => "white"
+      :sponge => colors.crumb[..]
+      :dew => palette.dew
+      :mint => palette.mint
+    }
+
+    fill_rects(pen, [square_around(spark.at, spark.size * (1.0 - spark.age / spark.life))], color)
+  }
 }
 
 fn draw_runner(pen: Pen, game: Game) {

@@ -8,6 +8,7 @@ pub const mint = "#6dffb4"
 
 pub data Palette {
   face: Text,
+  crumb: Text,
   floor: Text,
   wall: Text,
   ceiling: Text,
@@ -22,6 +23,7 @@ pub fn Palette.at(depth: F64) -> Palette {
   hue = (84.0 - depth * 40.0).floor_mod(360.0)
   Palette {
     face: shade(0.8, 0.125, hue),
+    crumb: shade(0.92, 0.08, hue),
     floor: shade(0.47, 0.1, hue - 22.0),
     wall: shade(0.37, 0.085, hue - 34.0),
     ceiling: shade(0.29, 0.07, hue - 46.0),
