@@ -55,6 +55,9 @@ kbd {
 .moves dd { display: flex; align-items: center; gap: 0.35rem; margin: 0 }
 .tally dd { margin: 0; font-size: clamp(1.1rem, 2vw, 1.7rem); font-weight: 700 }
 
+.pause { display: grid; gap: 1.1rem; width: 32rem; background: #17142e }
+.pause > * { margin: 0 }
+
 .skip { position: absolute; right: 1rem; bottom: 1rem; background: var(--glass) }
 
 @keyframes appear { from { opacity: 0 } }

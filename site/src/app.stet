@@ -1,6 +1,7 @@
 import widgets/dialog
 import ./controls
 import ./hud { Hud }
+import ./pause { PauseMenu, run_shortcut }
 import ./screens { Ending, Title }
 import ./session
 import ./stage { Stage }
@@ -12,18 +13,26 @@ view Page() {
       :title => <Title/>
       :revealed => <Ending/>
       :revealing => <button class="skip" on.click={session.skip_zoom()}>"Skip"</button>
-      :playing | :shrinking(_, _) => <Hud/>
-      :diving => {}
+      :diving | :playing | :shrinking(_, _) => <Hud/>
     }
+    if session.is_paused { <PauseMenu/> }
     <dialog.ConfirmDialog/>
   </main>
 }
 
 fn press(key: KeyEvent) {
-  buttons = controls.buttons_for_key(key.code)
-  if buttons.is_empty() or not session.has_controls or key.ctrl or key.meta or key.alt { return }
+  if not is_for_runner(key) { return run_shortcut(key) }
   key.prevent_default()
-  session.hold(key.code, buttons)
+  session.hold(key.code, controls.buttons_for_key(key.code))
 }
 
-fn release(key: KeyEvent) { session.release(key.code) }
+// Some browsers would click a focused button as Space comes up.
+fn release(key: KeyEvent) {
+  if is_for_runner(key) { key.prevent_default() }
+  session.release(key.code)
+}
+
+fn is_for_runner(key: KeyEvent) -> Bool {
+  if not session.has_controls or session.is_paused or key.ctrl or key.meta or key.alt { return false }
+  not controls.buttons_for_key(key.code).is_empty()
+}

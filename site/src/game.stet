@@ -80,6 +80,12 @@ pub fn Game.dive(edit self) {
   if @scene is :title | :revealed { @show(:diving) }
 }
 
+pub fn Game.retry(edit self) {
+  if @scene != :playing { return }
+  @journey.retry()
+  @pose = Pose(@journey.level.runner)
+}
+
 // Goes on from a scene that has a set length, whether or not its time is up.
 pub fn Game.finish_scene(edit self) {
   match @scene {

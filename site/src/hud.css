@@ -8,6 +8,9 @@
   animation: appear 0.5s;
 }
 
+.hud .row { flex-wrap: nowrap; align-items: start; gap: 0.4rem }
+.hud button { width: 2.4rem; height: 2.4rem; border: none; border-radius: 12px; background: var(--glass) }
+
 .plate { margin: 0; padding: 0.5rem 0.9rem; border-radius: 12px; background: var(--glass) }
 
 .place h1 { margin: 0; font-size: 1.05rem; line-height: 1.3 }

@@ -7,13 +7,20 @@ import ./rules/journey { levels_per_descent }
 import ./session
 
 pub view Hud() {
-  <header class="hud">
-    <Place/>
-    <div class="plate score">
-      <Drops/>
-      <Time/>
-    </div>
-  </header>
+  live is_at_end = session.game.is_at_end()
+
+  if not @is_at_end {
+    <header class="hud">
+      <Place/>
+      <div class="row">
+        <div class="plate score">
+          <Drops/>
+          <Time/>
+        </div>
+        <button class="icon" aria-label="Pause" on.click={session.pause()}><Icon name={icons.pause}/></button>
+      </div>
+    </header>
+  }
   if session.scene == :playing {
     <Countdown/>
     <Advice/>
@@ -23,7 +30,7 @@ pub view Hud() {
 }
 
 view Place() {
-  live title = session.game.journey.hideout.chapter()?.title else "Below the Story"
+  live title = session.game.journey.hideout.chapter()?.title else "Deeper Still"
   live last_level = (session.depth / levels_per_descent + 1) * levels_per_descent
 
   <div class="plate place">

@@ -12,6 +12,7 @@ pub Progress is Json
 live saved = storage.slot("progress", Progress {})
 
 pub var game = Game(Journey(@saved.value.hideout, @saved.value.tally))
+pub var is_paused = false
 var controls = Controls()
 
 // The game changes in every frame, so the views read these, which seldom do.
@@ -20,6 +21,7 @@ pub live depth = @game.journey.depth()
 pub live has_controls = @scene is :diving | :playing | :shrinking(_, _)
 
 pub fn advance(frame_ms: F64) {
+  if @is_paused { return }
   events = @game.advance(frame_ms, edit @controls)
   if events.has(:reached_checkpoint) { save() }
 }
@@ -33,7 +35,20 @@ fn save() {
 pub fn dive() { @game.dive() }
 pub fn skip_zoom() { @game.finish_scene() }
 
+pub fn pause() {
+  @controls = Controls()
+  @is_paused = @has_controls
+}
+
+pub fn resume() { @is_paused = false }
+
+pub fn retry() {
+  @game.retry()
+  resume()
+}
+
 pub fn start_over() {
+  @is_paused = false
   @saved.set(Progress {})
   @game = Game(Journey(first_hideout, Tally {}))
 }

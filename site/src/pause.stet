@@ -1,0 +1,52 @@
+// The shortcuts, and the dialog that's shown while the game is paused.
+import widgets/dialog
+import widgets/shortcuts { Command }
+import ./screens { MoveKeys, StartOver }
+import ./session
+
+type Shortcut = pause | retry
+
+const commands: List<Command<Shortcut>> = [
+  Command { id: :pause, label: "Pause or resume", keys: "escape" },
+  Command { id: :retry, label: "Go back to the level’s start", keys: "r" },
+]
+
+var listener = shortcuts.Listener()
+
+pub fn run_shortcut(key: KeyEvent) {
+  if key.repeat or not session.has_controls { return }
+  match @listener.press(key, commands) else return {
+    :pause => if session.is_paused { session.resume() } else { session.pause() }
+    :retry => session.retry()
+  }
+}
+
+// A key that's let go in another window is never reported, and nobody is watching the drill.
+task pause_when_away {
+  loop {
+    await Window.wait_for(["blur"])
+    session.pause()
+  }
+}
+
+pub view PauseMenu() {
+  <dialog.Dialog
+    class="pause"
+    aria-label="Paused"
+    on.close={session.resume()}
+    on.keydown={run_shortcut(event)}
+  >
+    <h2>"Paused"</h2>
+    <p class="muted">
+      "Gather every dewdrop, and then get into the green checkpoint. "
+      "Jump at a wall to climb it, and dash through the walls that have arrows."
+    </p>
+    <MoveKeys/>
+    <shortcuts.Sheet class="keys" commands={commands}/>
+    <div class="row">
+      <button class="primary" autofocus on.click={session.resume()}>"Resume"</button>
+      <button on.click={session.retry()}>"Back to the level’s start"</button>
+      <StartOver/>
+    </div>
+  </dialog.Dialog>
+}

@@ -1,0 +1,71 @@
+import test_tabs { BrowserTab, css, role, wait }
+import ./helpers { open_at, playing_at }
+
+with test_tabs
+
+fn ticks_to_round(tab: BrowserTab) -> Text? { tab.attribute(css("progress"), "value") }
+
+// In the first level, this spot shows her room at the start, and its wall once she has run across.
+fn is_at_far_wall(tab: BrowserTab) -> Bool { tab.color_at(css("canvas"), 450.0, 290.0).r > 180 }
+
+test "nothing moves while the game is paused" {
+  tab = playing_at(0)
+  wait(200ms)
+  tab.press("escape")
+  expect tab.is_visible("Paused") and ticks_to_round(tab) == "200"
+  wait(500ms)
+  expect ticks_to_round(tab) == "200"
+  tab.press("escape")
+  wait(200ms)
+  expect not tab.is_visible("Paused") and ticks_to_round(tab) == "180"
+}
+
+test "leaving the tab pauses the game, and lets go of her keys" {
+  tab = playing_at(0)
+  tab.set_frame_rate(10)
+  tab.key_down("right")
+  tab.hide()
+  tab.show()
+  tab.click("Resume")
+  wait(2s)
+  expect not is_at_far_wall(tab)
+}
+
+test "R takes her back to the level's start" {
+  tab = playing_at(0)
+  tab.set_frame_rate(10)
+  tab.key_down("right")
+  wait(1_500ms)
+  tab.key_up("right")
+  expect is_at_far_wall(tab)
+  tab.press("r")
+  wait(500ms)
+  expect not is_at_far_wall(tab)
+}
+
+test "after the pause button has been used, Space jumps and doesn't press it again" {
+  tab = playing_at(0)
+  tab.click("Pause")
+  tab.click("Resume")
+  tab.press("space")
+  expect tab.count(role(:dialog)) == 0
+}
+
+test "starting over from the pause menu leads to the title, and declining stays paused" {
+  tab = playing_at(1)
+  tab.click("Pause")
+  tab.click("Start over")
+  tab.press("escape")
+  expect tab.is_visible("Paused")
+  tab.click("Start over")
+  tab.click("Forget my progress")
+  expect tab.texts(css("button")) == ["Start"]
+}
+
+test "the title can't be paused" {
+  tab = open_at(0)
+  tab.press("escape")
+  tab.hide()
+  tab.show()
+  expect tab.count(role(:dialog)) == 0
+}
