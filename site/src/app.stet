@@ -33,6 +33,9 @@ fn release(key: KeyEvent) {
 }
 
 fn is_for_runner(key: KeyEvent) -> Bool {
-  if not session.has_controls or session.is_paused or key.ctrl or key.meta or key.alt { return false }
+  if not session.has_controls or session.is_paused or key.ctrl or key.meta or key.alt {
+    return false
+  }
+
   not controls.buttons_for_key(key.code).is_empty()
 }

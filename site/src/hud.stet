@@ -5,6 +5,7 @@ import ./measure
 import ./rules/hazards { fuse_ticks }
 import ./rules/journey { levels_per_descent }
 import ./session
+import ./sound
 
 pub view Hud() {
   live is_at_end = session.game.is_at_end()
@@ -17,7 +18,17 @@ pub view Hud() {
           <Drops/>
           <Time/>
         </div>
-        <button class="icon" aria-label="Pause" on.click={session.pause()}><Icon name={icons.pause}/></button>
+        <button
+          class="icon"
+          aria-label="Mute"
+          aria-pressed={sound.is_muted}
+          on.click={sound.toggle()}
+        >
+          <Icon name={if sound.is_muted { icons.volume_x } else { icons.volume_2 }}/>
+        </button>
+        <button class="icon" aria-label="Pause" on.click={session.pause()}>
+          <Icon name={icons.pause}/>
+        </button>
       </div>
     </header>
   }
@@ -43,7 +54,7 @@ view Place() {
 
 view Drops() {
   live total = session.game.journey.level.course.drops.size
-  live gathered = @total - session.game.journey.level.drops_left.size
+  live gathered = session.game.journey.level.gathered()
 
   <span class="drops" role="img" aria-label="{@gathered} of {@total} dewdrops">
     for i in 0..@total {

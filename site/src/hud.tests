@@ -1,5 +1,5 @@
 import test_tabs { BrowserTab, becomes_true, css, wait }
-import ./helpers { moves_at, play, playing_at }
+import ./helpers { moves_at, play, playing_at, start_level }
 
 with test_tabs
 
@@ -42,4 +42,14 @@ test "a player who stands still is caught, and told so" {
   expect becomes_true(8s, () => tab.is_visible("Caught! You keep your dewdrops."))
   wait(1s)
   expect not tab.is_visible("Caught! You keep your dewdrops.")
+}
+
+test "the sound can be turned off by its button or by M, and stays off after a reload" {
+  tab = playing_at(0)
+  tab.click("Mute")
+  tab.reload()
+  start_level(tab)
+  expect tab.attribute("Mute", "aria-pressed") == "true"
+  tab.press("m")
+  expect tab.attribute("Mute", "aria-pressed") == "false"
 }

@@ -3,12 +3,14 @@ import widgets/dialog
 import widgets/shortcuts { Command }
 import ./screens { MoveKeys, StartOver }
 import ./session
+import ./sound
 
-type Shortcut = pause | retry
+type Shortcut = pause | retry | mute
 
 const commands: List<Command<Shortcut>> = [
   Command { id: :pause, label: "Pause or resume", keys: "escape" },
   Command { id: :retry, label: "Go back to the level’s start", keys: "r" },
+  Command { id: :mute, label: "Turn the sound off or on", keys: "m" },
 ]
 
 var listener = shortcuts.Listener()
@@ -18,6 +20,7 @@ pub fn run_shortcut(key: KeyEvent) {
   match @listener.press(key, commands) else return {
     :pause => if session.is_paused { session.resume() } else { session.pause() }
     :retry => session.retry()
+    :mute => sound.toggle()
   }
 }
 

@@ -3,7 +3,10 @@ import json { Json }
 import storage
 import ./controls { Button, Controls }
 import ./game { Game }
+import ./notes
+import ./rules/hazards { beat_ticks }
 import ./rules/journey { Hideout, Journey, Tally, first_hideout }
+import ./sound
 
 // What's kept at each checkpoint.
 pub data Progress { hideout: Hideout = first_hideout, tally: Tally = Tally {} }
@@ -22,9 +25,18 @@ pub live has_controls = @scene is :diving | :playing | :shrinking(_, _)
 
 pub fn advance(frame_ms: F64) {
   if @is_paused { return }
+  last_step = tune_step()
   events = @game.advance(frame_ms, edit @controls)
   if events.has(:reached_checkpoint) { save() }
+  for event in events {
+    sound.play(notes.for_event(event, @game.journey.level.gathered()))
+  }
+
+  if tune_step() > last_step { sound.play(notes.for_step(tune_step(), @depth)) }
 }
+
+// The tune has two notes to each of the bits' beats.
+fn tune_step() -> Size { @game.journey.level.clock / (beat_ticks / 2) }
 
 // Another tab may have gone deeper, and its progress is then the one to keep.
 fn save() {
@@ -32,7 +44,11 @@ fn save() {
   @saved.change(it => if reached.hideout.depth() > it.hideout.depth() { it = copy reached })
 }
 
-pub fn dive() { @game.dive() }
+pub fn dive() {
+  sound.wake()
+  @game.dive()
+}
+
 pub fn skip_zoom() { @game.finish_scene() }
 
 pub fn pause() {

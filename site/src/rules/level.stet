@@ -52,6 +52,7 @@ fn waiting_drill(start: Block) -> Drill {
 }
 
 pub fn Level.walls(self) -> Walls { walls_at(@clock) }
+pub fn Level.gathered(self) -> Size { @course.drops.size - @drops_left.size }
 
 // Every block that a bit or the drill has its eye on. Both the picture and the catch go by this.
 pub fn Level.dangers(self) -> List<(Block, Danger)> {
