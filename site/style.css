@@ -68,3 +68,7 @@ kbd {
   .screen h2 { font-size: clamp(1.4rem, 7vw, 3.5rem) }
   .lead { font-size: clamp(0.95rem, 2.6vw, 1.3rem) }
 }
+
+@media (pointer: coarse) {
+  .keys { display: none !important }
+}

@@ -5,6 +5,7 @@ import ./pause { PauseMenu, run_shortcut }
 import ./screens { Ending, Title }
 import ./session
 import ./stage { Stage }
+import ./touch { TouchControls }
 
 view Page() {
   <main class="dark" on.keydown={press(event)} on.keyup={release(event)}>
@@ -13,7 +14,10 @@ view Page() {
       :title => <Title/>
       :revealed => <Ending/>
       :revealing => <button class="skip" on.click={session.skip_zoom()}>"Skip"</button>
-      :diving | :playing | :shrinking(_, _) => <Hud/>
+      :diving | :playing | :shrinking(_, _) => {
+        <Hud/>
+        <TouchControls/>
+      }
     }
     if session.is_paused { <PauseMenu/> }
     <dialog.ConfirmDialog/>

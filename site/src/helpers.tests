@@ -54,3 +54,9 @@ pub fn play(tab: BrowserTab, moves: [Input], watch: fn()) {
 
   if is_space_down { tab.key_up("space") }
 }
+
+// In the first level, the spot to her right is in her room until she has run across to its wall.
+pub fn is_at_far_wall(tab: BrowserTab) -> Bool {
+  canvas = tab.bounding_box(css("canvas"))
+  tab.color_at(css("canvas"), canvas.width / 2.0 + 45.0, canvas.height / 2.0 - 8.0).r > 180
+}

@@ -46,3 +46,7 @@
   .place p { font-size: 0.72rem }
   .score { flex-direction: column; gap: 0.1rem }
 }
+
+/* The advice keeps clear of the thumbs. */
+@media (pointer: coarse) and (orientation: portrait) { .advice { bottom: 11rem } }
+@media (pointer: coarse) and (orientation: landscape) { .advice { inset-inline: 12rem } }

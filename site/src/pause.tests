@@ -1,12 +1,9 @@
 import test_tabs { BrowserTab, css, role, wait }
-import ./helpers { open_at, playing_at }
+import ./helpers { is_at_far_wall, open_at, playing_at }
 
 with test_tabs
 
 fn ticks_to_round(tab: BrowserTab) -> Text? { tab.attribute(css("progress"), "value") }
-
-// In the first level, this spot shows her room at the start, and its wall once she has run across.
-fn is_at_far_wall(tab: BrowserTab) -> Bool { tab.color_at(css("canvas"), 450.0, 290.0).r > 180 }
 
 test "nothing moves while the game is paused" {
   tab = playing_at(0)

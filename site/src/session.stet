@@ -46,6 +46,9 @@ fn save() {
 
 pub fn dive() {
   sound.wake()
+
+  // A finger that was down when the last descent ended has lifted unheard.
+  @controls = Controls()
   @game.dive()
 }
 

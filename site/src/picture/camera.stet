@@ -3,8 +3,11 @@ import ../game { Game }
 import ./geometry { Rect, Vector, eased, share, square_around }
 import ./survey { Shot }
 
-// A tile has the same size on the screen at every depth. This shows about 700 of them.
-pub fn tile_pixels(screen: Rect) -> F64 { (screen.width() * screen.height()).sqrt() / 26.0 }
+// A tile has the same size on the screen at every depth. This shows about 700 of them, or fewer on
+// a phone.
+pub fn tile_pixels(screen: Rect) -> F64 {
+  max((screen.width() * screen.height()).sqrt() / 26.0, 23.0)
+}
 
 // Where the whole sponge is shown. The page's words go beside it, or below it on an upright screen.
 pub fn whole_sponge(screen: Rect) -> Rect {

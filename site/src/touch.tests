@@ -1,0 +1,60 @@
+import test_tabs { BrowserTab, css, open_blank_tab, wait }
+import ./helpers { is_at_far_wall, playing_at, start_level }
+
+with test_tabs
+
+const pad = ".pad"
+
+fn on_a_phone() -> BrowserTab {
+  tab = open_blank_tab(browser: "phone")
+  tab.add_touch_screen()
+  tab.resize(390, 740)
+  tab.set_frame_rate(10)
+  tab.visit("/")
+  start_level(tab)
+  tab
+}
+
+test "a thumb points to the nearest arrow, or to none from the middle" {
+  expect direction_of(-40.0, 30.0) == :left and direction_of(40.0, -30.0) == :right
+  expect direction_of(30.0, -40.0) == :up and direction_of(-30.0, 40.0) == :down
+  expect direction_of(8.0, 8.0) is none
+}
+
+test "one thumb runs while the other jumps, and she gathers the first drop" {
+  tab = on_a_phone()
+  tab.finger_down(css(pad), 20.0, 70.0)
+  tab.finger_move(css(pad), 125.0, 70.0)
+  wait(700ms)
+  tab.finger_down("Jump", 30.0, 30.0, finger: 2)
+  wait(300ms)
+  tab.finger_up(finger: 2)
+  wait(1s)
+  expect tab.name_of(css(".drops")) == "1 of 3 dewdrops" and is_at_far_wall(tab)
+}
+
+test "the dash button takes her across the room" {
+  tab = on_a_phone()
+  for _ in 0..3 {
+    tab.tap("Dash")
+    wait(500ms)
+  }
+
+  expect is_at_far_wall(tab)
+}
+
+test "she stops when the browser takes the touch away" {
+  tab = on_a_phone()
+  tab.finger_down(css(pad), 125.0, 70.0)
+  tab.cancel_touch()
+  wait(2s)
+  expect not is_at_far_wall(tab)
+}
+
+test "a player with a keyboard sees keys, and one with a phone sees buttons" {
+  desk = playing_at(0)
+  expect desk.is_visible("Space") and not desk.is_visible("Jump")
+  desk.close()
+  phone = on_a_phone()
+  expect phone.is_visible("Jump") and not phone.is_visible("Space")
+}
