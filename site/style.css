@@ -30,6 +30,8 @@ kbd {
   text-align: center;
 }
 
+kbd.shortcut { padding: 0; border: none; background: none }
+
 /* The title and the ending take the part of the window that camera.stet leaves free. */
 .screen {
   position: absolute;

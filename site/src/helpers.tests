@@ -6,12 +6,11 @@ import ./rules/journey { Journey, Tally, hideout_at }
 import ./rules/runner { Input }
 import ./session { Progress }
 
-// Opens the page for a player who has already passed this many checkpoints.
+// Opens the page for a player who has already passed this many checkpoints. A frame is then exactly
+// ten ticks, which keeps a test quick and lets it repeat the bot's moves to the tick.
 pub fn open_at(depth: Size, tally: Tally = Tally {}) -> BrowserTab {
   tab = open_blank_tab()
-
-  // A frame is then exactly two ticks, so a test can repeat the bot's moves to the tick.
-  tab.set_frame_rate(50)
+  tab.set_frame_rate(10)
   tab.resize(800, 600)
   tab.visit("/")
   tab.store(:local, "progress", json.encode(Progress { hideout: hideout_at(depth), tally }))
@@ -22,7 +21,7 @@ pub fn open_at(depth: Size, tally: Tally = Tally {}) -> BrowserTab {
 // Returns when the level's clock is at zero.
 pub fn start_level(tab: BrowserTab) {
   tab.click(css("button.primary"))
-  while tab.count(css("progress")) == 0 { wait(20ms) }
+  while tab.count(css("progress")) == 0 { wait(100ms) }
 }
 
 pub fn playing_at(depth: Size) -> BrowserTab {

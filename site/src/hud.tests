@@ -38,7 +38,6 @@ test "the first level teaches each move, and its checkpoint shrinks her and is s
 test "a player who stands still is caught, and told so" {
   set_time_limit(120s)
   tab = playing_at(1)
-  tab.set_frame_rate(10)
   expect becomes_true(8s, () => tab.is_visible("Caught! You keep your dewdrops."))
   wait(1s)
   expect not tab.is_visible("Caught! You keep your dewdrops.")

@@ -19,7 +19,6 @@ test "nothing moves while the game is paused" {
 
 test "leaving the tab pauses the game, and lets go of her keys" {
   tab = playing_at(0)
-  tab.set_frame_rate(10)
   tab.key_down("right")
   tab.hide()
   tab.show()
@@ -30,7 +29,6 @@ test "leaving the tab pauses the game, and lets go of her keys" {
 
 test "R takes her back to the level's start" {
   tab = playing_at(0)
-  tab.set_frame_rate(10)
   tab.key_down("right")
   wait(1_500ms)
   tab.key_up("right")

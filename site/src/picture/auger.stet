@@ -3,7 +3,7 @@ import browser
 import math { tau }
 import ../rules/hazards { fuse_ticks, warning_ticks }
 import ../rules/level { Level }
-import ./geometry { Vector, eased, share }
+import ./geometry { Rect, Vector, eased, share }
 import ./palette { alarm, night, steel }
 import ./strokes { Pen, add_line, fill, fill_rects, placed, stroke }
 import ./pose { in_tiles }
@@ -17,6 +17,18 @@ pub data Auger { at: Vector, lift: F64, scale: F64 = 1.0 }
 
 pub fn Auger.of(level: Level) -> Auger {
   Auger { at: in_tiles(level.drill.at), lift: lift_in(level) }
+}
+
+// On the title it pecks at the whole sponge once for each round, and leaves after the last.
+// `progress` counts the rounds' worth of time since the latest one.
+pub fn Auger.replaying(sponge: Rect, progress: F64, is_done: Bool) -> Auger {
+  lift = if is_done {
+    out_of_sight * share(progress, 0.2, 1.2).powi(2)
+  } else {
+    2.5 * min(eased(share(progress, 0.15, 0.8)), share(progress, 1.0, 0.92))
+  }
+
+  Auger { at: sponge.center(), lift, scale: sponge.width() / 14.0 }
 }
 
 // The last level's drill lunges at her new hole, is too big for it, and gives up.
@@ -109,5 +121,5 @@ fn draw_chuck(pen: Pen) {
   pen.close_path()
   stroke(pen, night, 0.2)
   fill(pen, "#4a4766")
-  fill_rects(pen, [geometry.Rect { left: -1.15, top: -5.8, right: 1.15, bottom: -5.4 }], alarm)
+  fill_rects(pen, [Rect { left: -1.15, top: -5.8, right: 1.15, bottom: -5.4 }], alarm)
 }

@@ -54,9 +54,12 @@ fn draw_ledge(pen: Pen, hole: Rect, end: Rect, near_y: F64, far_y: F64, color: S
 
 // Through the larger holes, a dim copy of the sponge drifts by in the distance.
 fn Carpet.draw_distance(self, pen: Pen, holes: [Rect], screen: Rect) {
-  shot = Shot { ..@shot, levels_out: @shot.levels_out + 0.75 }
+  shot = Shot { ..@shot, levels_out: @shot.levels_out + 1.1 }
   survey = Survey.of(shot, @round, screen)
   pen.save()
+
+  // There's nothing beyond the whole sponge, so it fades as that comes into view.
+  pen.global_alpha = share(@shot.levels_out - F64(@shot.path.size), 0.7, 0.0)
   pen.begin_path()
   for hole in holes {
     if hole.width() > 60.0 { add_rect(pen, far_end(hole, screen)) }

@@ -38,7 +38,9 @@ fn draw_mark(pen: Pen, rect: Rect, progress: F64) {
   pen.global_alpha = 0.5
   fill_rects(pen, [square_around(rect.center(), rect.width() * progress)], alarm)
   pen.global_alpha = 1.0
-  draw_brackets(pen, rect, alarm)
+
+  // She fills a pocket, so its brackets go outside it.
+  draw_brackets(pen, if rect.width() < 2.0 { rect.grown(0.25) } else { rect }, alarm)
 }
 
 fn draw_brackets(pen: Pen, rect: Rect, color: Str) {

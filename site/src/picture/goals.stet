@@ -3,6 +3,7 @@ import browser
 import math { pi }
 import ../rules/arena { Block, Direction, Tile }
 import ../rules/dash
+import ../rules/hazards { Bit }
 import ../rules/level { Level }
 import ./geometry { Rect, Vector, polar, square_around }
 import ./palette { dew, mint, night }
@@ -13,7 +14,6 @@ import ./strokes {
 import ./pose { in_tiles, middle_of }
 
 pub fn draw(pen: Pen, level: Level, seconds: F64) {
-  draw_thin_walls(pen, level, seconds)
   checkpoint = middle_of(level.course.checkpoint.center())
   placed(pen, checkpoint, 1.0, () => draw_checkpoint(pen, level.drops_left.is_empty(), seconds))
   for drop in level.drops_left {
@@ -55,15 +55,16 @@ fn draw_checkpoint(pen: Pen, is_awake: Bool, seconds: F64) {
   fill_rects(pen, [square_around(Vector {}, 0.33)], if is_awake { night } else { mint })
 }
 
-// The walls near her that a dash would go through, each as its first tile and the way through.
+// The walls near her that a dash would go through, each as its first tile and the way through. One
+// that leads to a jammed bit is left out.
 pub fn thin_walls(level: Level) -> List<(Tile, Direction)> {
   var found = List<(Tile, Direction)>()
   for block in blocks_around(level.runner.at.tile().block()) {
     for direction in Direction.all {
       edge = block.center().toward(direction, steps: if block.is_room() { 1 } else { 0 })
-      if dash.exit_beyond(level.walls(), edge, direction) is not none {
-        found.push((edge.toward(direction), direction))
-      }
+      exit = dash.exit_beyond(level.walls(), edge, direction) else continue
+      is_jammed = level.course.bits.has(Bit { block: exit.block(), rhythm: :jammed })
+      if not is_jammed { found.push((edge.toward(direction), direction)) }
     }
   }
 
@@ -85,7 +86,7 @@ fn blocks_around(here: Block) -> Set<Block> {
   blocks
 }
 
-fn draw_thin_walls(pen: Pen, level: Level, seconds: F64) {
+pub fn draw_thin_walls(pen: Pen, level: Level, seconds: F64) {
   chevron = [Vector { x: -0.12, y: -0.24 }, Vector { x: 0.12 }, Vector { x: -0.12, y: 0.24 }]
   for (tile, direction) in thin_walls(level) {
     placed(pen, middle_of(tile), 1.0, () => {
@@ -110,11 +111,17 @@ pub fn next_goal(level: Level) -> Vector {
 pub fn draw_pointer(pen: Pen, level: Level, view: Rect) {
   goal = next_goal(level)
   if view.has(goal) { return }
-  at = view.grown(-1.0).nearest_to(goal)
+  at = Rect { ..view.grown(-1.2), top: view.top + 3.6, bottom: view.bottom - 3.2 }.nearest_to(goal)
   angle = (goal.y - at.y).atan2(goal.x - at.x)
   placed(pen, at, 1.0, () => {
-    fill_shape(pen, [polar(angle, 1.1), polar(angle + 0.9, 0.6), polar(angle - 0.9, 0.6)], night)
+    fill_shape(
+      pen,
+      [polar(angle, 1.2), polar(angle + 0.8, 0.66), polar(angle - 0.8, 0.66)],
+      "white",
+    )
+    stroke(pen, night, 0.06)
     fill_circle(pen, Vector {}, 0.62, night)
+    stroke(pen, "white", 0.08)
     pen.scale(0.75, 0.75)
     if level.drops_left.is_empty() { draw_checkpoint(pen, false, 0.0) } else { draw_drop(pen) }
   })

@@ -20,3 +20,9 @@ test "the thin walls around her are shown once they're open" {
 test "the pointer leads to the nearest drop" {
   expect next_goal(first_level()) == Vector { x: 16.5, y: 16.5 }
 }
+
+test "no arrow invites her into a jammed bit" {
+  var level = Level(Chapter.maze.course(), Block { x: 7, y: 4 })
+  for _ in 0..fuse_ticks { _ = level.tick(Input {}) }
+  expect thin_walls(level).map(((_, direction)) => direction) == [:left, :up, :down]
+}

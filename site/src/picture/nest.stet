@@ -1,13 +1,13 @@
-// On the way in and out, outlines each arena that she has been through and points to her hole.
+// On the way in and out, outlines each arena that she has been through and rings her hole.
 import browser
 import math { tau }
 import ../measure
 import ./geometry { Rect, Vector, share }
 import ./palette { night }
-import ./strokes { Pen, fill, stroke, stroke_line, stroke_rect }
+import ./strokes { Pen, fill, stroke, stroke_rect }
 import ./survey { Shot }
 
-pub fn draw(pen: Pen, shot: Shot, screen: Rect, label: Str, seconds: F64) {
+pub fn draw(pen: Pen, shot: Shot, seconds: F64) {
   pen.save()
   pen.font = "600 15px system-ui, sans-serif"
   pen.text_baseline = :middle
@@ -22,35 +22,22 @@ pub fn draw(pen: Pen, shot: Shot, screen: Rect, label: Str, seconds: F64) {
   }
 
   pen.global_alpha = share(shot.levels_out, 0.5, 1.2)
-  draw_pin(pen, shot.on_screen, screen, label, seconds)
+  draw_ring(pen, shot.on_screen, seconds)
   pen.restore()
 }
 
 fn draw_outline(pen: Pen, rect: Rect, width: Str) {
-  stroke_rect(pen, rect, night, 4.0)
-  stroke_rect(pen, rect, "white", 2.0)
-  pen.global_alpha *= share(rect.width(), 100.0, 160.0)
+  stroke_rect(pen, rect, night, min(rect.width() / 8.0, 8.0))
+  stroke_rect(pen, rect, "white", min(rect.width() / 20.0, 3.5))
+  pen.global_alpha *= share(rect.width(), 220.0, 260.0)
   draw_tag(pen, width, Vector { x: rect.center().x, y: rect.bottom })
 }
 
-// The label goes on whichever side of her has more room.
-fn draw_pin(pen: Pen, at: Vector, screen: Rect, label: Str, seconds: F64) {
-  radius = 13.0 + (seconds * 4.0).sin() * 2.0
-  side = if at.x < screen.right - 260.0 { 1.0 } else { -1.0 }
-  tag = at + Vector { x: side * 110.0, y: -44.0 }
-  leader = [
-    at + Vector { x: side, y: -1.0 } * (radius * 0.71),
-    at + Vector { x: side, y: -1.0 } * 44.0,
-    tag,
-  ]
-  for (color, width) in [(night, 6.0), ("white", 2.5)] {
-    stroke_line(pen, leader, color, width)
-    pen.begin_path()
-    pen.arc(at.x, at.y, radius, 0, tau)
-    stroke(pen, color, width)
-  }
-
-  draw_tag(pen, label, tag)
+fn draw_ring(pen: Pen, at: Vector, seconds: F64) {
+  pen.begin_path()
+  pen.arc(at.x, at.y, 13.0 + (seconds * 4.0).sin() * 2.0, 0, tau)
+  stroke(pen, night, 7.0)
+  stroke(pen, "white", 3.0)
 }
 
 fn draw_tag(pen: Pen, text: Str, center: Vector) {

@@ -28,7 +28,7 @@ pub fn Palette.at(depth: F64) -> Palette {
     wall: shade(0.37, 0.085, hue - 34.0),
     ceiling: shade(0.29, 0.07, hue - 46.0),
     back: shade(0.18, 0.04, 285.0),
-    far: shade(0.207, 0.048, 288.0),
+    far: shade(0.218, 0.052, 288.0),
     ink: shade(0.4, 0.12, hue - 40.0),
     shadow: shade(0.42, 0.16, hue - 55.0),
   }

@@ -1,0 +1,66 @@
+// Draws all that goes on inside her arena, from the back to the front.
+import browser
+import ../game { Game }
+import ./auger { Auger }
+import ./dangers
+import ./effects { Spark }
+import ./figure { Figure }
+import ./geometry { Rect, square_around }
+import ./goals
+import ./palette { Palette }
+import ./strokes { Pen, fill_rects, placed }
+
+// `arena` is where that is on the screen.
+pub fn draw(pen: Pen, game: Game, arena: Rect, screen: Rect, colors: Palette) {
+  tile = arena.width() / 81.0
+  if tile < 0.5 { return }
+  (left, top) = ((screen.left - arena.left) / tile, (screen.top - arena.top) / tile)
+  view = Rect {
+    left,
+    top,
+    right: left + screen.width() / tile,
+    bottom: top + screen.height() / tile,
+  }
+
+  placed(pen, arena.corner(), tile, () => {
+    if not game.is_at_end() { draw_course(pen, game, view) }
+    if game.scene is :shrinking(_, drill_from) {
+      Auger.outgrown(drill_from, game.pose.at, game.scene_seconds).draw(pen, game.seconds)
+    }
+
+    draw_sparks(pen, game.effects.sparks, colors)
+    if game.journey.level.state is not :caught(_) { figure_of(game).draw(pen) }
+  })
+}
+
+pub fn figure_of(game: Game) -> Figure {
+  level = game.journey.level
+  (at, scale) = (game.runner_at(), game.runner_scale())
+  Figure { runner: level.runner, walls: level.walls(), pose: game.pose, at, scale }
+}
+
+// The marks go over the drill, so that it never hides one.
+fn draw_course(pen: Pen, game: Game, view: Rect) {
+  level = game.journey.level
+  goals.draw_thin_walls(pen, level, game.seconds)
+  Auger.of(level).draw(pen, game.seconds)
+  for (block, danger) in level.dangers() {
+    if dangers.open_part(block).overlaps(view) { dangers.draw(pen, block, danger, game.seconds) }
+  }
+
+  goals.draw(pen, level, game.seconds)
+  if game.scene == :playing { goals.draw_pointer(pen, level, view) }
+}
+
+fn draw_sparks(pen: Pen, sparks: [Spark], colors: Palette) {
+  for spark in sparks {
+    color = match spark.tint {
+      :white => "white"
+      :sponge => colors.crumb[..]
+      :dew => palette.dew
+      :mint => palette.mint
+    }
+
+    fill_rects(pen, [square_around(spark.at, spark.size * (1.0 - spark.age / spark.life))], color)
+  }
+}
