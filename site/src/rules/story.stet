@@ -72,7 +72,7 @@ const maze_map = """
   . . . . . x . x x . . . . . . .
   . . x x x x _ * _ x . . . . . _
   . S x . _ x _ _ _ x _ . . * . _
-  . . x . . . _ _ _ x . x x x C _
+  . . x . . . _ _ _ x . . x x C _
   . . . . . . x x . x x . . x x .
   . _ . . _ . . _ 1 . * . x _ . .
   . . . . . . . . x . x x . . . .
