@@ -1,11 +1,109 @@
-import test_tabs { css, open_tab, wait }
+import test_tabs { BrowserTab, TestColor, css, wait }
+import ./helpers {
+  is_at_far_wall, moves_at, open_at, play, playing_at, start_level, store_progress,
+}
+import ./rules/journey { Tally }
 
-test "the camera follows her as she runs to the far wall" with test_tabs {
-  tab = open_tab("/")
-  tab.click("Start")
+with test_tabs
+
+// In a window of 800 by 600, a tile is this many pixels wide.
+const tile = 26.647
+
+// The color that's so many tiles from the middle of the screen, where she stands as a level begins.
+fn color(tab: BrowserTab, right: F64, down: F64) -> TestColor {
+  tab.color_at(css("canvas"), 400.0 + right * tile, 300.0 + down * tile)
+}
+
+fn brightness(color: TestColor) -> Int { color.r + color.g + color.b }
+fn is_red(color: TestColor) -> Bool { color.r > color.g * 2 and color.r > 120 }
+
+test "the camera follows her as she runs to the far wall" {
+  tab = playing_at(0)
+  expect not is_at_far_wall(tab)
+  tab.key_down(each("right", "d"))
   wait(2s)
-  expect tab.color_at(css("canvas"), 720.0, 380.0).r < 90
-  tab.key_down("right")
+  expect is_at_far_wall(tab)
+}
+
+test "a doomed square is marked until its round and is a hole after it, at any depth" {
+  set_time_limit(120s)
+  tab = playing_at(each(1, 60))
+
+  // Under her floor is a solid tile, and under that a doomed one, at the middle of which is a
+  // cross.
+  for _ in 0..2 {
+    wait(1s)
+    (solid, mark) = (brightness(color(tab, 0.0, 1.05)), brightness(color(tab, 0.0, 1.86)))
+    expect solid > 380 and 100 < mark < solid - 120
+    expect brightness(color(tab, 0.0, 2.2)) > 250
+  }
+
+  wait(1_200ms)
+  expect brightness(color(tab, 0.0, 2.2)) < 250 and brightness(color(tab, 1.0, 1.86)) > 330
+}
+
+test "the drill turns her room red before it catches her there" {
+  set_time_limit(120s)
+  tab = playing_at(1)
+  caught = "Caught! You keep your dewdrops."
+
+  // It sets off at 2.2 s, and covers 9.36 tiles at 2.2 a second, so it marks her room at 6.45 s.
+  wait(6_400ms)
+  expect not is_red(color(tab, 0.3, -1.0))
+  wait(800ms)
+  expect is_red(color(tab, 0.3, -1.0)) and not tab.is_visible(caught)
+  wait(100ms)
+  expect tab.is_visible(caught)
+  wait(1s)
+  expect not tab.is_visible(caught)
+}
+
+test "the last checkpoint leads to the zoom out, the ending, and then on down" {
+  set_time_limit(240s)
+  tab = open_at(8, tally: Tally { ticks: 30_000, catches: 7 })
+  start_level(tab)
+  moves = moves_at(8)
+  play(tab, moves, () => {})
   wait(2s)
-  expect tab.color_at(css("canvas"), 720.0, 380.0).r > 190
+  expect tab.count(css("h2")) == 0
+  tab.click("Skip")
+  expect tab.texts(css("h2")) == ["Her hiding place is 343 µm wide"]
+  expect tab.has_text(css(".lead"), "It would take 531,441 of them")
+
+  // She reaches the checkpoint partway through her last move.
+  seconds = (moves.size - 1) / 5
+  expect tab.texts(css(".tally dd")) == ["5:{seconds.zero_pad(2)}", "7 times", "12"]
+
+  // The sponge is 384 pixels wide around (576, 300), with its great hole in the middle.
+  expect brightness(tab.color_at(css("canvas"), 576.0, 260.0)) < 80
+  expect brightness(tab.color_at(css("canvas"), 790.0, 260.0)) < 80
+  expect brightness(tab.color_at(css("canvas"), 641.0, 235.0)) > 150
+
+  start_level(tab)
+  expect tab.texts(css(".place > *")) == ["Deeper Still", "Level 10 of 18 · 82 µm tall"]
+}
+
+test "a checkpoint doesn't overwrite the deeper progress of another tab" {
+  set_time_limit(120s)
+  tab = playing_at(0)
+  store_progress(tab, 3)
+  play(tab, moves_at(0), () => {})
+  expect tab.is_visible("Level 2 of 9 · 54 cm tall")
+  tab.reload()
+  expect tab.is_visible("Continue at 6 cm")
+}
+
+test "the game goes on in a window of any shape" {
+  (width, height) = each((40, 30), (2_000, 120), (120, 1_400))
+  tab = playing_at(2)
+  tab.resize(width, height)
+  wait(300ms)
+  expect tab.attribute(css("progress"), "value") == "190"
+}
+
+test "random presses and reloads break nothing" {
+  set_time_limit(120s)
+  tab = playing_at(1)
+  tab.run_random_steps(30)
+  expect tab.count(css("canvas")) == 1
 }

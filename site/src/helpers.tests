@@ -13,9 +13,13 @@ pub fn open_at(depth: Size, tally: Tally = Tally {}) -> BrowserTab {
   tab.set_frame_rate(10)
   tab.resize(800, 600)
   tab.visit("/")
-  tab.store(:local, "progress", json.encode(Progress { hideout: hideout_at(depth), tally }))
+  store_progress(tab, depth, tally: tally)
   tab.reload()
   tab
+}
+
+pub fn store_progress(tab: BrowserTab, depth: Size, tally: Tally = Tally {}) {
+  tab.store(:local, "progress", json.encode(Progress { hideout: hideout_at(depth), tally }))
 }
 
 // Returns when the level's clock is at zero.

@@ -1,4 +1,4 @@
-import test_tabs { BrowserTab, becomes_true, css, wait }
+import test_tabs { BrowserTab, css, wait }
 import ./helpers { moves_at, play, playing_at, start_level }
 
 with test_tabs
@@ -33,14 +33,6 @@ test "the first level teaches each move, and its checkpoint shrinks her and is s
   expect tab.is_visible("Level 2 of 9 · 54 cm tall")
   tab.reload()
   expect tab.is_visible("Continue at 54 cm")
-}
-
-test "a player who stands still is caught, and told so" {
-  set_time_limit(120s)
-  tab = playing_at(1)
-  expect becomes_true(8s, () => tab.is_visible("Caught! You keep your dewdrops."))
-  wait(1s)
-  expect not tab.is_visible("Caught! You keep your dewdrops.")
 }
 
 test "the sound can be turned off by its button or by M, and stays off after a reload" {

@@ -70,8 +70,18 @@ pub fn Level.tick(edit self, input: Input) -> List<Event> {
   claim @clock == old @clock + 1
   claim @course == old @course and @start == old @start
 
+  // The drill's warning runs down by at most one tick at a time, on the block where it began.
+  claim if @drill.strike is some(strike) {
+    strike.age == 0
+      or (old @drill.strike is some(was)
+        and was.block == strike.block
+        and strike.age <= was.age + 1)
+  }
+
   // Nothing but the walls and the player has any say in where she goes.
   claim if old @state == :running { @runner.at == stepped(old @runner, @walls(), input).at }
+
+  // She's caught exactly when she's in a block that's being bitten.
   claim if old @state == :running {
     (@state is :caught(_)) == is_under_a_bite(@course.bits, @drill, @clock, @runner.at)
   }
