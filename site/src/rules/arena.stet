@@ -52,8 +52,6 @@ pub fn Walls.is_open(self, tile: Tile) -> Bool {
 pub proof fn walls_follow_the_address(path: [Ninth], walls: Walls, tile: Tile) {
   require not path.has(middle) and tile.is_inside()
   claim walls.is_open(tile) == not sponge.remains(path + tile.address(), path.size + walls.rounds)
-
-  sponge.unfold_remains(path + tile.address(), path.size + walls.rounds)
 }
 
 pub type BlockIndex = Int where 0 <= it < blocks_across

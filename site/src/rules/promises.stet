@@ -12,7 +12,6 @@ pub proof fn she_is_always_in_a_hole(journey: Journey) {
   claim not sponge.remains(address, journey.round())
 
   (walls, at) = (journey.level.walls(), journey.level.runner.at)
-  body.no_part_of_her_is_in_a_wall(walls, at, at)
   arena.walls_follow_the_address(journey.hideout.path, walls, at.tile())
 }
 

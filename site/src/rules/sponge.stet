@@ -21,7 +21,6 @@ pub fn is_solid(address: [Ninth], round: Size) -> Bool {
   claim result == remains(address, round)
   claim result == every step in 0..min(round, address.size) { address[step] != middle }
 
-  proof unfold_remains(address, round)
   not address[..min(round, address.size)].has(middle)
 }
 
@@ -29,11 +28,10 @@ pub fn is_solid(address: [Ninth], round: Size) -> Bool {
 pub fn is_doomed(address: [Ninth], round: Size) -> Bool {
   claim result == (remains(address, round) and not remains(address, round + 1))
 
-  proof unfold_remains(address, round)
-  proof unfold_remains(address, round + 1)
   round < address.size and address[round] == middle and is_solid(address, round)
 }
 
+// By induction, a place remains just when none of its first steps is into a middle.
 pub proof fn unfold_remains(address: [Ninth], rounds: Int) {
   claim remains(address, rounds)
     == every step in 0..min(rounds, address.size) { address[step] != middle }
