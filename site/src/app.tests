@@ -42,6 +42,33 @@ test "a doomed square is marked until its round and is a hole after it, at any d
   expect brightness(color(tab, 0.0, 2.2)) < 250 and brightness(color(tab, 1.0, 1.86)) > 330
 }
 
+test "the drops, the checkpoint and a jammed bit are drawn in their own blocks" {
+  tab = playing_at(4)
+  wait(3s)
+
+  // She's in block (7, 4), 1.14 tiles below its center, and a block is three tiles across.
+  drop = color(tab, 9.0, -10.0)
+  expect drop.b > 200 and drop.r < 120
+  expect is_red(color(tab, 3.44, -1.58))
+  tab.close()
+
+  first = playing_at(0)
+  checkpoint = color(first, 12.0, 1.86)
+  expect checkpoint.g > 240 and checkpoint.r < 130
+}
+
+test "a jump lifts her as far on the screen sixty sizes down as it does near the top" {
+  set_time_limit(120s)
+  tab = playing_at(each(1, 60))
+  expect brightness(color(tab, 0.0, 0.08)) > 700
+  tab.key_down("space")
+
+  // In the first tenth of a second she rises 0.95 tiles, and the camera follows by 0.33 of a tile.
+  wait(100ms)
+  expect brightness(color(tab, 0.0, 0.08)) < 400
+  expect brightness(color(tab, 0.0, -0.45)) > 700
+}
+
 test "the drill turns her room red before it catches her there" {
   set_time_limit(120s)
   tab = playing_at(1)

@@ -1,3 +1,5 @@
+import ./picture/camera
+import ./picture/geometry { Rect }
 import ./rules/bot
 import ./rules/journey { Tally, hideout_at }
 
@@ -66,4 +68,22 @@ test "every ninth checkpoint is followed by the zoom out, and she can then go on
   game.dive()
   wait(edit game, 6.1)
   expect game.scene == :playing and game.journey.depth() == depth + 1
+}
+
+test "the picture doesn't jump as she shrinks" {
+  var game = playing_at(1)
+  inputs =
+    (bot.solve(game.journey.level) else panic("the bot found no way through")).flat_map(bot.inputs)
+  var before = copy game
+  for input in inputs {
+    if game.scene != :playing { break }
+    before = game
+    _ = game.tick(input)
+  }
+
+  screen = Rect { left: 0.0, top: 0.0, right: 900.0, bottom: 600.0 }
+  was = camera.shot_of(before, screen).ancestor(0).rect
+  now = camera.shot_of(game, screen).ancestor(1).rect
+  expect game.journey.depth() == 2
+  expect (now.corner() - was.corner()).length() < 0.001 and now.width().is_near(was.width(), 0.001)
 }
