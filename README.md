@@ -41,7 +41,7 @@ The proofs are about the code in site/src/rules, and say nothing of a call that 
 - Proved: in each tick, two runners of any sizes who are in the same state, at the same time in their levels and with the same buttons, go to the same place.
 - Only tested: how high she jumps and how fast she runs, that this doesn't depend on the frame rate, and that it looks the same on the screen.
 
-It's also proved that a checkpoint counts only once every drop is gathered. A bot that changes its buttons five times a second finishes all nine levels without being caught, and a sample of those below. That's a test and not a proof, and no person has tried how hard they are. The sounds haven't been listened to.
+It's also proved that a checkpoint counts only when no drops are left. Gathering them is only tested. A bot that changes its buttons five times a second finishes all nine levels without being caught, and a sample of those below. That's a test and not a proof, and no person has tried how hard they are. The sounds haven't been listened to.
 
 ## The code
 

@@ -106,6 +106,9 @@ test "the last checkpoint leads to the zoom out, the ending, and then on down" {
   expect brightness(tab.color_at(css("canvas"), 790.0, 260.0)) < 80
   expect brightness(tab.color_at(css("canvas"), 641.0, 235.0)) > 150
 
+  // This hole from the third round is small enough to come from a stamp.
+  expect brightness(tab.color_at(css("canvas"), 405.0, 129.0)) < 80
+
   start_level(tab)
   expect tab.texts(css(".place > *")) == ["Deeper Still", "Level 10 of 18 · 82 µm tall"]
 }

@@ -75,6 +75,11 @@ pub fn Journey.shrink(edit self) {
     identical(self, old self)
   }
 
+  claim if old @level.state == :escaped {
+    @hideout.address() == old @hideout.path + (old @level.course.checkpoint).center().address()
+      and @level.start == @hideout.room
+  }
+
   // Shrinking shows more of the sponge, and changes none of it.
   claim @round() == old @round()
 
