@@ -1,20 +1,12 @@
-import test_tabs { BrowserTab, TestColor, css, wait }
+import test_tabs { TestColor, css, wait }
 import ./helpers {
-  is_at_far_wall, moves_at, open_at, play, playing_at, start_level, store_progress,
+  brightness, color, is_at_far_wall, moves_at, open_at, play, playing_at, start_level,
+  store_progress,
 }
 import ./rules/journey { Tally }
 
 with test_tabs
 
-// In a window of 800 by 600, a tile is this many pixels wide.
-const tile = 26.647
-
-// The color that's so many tiles from the middle of the screen, where she stands as a level begins.
-fn color(tab: BrowserTab, right: F64, down: F64) -> TestColor {
-  tab.color_at(css("canvas"), 400.0 + right * tile, 300.0 + down * tile)
-}
-
-fn brightness(color: TestColor) -> Int { color.r + color.g + color.b }
 fn is_red(color: TestColor) -> Bool { color.r > color.g * 2 and color.r > 120 }
 
 test "the camera follows her as she runs to the far wall" {

@@ -1,6 +1,8 @@
 // Steps that the page tests share.
 import json
-import test_tabs { BrowserTab, css, open_blank_tab, wait }
+import test_tabs { BrowserTab, TestColor, css, open_blank_tab, wait }
+import ./picture/geometry { Vector }
+import ./rules/arena { Block }
 import ./rules/bot
 import ./rules/journey { Journey, Tally, hideout_at }
 import ./rules/runner { Input }
@@ -63,3 +65,18 @@ pub fn is_at_far_wall(tab: BrowserTab) -> Bool {
   canvas = tab.bounding_box(css("canvas"))
   tab.color_at(css("canvas"), canvas.width / 2.0 + 45.0, canvas.height / 2.0 - 8.0).r > 180
 }
+
+// In a window of 800 by 600, a tile is this many pixels wide.
+const tile = 26.647
+
+// The color that's so many tiles from the middle of the screen, where she stands as a level begins.
+pub fn color(tab: BrowserTab, right: F64, down: F64) -> TestColor {
+  tab.color_at(css("canvas"), 400.0 + right * tile, 300.0 + down * tile)
+}
+
+// How many tiles the center of a block is from her, while she stands on the floor of `room`.
+pub fn seen_from(room: Block, block: Block) -> Vector {
+  Vector { x: F64(block.x - room.x) * 3.0, y: F64(block.y - room.y) * 3.0 - 1.14 }
+}
+
+pub fn brightness(color: TestColor) -> Int { color.r + color.g + color.b }

@@ -1,4 +1,5 @@
 import ../rules/arena { Tile }
+import ./camera
 
 const screen = Rect { left: 0.0, top: 0.0, right: 900.0, bottom: 600.0 }
 const center = Vector { x: 450.0, y: 300.0 }
@@ -55,4 +56,61 @@ test "from a thousand levels out, the whole sponge is where the shot puts it" {
   expect survey.slabs.size == 1
   expect (survey.slabs[0].corner() - Vector { x: 180.0, y: 300.0 }).length() < 0.001
   expect survey.holes.size == 9 and survey.stamps.size == 64 and survey.stamp_rounds == 1_001
+}
+
+type WindowSide = Int where 1 <= it <= 4_000
+
+test "in a window of any size, a level's doomed squares are large enough to be marked" (
+  width: WindowSide,
+  height: WindowSide,
+  is_drilled: Bool,
+) {
+  window = Rect { left: 0.0, top: 0.0, right: F64(width), bottom: F64(height) }
+  tile = camera.tile_pixels(window)
+
+  // The camera is on the first pocket, or once that's gone, on the middle of the tile below it.
+  focus = Vector { x: 1.5, y: if is_drilled { 2.5 } else { 1.5 } } / 81.0
+  shot = Shot { path: [], focus, on_screen: window.center(), arena_size: tile * 81.0 }
+  survey = Survey.of(shot, if is_drilled { 4 } else { 3 }, window)
+  expect survey.stamps.is_empty()
+  expect survey.doomed.any(it => it.has(window.center()))
+}
+
+// The address of a point that's from 0 to 1 each way across the whole sponge.
+fn address_at(point: Vector, depth: Size) -> List<Ninth> {
+  square = point * 3.0.powi(depth)
+  sponge.address_of(square.x.floor().to_int_clamped(), square.y.floor().to_int_clamped(), depth)
+}
+
+type Percent = Int where 0 <= it <= 100
+
+// Twelve levels down, floats can still place the whole sponge, with no use of neighbors.
+test "all through a zoom, the holes and the stamps are where the addresses put them" (
+  steps: List<Ninth>,
+  zoom: Percent,
+) {
+  path = steps.filter(ninth => ninth != middle).chunks(12).first() else []
+  round = path.size + 3
+  levels_out = (F64(path.size) + 2.0) * F64(zoom) / 100.0
+  focus = Vector { x: 0.1237, y: 0.7411 }
+  shot = Shot { path, focus, on_screen: center, arena_size: 2_430.0, levels_out }
+  whole = shot.ancestor(path.size).rect
+  survey = Survey.of(shot, round, screen)
+  for i in 0..200 {
+    at = Vector { x: F64(i % 20) * 45.0 + 3.1, y: F64(i / 20) * 60.0 + 1.7 }
+    expect survey.slabs.any(it => it.has(at)) == whole.has(at)
+    if not whole.has(at) { continue }
+    address = address_at((at - whole.corner()) / whole.width(), round)
+
+    // The rounds that aren't listed as holes are left to the stamps.
+    listed_rounds = round - survey.stamp_rounds
+    expect survey.holes.any(it => it.has(at)) == not sponge.is_solid(address, listed_rounds)
+    if survey.stamp_rounds > 0 {
+      stamp = survey.stamps.first_where(it => it.has(at))
+      expect (stamp is not none) == sponge.is_solid(address, listed_rounds)
+      if stamp is some(it) {
+        expect (it.width() * 3.0.powi(listed_rounds) / whole.width()).is_near(1.0, 0.001)
+      }
+    }
+  }
 }

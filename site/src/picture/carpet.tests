@@ -1,0 +1,69 @@
+import test_tabs { BrowserTab, wait }
+import ../helpers { brightness, color, playing_at, seen_from }
+import ../rules/arena { Block, Tile }
+import ../rules/journey { Journey, Tally, hideout_at }
+import ../rules/sponge { Ninth, middle }
+
+with test_tabs
+
+// A hole is dark, and a marked tile is darker at its middle than at its corner.
+fn symbol_on_screen(tab: BrowserTab, center: Vector) -> Str {
+  corner = brightness(color(tab, center.x - 0.33, center.y - 0.33))
+  if corner < 280 { return "." }
+  if brightness(color(tab, center.x, center.y)) < corner - 30 { "x" } else { "#" }
+}
+
+// Either the tile itself is doomed, or once the level's round has fallen, its middle ninth is.
+fn symbol_by_address(address: [Ninth], round: Size) -> Str {
+  if not sponge.is_solid(address, round) { return "." }
+  if sponge.is_doomed(address + [middle], round) { "x" } else { "#" }
+}
+
+// The blocks below her and to either side, apart from those that have something drawn over them.
+fn bare_blocks(journey: Journey) -> List<Block> {
+  (room, course) = (journey.hideout.room, journey.level.course)
+  taken = course.drops + course.bits.map(bit => bit.block) + [course.checkpoint]
+  var blocks = List<Block>()
+  for y in room.y + 1..=min(room.y + 2, 26) {
+    for x in max(room.x - 3, 0)..=min(room.x + 3, 26) {
+      block = Block { x, y }
+      if x != room.x and not taken.has(block) { blocks.push(block) }
+    }
+  }
+
+  blocks
+}
+
+// Compares each tile of those blocks with its address, and returns the symbols that it found.
+fn expect_true_tiles(tab: BrowserTab, journey: Journey, round: Size) -> Set<Text> {
+  var found = Set<Text>()
+  for block in bare_blocks(journey) {
+    for i in 0..9 {
+      tile = Tile { x: block.x * 3 + i % 3, y: block.y * 3 + i / 3 }
+      offset = Vector { x: F64(i % 3 - 1), y: F64(i / 3 - 1) }
+      shown = symbol_on_screen(tab, seen_from(journey.hideout.room, block) + offset)
+      expect (tile, shown)
+        == (tile, symbol_by_address(journey.hideout.path + tile.address(), round))
+      found.add(shown)
+    }
+  }
+
+  found
+}
+
+test "the canvas has holes and marks just where the addresses say, before a round and after it" {
+  set_time_limit(120s)
+  depth = each(1, 60)
+  journey = Journey(hideout_at(depth), Tally {})
+  tab = playing_at(depth)
+  tab.set_reduced_motion(true)
+
+  // These are the first frame of the countdown and the last.
+  expect expect_true_tiles(tab, journey, depth + 3) == Set.of(["#", "x", "."])
+  wait(2_100ms)
+  expect expect_true_tiles(tab, journey, depth + 3) == Set.of(["#", "x", "."])
+
+  // The crumbs have settled, and each tile that's left has a small mark for the round after.
+  wait(1s)
+  expect expect_true_tiles(tab, journey, depth + 4) == Set.of(["x", "."])
+}
