@@ -3,7 +3,8 @@ import ./helpers {
   brightness, color, is_at_far_wall, moves_at, open_at, play, playing_at, start_level,
   store_progress,
 }
-import ./rules/journey { Tally }
+import ./rules/journey { Tally, hideout_at }
+import ./session { Progress }
 
 with test_tabs
 
@@ -108,7 +109,7 @@ test "the last checkpoint leads to the zoom out, the ending, and then on down" {
 test "a checkpoint doesn't overwrite the deeper progress of another tab" {
   set_time_limit(120s)
   tab = playing_at(0)
-  store_progress(tab, 3)
+  store_progress(tab, Progress { hideout: hideout_at(3) })
   play(tab, moves_at(0), () => {})
   expect tab.is_visible("Level 2 of 9 · 54 cm tall")
   tab.reload()

@@ -4,24 +4,29 @@ import test_tabs { BrowserTab, TestColor, css, open_blank_tab, wait }
 import ./picture/geometry { Vector }
 import ./rules/arena { Block }
 import ./rules/bot
-import ./rules/journey { Journey, Tally, hideout_at }
+import ./rules/journey { Hideout, Journey, Tally, hideout_at }
 import ./rules/runner { Input }
 import ./session { Progress }
 
-// Opens the page for a player who has already passed this many checkpoints. A frame is then exactly
-// ten ticks, which keeps a test quick and lets it repeat the bot's moves to the tick.
+// Opens the page for a player who has already passed this many checkpoints.
 pub fn open_at(depth: Size, tally: Tally = Tally {}) -> BrowserTab {
+  open_in(hideout_at(depth), tally: tally)
+}
+
+// A frame is exactly ten ticks, which keeps a test quick and lets it repeat the bot's moves to the
+// tick.
+pub fn open_in(hideout: Hideout, tally: Tally = Tally {}) -> BrowserTab {
   tab = open_blank_tab()
   tab.set_frame_rate(10)
   tab.resize(800, 600)
   tab.visit("/")
-  store_progress(tab, depth, tally: tally)
+  store_progress(tab, Progress { hideout, tally })
   tab.reload()
   tab
 }
 
-pub fn store_progress(tab: BrowserTab, depth: Size, tally: Tally = Tally {}) {
-  tab.store(:local, "progress", json.encode(Progress { hideout: hideout_at(depth), tally }))
+pub fn store_progress(tab: BrowserTab, progress: Progress) {
+  tab.store(:local, "progress", json.encode(progress))
 }
 
 // Returns when the level's clock is at zero.

@@ -39,16 +39,17 @@ pub fn figure_of(game: Game) -> Figure {
   Figure { runner: level.runner, walls: level.walls(), pose: game.pose, at, scale }
 }
 
-// The marks go over the drill, so that it never hides one.
+// The marks go over the drill and the checkpoint, so that neither ever hides one.
 fn draw_course(pen: Pen, game: Game, view: Rect) {
   level = game.journey.level
   goals.draw_thin_walls(pen, level, game.seconds)
   Auger.of(level).draw(pen, game.seconds)
+  goals.draw_checkpoint_of(pen, level, game.seconds)
   for (block, danger) in level.dangers() {
     if dangers.open_part(block).overlaps(view) { dangers.draw(pen, block, danger, game.seconds) }
   }
 
-  goals.draw(pen, level, game.seconds)
+  goals.draw_drops(pen, level, game.seconds)
   if game.scene == :playing { goals.draw_pointer(pen, level, view) }
 }
 

@@ -13,9 +13,12 @@ import ./strokes {
 }
 import ./pose { in_tiles, middle_of }
 
-pub fn draw(pen: Pen, level: Level, seconds: F64) {
+pub fn draw_checkpoint_of(pen: Pen, level: Level, seconds: F64) {
   checkpoint = middle_of(level.course.checkpoint.center())
   placed(pen, checkpoint, 1.0, () => draw_checkpoint(pen, level.drops_left.is_empty(), seconds))
+}
+
+pub fn draw_drops(pen: Pen, level: Level, seconds: F64) {
   for drop in level.drops_left {
     bob = Vector { y: (seconds * 3.0 + F64(drop.x)).sin() * 0.1 }
     placed(pen, middle_of(drop.center()) + bob, 1.0, () => {
