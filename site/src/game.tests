@@ -21,6 +21,14 @@ fn reach_checkpoint(edit game: Game) {
   }
 }
 
+// The game as the camera begins to pull back, after this many checkpoints.
+pub fn zooming_out_at(depth: Size) -> Game {
+  var game = playing_at(depth - 1)
+  reach_checkpoint(edit game)
+  while game.scene != :revealing { wait(edit game, 0.02) }
+  game
+}
+
 test "the same buttons held for the same time go the same way at any frame rate" {
   frame_ms = each(4.0, 12.5, 20.0, 100.0)
   var game = playing_at(0), controls = Controls()

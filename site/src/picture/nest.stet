@@ -5,32 +5,44 @@ import ../measure
 import ./geometry { Rect, Vector, share }
 import ./palette { night }
 import ./strokes { Pen, fill, stroke, stroke_rect }
-import ./survey { Shot }
+import ./survey { Anchor, Shot }
+
+// An arena on the screen, and how wide it really is. Its label fades sooner than its lines do.
+data Outline { rect: Rect, label: Text, opacity: F64, label_opacity: F64 }
+
+// Only the arenas from a few levels either side of the camera's are of a size to see.
+fn outlines(shot: Shot) -> List<Outline> {
+  var found = List<Outline>()
+  camera_level = shot.levels_out.floor().to_int_clamped()
+  for levels in max(camera_level - 6, 0)..=min(camera_level, shot.path.size) {
+    Anchor { address, rect } = shot.ancestor(levels)
+    opacity = share(shot.levels_out, 0.0, 0.5) * share(rect.width(), 3.0, 12.0)
+    label_opacity = opacity * share(rect.width(), 220.0, 260.0)
+    found.push(Outline { rect, label: measure.arena_width(address.size), opacity, label_opacity })
+  }
+
+  found
+}
 
 pub fn draw(pen: Pen, shot: Shot, seconds: F64) {
   pen.save()
   pen.font = "600 15px system-ui, sans-serif"
   pen.text_baseline = :middle
   pen.line_join = :round
-
-  // Only the arenas from a few levels either side of the camera's are of a size to see.
-  camera_level = shot.levels_out.floor().to_int_clamped()
-  for levels in max(camera_level - 6, 0)..=min(camera_level, shot.path.size) {
-    arena = shot.ancestor(levels)
-    pen.global_alpha = share(shot.levels_out, 0.0, 0.5) * share(arena.rect.width(), 3.0, 12.0)
-    draw_outline(pen, arena.rect, measure.arena_width(arena.address.size))
-  }
-
+  for outline in outlines(shot) { outline.draw(pen) }
   pen.global_alpha = share(shot.levels_out, 0.5, 1.2)
   draw_ring(pen, shot.on_screen, seconds)
   pen.restore()
 }
 
-fn draw_outline(pen: Pen, rect: Rect, width: Str) {
-  stroke_rect(pen, rect, night, min(rect.width() / 8.0, 8.0))
-  stroke_rect(pen, rect, "white", min(rect.width() / 20.0, 3.5))
-  pen.global_alpha *= share(rect.width(), 220.0, 260.0)
-  draw_tag(pen, width, Vector { x: rect.center().x, y: rect.bottom })
+fn Outline.label_center(self) -> Vector { Vector { x: @rect.center().x, y: @rect.bottom } }
+
+fn Outline.draw(self, pen: Pen) {
+  pen.global_alpha = @opacity
+  stroke_rect(pen, @rect, night, min(@rect.width() / 8.0, 8.0))
+  stroke_rect(pen, @rect, "white", min(@rect.width() / 20.0, 3.5))
+  pen.global_alpha = @label_opacity
+  draw_tag(pen, @label, @label_center())
 }
 
 fn draw_ring(pen: Pen, at: Vector, seconds: F64) {

@@ -1,0 +1,68 @@
+import test_tabs { BrowserTab, TestColor, css, wait }
+import ../helpers { brightness, moves_at, open_at, play, playing_at }
+
+with test_tabs
+
+fn pixel(tab: BrowserTab, x: Int, y: Int) -> TestColor {
+  tab.color_at(css("canvas"), F64(x), F64(y))
+}
+
+fn is_white(tab: BrowserTab, x: Int, y: Int) -> Bool { brightness(pixel(tab, x, y)) > 720 }
+
+// A label is a white tag, whose top edge is clear of its words. Its width goes by the machine's
+// font.
+fn label_width(tab: BrowserTab, x: Int, y: Int) -> Int {
+  var half = 0
+  while is_white(tab, x - half, y - 10) and is_white(tab, x + half, y - 10) { half += 1 }
+  half * 2
+}
+
+fn has_words(tab: BrowserTab, x: Int, y: Int) -> Bool {
+  List.filled_by(30, i => brightness(pixel(tab, x - 15 + i, y))).count(it => it < 300) >= 4
+}
+
+// The sponge is 384 pixels wide around (576, 300). After nine levels she's at (459, 217), and the
+// lens is 77 pixels in radius around (668, 392), with tiles of 25.6 pixels.
+fn expect_her_in_the_lens(tab: BrowserTab) {
+  // The line from her place on the sponge leads to its rim.
+  expect is_white(tab, 522, 270) and is_white(tab, 584, 322)
+  expect is_white(tab, 668, 315) and is_white(tab, 744, 392) and is_white(tab, 668, 468)
+
+  // Her room is three tiles across, with plain sponge on every side, and she stands on its floor.
+  for (right, down) in [(-1, -1), (1, -1), (-1, 1), (1, 1)] {
+    expect brightness(pixel(tab, 668 + right * 35, 388 + down * 34)) < 280
+    expect brightness(pixel(tab, 668 + right * 42, 388 + down * 34)) > 400
+    expect brightness(pixel(tab, 668 + right * 35, 388 + down * 42)) > 400
+  }
+
+  expect is_white(tab, 668, 419)
+}
+
+test "the zoom out labels the arenas as they pass, and ends with a lens on her hiding place" {
+  set_time_limit(240s)
+  tab = playing_at(8)
+  play(tab, moves_at(8), () => {})
+
+  // The arena that's two out from hers is now 296 pixels across, with "8.3 cm" on its lower edge.
+  wait(8s)
+  expect is_white(tab, 292, 220) and is_white(tab, 440, 71)
+  expect has_words(tab, 440, 367)
+  longer_label = label_width(tab, 440, 367)
+
+  wait(9_500ms)
+  expect tab.is_visible("Keep going down")
+  expect_her_in_the_lens(tab)
+
+  // The whole sponge's label, "182 m", is a letter shorter.
+  expect has_words(tab, 576, 492)
+  expect 30 < label_width(tab, 576, 492) < longer_label
+}
+
+test "the title shows a returning player the same lens, once it has replayed the rounds" {
+  set_time_limit(120s)
+  tab = open_at(9)
+  wait(4_500ms)
+  expect not is_white(tab, 668, 419)
+  wait(2s)
+  expect_her_in_the_lens(tab)
+}
