@@ -54,6 +54,35 @@ pub proof fn walls_follow_the_address(path: [Ninth], walls: Walls, tile: Tile) {
   claim walls.is_open(tile) == not sponge.remains(path + tile.address(), path.size + walls.rounds)
 }
 
+// A hole is a square of `size` tiles, in this column and row of the squares of that size.
+pub spec data Hole { size: Int, column: Int, row: Int }
+
+// The hole that an open tile is part of, which is the largest middle ninth around it.
+pub spec fn Tile.hole(self) -> Hole {
+  if @x / 27 == 1 and @y / 27 == 1 { return Hole { size: 27, column: 1, row: 1 } }
+  if @x / 9 % 3 == 1 and @y / 9 % 3 == 1 { return Hole { size: 9, column: @x / 9, row: @y / 9 } }
+  if @x / 3 % 3 == 1 and @y / 3 % 3 == 1 { return Hole { size: 3, column: @x / 3, row: @y / 3 } }
+  Hole { size: 1, column: @x, row: @y }
+}
+
+// Whether two tiles are the same, or touch at a side or a corner.
+pub spec fn Tile.is_beside(self, other: Tile) -> Bool {
+  -1 <= @x - other.x <= 1 and -1 <= @y - other.y <= 1
+}
+
+pub proof fn holes_never_touch(walls: Walls, a: Tile, b: Tile) {
+  require walls.is_open(a) and walls.is_open(b) and a.is_beside(b)
+  claim a.hole() == b.hole()
+}
+
+// So to stay in one hole is to cross no wall.
+pub proof fn a_hole_has_no_wall_in_it(walls: Walls, a: Tile, b: Tile, between: Tile) {
+  require walls.is_open(a) and walls.is_open(b) and a.hole() == b.hole()
+  require min(a.x, b.x) <= between.x <= max(a.x, b.x)
+  require min(a.y, b.y) <= between.y <= max(a.y, b.y)
+  claim walls.is_open(between)
+}
+
 pub type BlockIndex = Int where 0 <= it < blocks_across
 
 // Three tiles by three. A block is either part of a room, or else has a pocket at its center.

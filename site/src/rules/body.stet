@@ -46,15 +46,44 @@ pub proof fn no_part_of_her_is_in_a_wall(walls: Walls, at: Point, part: Point) {
   claim walls.is_open(part.tile())
 }
 
+proof fn no_wall_is_skipped(walls: Walls, at: Point, direction: Direction, stride: Int) {
+  require 0 < stride < tile_size and fits(walls, at) and fits(walls, at.toward(direction, stride))
+  claim fits(walls, at.toward(direction, 1))
+}
+
 // Goes as far as the walls allow, up to `distance`. That's less than a tile, so she can't skip one.
 pub fn slide(walls: Walls, from: Point, direction: Direction, distance: Int) -> Point {
   require 0 <= distance < tile_size
   claim if fits(walls, from) { fits(walls, result) }
 
+  // She goes straight ahead, and stops short only if she's then flush against a wall.
+  spec moved = (result.x - from.x) * direction.dx + (result.y - from.y) * direction.dy
+  claim 0 <= moved <= distance and result == from.toward(direction, moved)
+  claim moved == distance or not fits(walls, result.toward(direction, 1))
+  claim if fits(walls, from) { result.tile().hole() == from.tile().hole() }
+  claim if fits(walls, from) and not fits(walls, from.toward(direction, 1)) { result == from }
+
   var at = from, remaining = distance, stride = distance
   while stride > 0 {
+    invariant 0 <= stride <= remaining <= distance
+    invariant at == from.toward(direction, distance - remaining)
+    invariant stride > 0 or remaining == 0 or not fits(walls, at.toward(direction, 1))
+    invariant if fits(walls, from) { fits(walls, at) and at.tile().hole() == from.tile().hole() }
+
+    invariant if fits(walls, from) and not fits(walls, from.toward(direction, 1)) { at == from }
+
     next = at.toward(direction, stride)
     if fits(walls, next) {
+      prove if fits(walls, at) { next.tile().hole() == at.tile().hole() } by {
+        no_part_of_her_is_in_a_wall(walls, at, at)
+        no_part_of_her_is_in_a_wall(walls, next, next)
+        arena.holes_never_touch(walls, next.tile(), at.tile())
+      }
+
+      prove if fits(walls, at) { fits(walls, at.toward(direction, 1)) } by {
+        no_wall_is_skipped(walls, at, direction, stride)
+      }
+
       at = next
       remaining -= stride
       stride = min(stride, remaining)

@@ -36,6 +36,10 @@ pub type Level {
       and @drops_left.is_empty()
       and @runner.at.tile() == @course.checkpoint.center()
   }
+  // She gets to another hole only by a dash through a thin wall, or by going back to the start.
+  claim every pub method {
+    (old @runner).may_reach(@walls(), @runner.at) or @runner == Runner.standing_in(@start)
+  }
 
 pub fn walls_at(clock: Int) -> Walls {
   if clock < fuse_ticks { :thick } else { :drilled }
@@ -80,6 +84,9 @@ pub fn Level.tick(edit self, input: Input) -> List<Event> {
 
   // Nothing but the walls and the player has any say in where she goes.
   claim if old @state == :running { @runner.at == stepped(old @runner, @walls(), input).at }
+
+  claim if old @state == :running { (old @runner).may_reach(@walls(), @runner.at) }
+  claim if @runner.means_to_dash() { (old @runner).means_to_dash() or input.presses_dash }
 
   // She's caught exactly when she's in a block that's being bitten.
   claim if old @state == :running {

@@ -1,6 +1,7 @@
 // The brief's three rules, stated about a whole journey.
 import ./arena
 import ./body
+import ./dash
 import ./hazards { fuse_ticks }
 import ./journey { Journey }
 import ./runner { Input }
@@ -21,6 +22,24 @@ pub proof fn only_doomed_places_go(before: Journey, input: Input, after: Journey
   require sponge.remains(place, before.round()) and not sponge.remains(place, after.round())
   claim sponge.is_doomed(place, before.round())
   claim after.level.clock == fuse_ticks
+}
+
+// While she's running, a tick takes her out of her hole only if she's dashing, and then only
+// through a wall of one or two tiles that's next to her.
+pub proof fn only_a_dash_gets_through_a_wall(before: Journey, input: Input, after: Journey) {
+  require ticked(before, input) == some(after) and before.level.state == :running
+
+  spec from = before.level.runner.at.tile()
+  spec to = after.level.runner.at.tile()
+  claim if to.hole() != from.hole() {
+    before.level.runner.motion is :dashing(direction, _)
+      and dash.is_through_thin_wall(after.level.walls(), from, to, direction)
+  }
+
+  // A dash begins only if its button has been pressed.
+  claim if after.level.runner.means_to_dash() {
+    before.level.runner.means_to_dash() or input.presses_dash
+  }
 }
 
 // Given the same place in her arena and the same buttons, a runner of any size goes the same way.

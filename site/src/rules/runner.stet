@@ -76,8 +76,27 @@ pub fn Runner.touches(self, walls: Walls, direction: Direction, reach: Int = 1) 
 
 pub fn Runner.is_grounded(self, walls: Walls) -> Bool { @touches(walls, :down) }
 
+// Whether she's in a dash, or has a press of its button waiting.
+pub spec fn Runner.means_to_dash(self) -> Bool { @motion is :dashing(_, _) or @dash_wish != 0 }
+
+// The only way from one hole to another is a dash, straight through a thin wall.
+pub spec fn Runner.may_reach(self, walls: Walls, to: Point) -> Bool {
+  to.tile().hole() == @at.tile().hole()
+    or (@motion is :dashing(direction, _)
+      and dash.is_through_thin_wall(walls, @at.tile(), to.tile(), direction))
+}
+
 pub fn Runner.step(edit self, walls: Walls, input: Input) -> Feat? {
-  claim if fits(walls, old @at) { fits(walls, @at) }
+  claim if fits(walls, old @at) { fits(walls, @at) and (old self).may_reach(walls, @at) }
+  claim if @means_to_dash() { (old self).means_to_dash() or input.presses_dash }
+
+  // A dash that has come up against a thin wall goes through it.
+  claim if old @motion is :dashing(direction, _)
+      and fits(walls, old @at)
+      and (old self).touches(walls, direction)
+      and dash.exit_beyond(walls, (old @at).tile(), direction) is some(exit) {
+    @at.tile() == exit
+  }
 
   @remember(input)
   match @motion {
@@ -112,11 +131,20 @@ fn Runner.try_dash(edit self) -> Bool {
 
 // She crosses a thin wall within one tick, so there's no moment at which she's inside it.
 fn Runner.dash_on(edit self, walls: Walls, direction: Direction, ticks_left: Int) -> Feat? {
-  claim if fits(walls, old @at) { fits(walls, @at) }
+  proved require @motion == :dashing(direction, ticks_left)
+  claim if fits(walls, old @at) { fits(walls, @at) and (old self).may_reach(walls, @at) }
 
   @at = slide(walls, @at, direction, dash_speed)
   is_blocked = @touches(walls, direction)
   if is_blocked and dash.pierce(walls, @at, direction) is some(out) {
+    spec entry = dash.entry_behind(walls, out.tile(), direction)
+    prove if fits(walls, old @at) { entry.is_beside(@at.tile()) }
+    prove if fits(walls, old @at) { entry.is_beside((old @at).tile()) } by { cases direction }
+    prove if fits(walls, old @at) { entry.hole() == (old @at).tile().hole() }
+    prove if fits(walls, old @at) {
+      dash.is_through_thin_wall(walls, (old @at).tile(), out.tile(), direction)
+    }
+
     @motion = :emerging(@at, emerging_ticks)
     @at = out
     @has_dash = true
@@ -134,7 +162,9 @@ fn Runner.dash_on(edit self, walls: Walls, direction: Direction, ticks_left: Int
 }
 
 fn Runner.move_freely(edit self, walls: Walls, input: Input) -> Feat? {
-  claim if fits(walls, old @at) { fits(walls, @at) }
+  claim if fits(walls, old @at) {
+    fits(walls, @at) and @at.tile().hole() == (old @at).tile().hole()
+  }
 
   @rest_left = max(@rest_left - 1, 0)
   if @is_grounded(walls) { @has_dash = true }
@@ -188,7 +218,9 @@ fn Runner.way_off_wall(self, walls: Walls) -> Direction? {
 }
 
 fn Runner.travel(edit self, walls: Walls) {
-  claim if fits(walls, old @at) { fits(walls, @at) }
+  claim if fits(walls, old @at) {
+    fits(walls, @at) and @at.tile().hole() == (old @at).tile().hole()
+  }
 
   across: Direction = if @speed_x < 0 { :left } else { :right }
   @at = slide(walls, @at, across, @speed_x.abs())
