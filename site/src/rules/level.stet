@@ -82,8 +82,13 @@ pub fn Level.tick(edit self, input: Input) -> List<Event> {
         and strike.age <= was.age + 1)
   }
 
-  // Nothing but the walls and the player has any say in where she goes.
-  claim if old @state == :running { @runner.at == stepped(old @runner, @walls(), input).at }
+  // Nothing but the walls and the player has any say in how she moves, except that a drop gives her
+  // dash back.
+  claim if old @state == :running {
+    moved = stepped(old @runner, @walls(), input)
+    @runner
+      == Runner { ..moved, has_dash: moved.has_dash or @drops_left.size < old @drops_left.size }
+  }
 
   claim if old @state == :running { (old @runner).may_reach(@walls(), @runner.at) }
   claim if @runner.means_to_dash() { (old @runner).means_to_dash() or input.presses_dash }

@@ -4,7 +4,7 @@ import ./body
 import ./dash
 import ./hazards { fuse_ticks }
 import ./journey { Journey }
-import ./runner { Input }
+import ./runner { Input, Runner }
 import ./sponge { Ninth }
 
 // The tile that she's in is never solid in the real sponge, at the journey's true depth and round.
@@ -42,12 +42,56 @@ pub proof fn only_a_dash_gets_through_a_wall(before: Journey, input: Input, afte
   }
 }
 
-// Given the same place in her arena and the same buttons, a runner of any size goes the same way.
-pub proof fn jumps_are_the_same_at_every_size(large: Journey, small: Journey, input: Input) {
-  require large.level.state == :running and small.level.state == :running
-  require large.level.runner == small.level.runner and large.level.clock == small.level.clock
-  claim if ticked(large, input) is some(a) and ticked(small, input) is some(b) {
-    a.level.runner.at == b.level.runner.at
+// Given the same state and the same buttons, a runner of any size is in the same state a tick
+// later. Only her dash can differ, if one of the two has gathered a drop.
+pub proof fn a_tick_is_the_same_at_every_size(
+  large: Journey,
+  small: Journey,
+  input: Input,
+  large_after: Journey,
+  small_after: Journey,
+) {
+  require are_alike(large, small)
+    and large.level.state == :running
+    and small.level.state == :running
+  require ticked(large, input) == some(large_after) and ticked(small, input) == some(small_after)
+  claim Runner { ..large_after.level.runner, has_dash: true }
+    == Runner { ..small_after.level.runner, has_dash: true }
+  claim if has_gathered(large, large_after) == has_gathered(small, small_after) {
+    are_alike(large_after, small_after)
+  }
+}
+
+// So it goes on for a whole jump, or any other run of buttons, until one of them is caught or
+// escapes.
+pub proof fn jumps_are_the_same_at_every_size(large: [Journey], small: [Journey], inputs: [Input]) {
+  require is_run(large, inputs) and is_run(small, inputs) and are_alike(large[0], small[0])
+  require every i in 0..inputs.size {
+    has_gathered(large[i], large[i + 1]) == has_gathered(small[i], small[i + 1])
+  }
+
+  claim every i in 0..=inputs.size { large[i].level.runner == small[i].level.runner }
+
+  if not inputs.is_empty() {
+    a_tick_is_the_same_at_every_size(large[0], small[0], inputs[0], large[1], small[1])
+    jumps_are_the_same_at_every_size(large[1..], small[1..], inputs[1..])
+  }
+}
+
+// Two runners are in the same state, and have the same time left until their rounds, if any.
+spec fn are_alike(a: Journey, b: Journey) -> Bool {
+  a.level.runner == b.level.runner
+    and min(a.level.clock, fuse_ticks) == min(b.level.clock, fuse_ticks)
+}
+
+spec fn has_gathered(before: Journey, after: Journey) -> Bool {
+  after.level.drops_left.size < before.level.drops_left.size
+}
+
+// Whether these are the moments of a journey in which she runs on, with a tick for each input.
+spec fn is_run(moments: [Journey], inputs: [Input]) -> Bool {
+  moments.size == inputs.size + 1 and every i in 0..inputs.size {
+    moments[i].level.state == :running and ticked(moments[i], inputs[i]) == some(moments[i + 1])
   }
 }
 
