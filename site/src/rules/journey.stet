@@ -45,8 +45,17 @@ pub type Journey {
   pub readonly level: Level,
   pub readonly tally: Tally,
 }
+  claim @level.start == @hideout.room
+  // A level is only ever played on, or replaced by one whose countdown is still to come.
+  claim every pub method { (old @level).may_lead_to(@level) or @level.clock == 0 }
+  // The only round is the one at the end of that countdown.
+  claim every pub method {
+    @round() == old @round() + if old @level.clock < fuse_ticks <= @level.clock { 1 } else { 0 }
+  }
 
 pub fn Journey.new(hideout: Hideout, tally: Tally) -> Journey {
+  claim result.hideout == hideout and result.level.clock == 0
+
   Journey { hideout, level: Level(hideout.course(), hideout.room), tally }
 }
 
@@ -57,8 +66,6 @@ pub fn Journey.round(self) -> Int { @depth() + @level.walls().rounds }
 
 pub fn Journey.tick(edit self, input: Input) -> List<Event> {
   claim @hideout == old @hideout
-
-  // The only round is the one at the end of the level's countdown.
   claim @round() == old @round() + if @level.clock == fuse_ticks { 1 } else { 0 }
 
   events = @level.tick(input)

@@ -36,10 +36,31 @@ pub type Level {
       and @drops_left.is_empty()
       and @runner.at.tile() == @course.checkpoint.center()
   }
+  claim if @drill.strike is some(strike) { strike.age >= 0 and @clock >= fuse_ticks }
+  claim every pub method { (old self).may_lead_to(self) }
   // She gets to another hole only by a dash through a thin wall, or by going back to the start.
   claim every pub method {
     (old @runner).may_reach(@walls(), @runner.at) or @runner == Runner.standing_in(@start)
   }
+
+// What can happen to the dangers from one moment of a level to the next. No tick is skipped, a
+// strike is never moved or hurried, and she's caught only by a bite.
+pub spec fn Level.may_lead_to(self, next: Level) -> Bool {
+  ticks = next.clock - @clock
+  keeps_to_its_warning = if next.drill.strike is some(strike) {
+    (strike.age == 0 and ticks == 1)
+      or (@drill.strike is some(was)
+        and was.block == strike.block
+        and was.age <= strike.age <= was.age + ticks)
+  } else {
+    true
+  }
+
+  is_fair = @state is :caught(_)
+    or next.state is not :caught(_)
+    or is_under_a_bite(next.course.bits, next.drill, next.clock, next.runner.at)
+  next.course == @course and 0 <= ticks <= 1 and keeps_to_its_warning and is_fair
+}
 
 pub fn walls_at(clock: Int) -> Walls {
   if clock < fuse_ticks { :thick } else { :drilled }
@@ -60,6 +81,9 @@ pub fn Level.gathered(self) -> Size { @course.drops.size - @drops_left.size }
 
 // Every block that a bit or the drill has its eye on. Both the picture and the catch go by this.
 pub fn Level.dangers(self) -> List<(Block, Danger)> {
+  claim every bit in @course.bits { result.has((bit.block, bit.danger(@clock))) }
+  claim if @drill.strike is some(strike) { result.has((strike.block, strike.danger())) }
+
   var found = @course.bits.map(bit => (bit.block, bit.danger(@clock)))
   if @drill.strike is some(strike) { found.push((strike.block, strike.danger())) }
   found
@@ -120,7 +144,7 @@ spec fn stepped(runner: Runner, walls: Walls, input: Input) -> Runner {
   moved
 }
 
-spec fn is_under_a_bite(bits: [hazards.Bit], drill: Drill, clock: Size, at: Point) -> Bool {
+pub spec fn is_under_a_bite(bits: [hazards.Bit], drill: Drill, clock: Size, at: Point) -> Bool {
   here = at.tile().block()
   by_bit = any bit in bits { bit.block == here and bit.danger(clock) is :biting(_) }
   by_drill = drill.strike is some(strike)
@@ -148,6 +172,8 @@ fn Level.play(edit self, input: Input, edit events: List<Event>) {
 }
 
 fn Level.move_drill(edit self, edit events: List<Event>) {
+  proved require @walls() == :drilled
+
   @drill.hunt(@runner.at, @course.drill_speed)
   strike = @drill.strike else return
   if strike.age == 0 { events.push(:targeted) }

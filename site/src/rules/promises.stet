@@ -1,11 +1,14 @@
 // The brief's three rules, stated about a whole journey.
-import ./arena
+import ./arena { Block }
 import ./body
 import ./dash
 import ./hazards { fuse_ticks }
 import ./journey { Journey }
+import ./level { Level }
 import ./runner { Input, Runner }
 import ./sponge { Ninth }
+
+part proofs/warning
 
 // The tile that she's in is never solid in the real sponge, at the journey's true depth and round.
 pub proof fn she_is_always_in_a_hole(journey: Journey) {
@@ -22,6 +25,42 @@ pub proof fn only_doomed_places_go(before: Journey, input: Input, after: Journey
   require sponge.remains(place, before.round()) and not sponge.remains(place, after.round())
   claim sponge.is_doomed(place, before.round())
   claim after.level.clock == fuse_ticks
+}
+
+// This is 0.8 seconds. It's stated apart from the code's own, so that a shorter warning is refused.
+const fair_warning_ticks = runner.ticks_per_second * 8 / 10
+
+// `moments` is a level as it was after each call that changed it, up to one in which she's caught.
+// The level has lasted for a whole warning, and her block was listed in every moment of that.
+pub proof fn she_is_caught_only_after_a_whole_warning(moments: [Level]) {
+  require moments.size >= 2 and is_history(moments)
+
+  spec last = moments[moments.size - 1]
+
+  require last.state is :caught(_) and moments[moments.size - 2].state is not :caught(_)
+
+  claim last.clock >= fair_warning_ticks
+  claim every moment in moments {
+    if moment.clock >= last.clock - fair_warning_ticks and moment.dangers() returns listed {
+      any (block, danger) in listed {
+        block == last.runner.at.tile().block() and danger is not :clear
+      }
+    }
+  }
+
+  prove moments[moments.size - 2].may_lead_to(last)
+  prove every i in 0..moments.size {
+    if moments[i].clock >= last.clock - fair_warning_ticks {
+      is_threatened(moments[i], last.runner.at.tile().block())
+    }
+  } by {
+    looking_back(moments, i)
+    a_bite_was_threatened(moments[i], last)
+  }
+}
+
+spec fn is_history(moments: [Level]) -> Bool {
+  every i in 1..moments.size { moments[i - 1].may_lead_to(moments[i]) }
 }
 
 // While she's running, a tick takes her out of her hole only if she's dashing, and then only
