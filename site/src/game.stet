@@ -25,6 +25,10 @@ pub type Game {
   pub readonly seconds: F64 = 0.0,
   spare_ms: F64 = 0.0,
 }
+  // No countdown or warning runs during a zoom, when its marks could be too small to see.
+  claim every pub method {
+    if old @scene != :playing { identical(@journey, old @journey) }
+  }
 
 pub fn Game.new(journey: Journey) -> Game {
   pose = Pose(journey.level.runner)
@@ -38,6 +42,8 @@ pub fn Game.advance(edit self, frame_ms: F64, edit controls: Controls) -> List<E
   @spare_ms += ms
   var events = List<Event>()
   while @spare_ms >= tick_ms {
+    invariant if old @scene != :playing { @scene != :playing and identical(@journey, old @journey) }
+
     @spare_ms -= tick_ms
     events.append(@tick(controls.next_input()))
   }
@@ -53,6 +59,8 @@ pub fn Game.advance(edit self, frame_ms: F64, edit controls: Controls) -> List<E
 }
 
 fn Game.tick(edit self, input: Input) -> List<Event> {
+  claim if old @scene != :playing { @scene != :playing and identical(@journey, old @journey) }
+
   events = if @scene == :playing { @journey.tick(input) } else { List<Event>() }
   @pose.tick(@journey.level.runner, @seconds)
   if @journey.level.runner.motion is not :free and @journey.level.state == :running {
@@ -60,6 +68,8 @@ fn Game.tick(edit self, input: Input) -> List<Event> {
   }
 
   for event in events {
+    invariant if old @scene != :playing { @scene != :playing and identical(@journey, old @journey) }
+
     match event {
       :moved(feat) => @pose.react(feat)
       :returned => @pose = Pose(@journey.level.runner)

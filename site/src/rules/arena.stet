@@ -38,6 +38,11 @@ fn Tile.ninth(self, size: Int) -> Ninth {
 pub fn Tile.address(self) -> List<Ninth> {
   require @is_inside()
 
+  // Its steps are the digits of the tile's column and row, in base three.
+  claim result.size == 4
+  claim @x == result[0].column * 27 + result[1].column * 9 + result[2].column * 3 + result[3].column
+  claim @y == result[0].row * 27 + result[1].row * 9 + result[2].row * 3 + result[3].row
+
   [@ninth(27), @ninth(9), @ninth(3), @ninth(1)]
 }
 

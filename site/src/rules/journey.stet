@@ -97,6 +97,12 @@ pub fn Journey.shrink(edit self) {
 // Takes her back to her room, at the player's wish. That doesn't count as being caught.
 pub fn Journey.retry(edit self) {
   claim @round() == old @round()
+  claim @hideout == old @hideout and @tally == old @tally
+  claim if old @level.state == :running {
+    @level.runner == runner.Runner.standing_in(@hideout.room)
+  } else {
+    identical(self, old self)
+  }
 
   if @level.state == :running { @level.return_to_start() }
 }

@@ -38,6 +38,11 @@ pub type Level {
   }
   claim if @drill.strike is some(strike) { strike.age >= 0 and @clock >= fuse_ticks }
   claim every pub method { (old self).may_lead_to(self) }
+  // A drop goes only when she's near it, and never comes back.
+  claim every pub method {
+    (every drop in old @drops_left { @drops_left.has(drop) or can_gather(@runner.at, drop) })
+      and (every drop in @drops_left { (old @drops_left).has(drop) })
+  }
   // She gets to another hole only by a dash through a thin wall, or by going back to the start.
   claim every pub method {
     (old @runner).may_reach(@walls(), @runner.at) or @runner == Runner.standing_in(@start)
@@ -66,7 +71,17 @@ pub fn walls_at(clock: Int) -> Walls {
   if clock < fuse_ticks { :thick } else { :drilled }
 }
 
+// She's within nine tenths of a tile of the drop.
+pub spec fn can_gather(at: Point, drop: Block) -> Bool {
+  (across, down) = (at.x - (drop.x * 30_000 + 15_000), at.y - (drop.y * 30_000 + 15_000))
+  across * across + down * down <= 9_000 * 9_000
+}
+
 pub fn Level.new(course: Course, start: Room) -> Level {
+  claim result.course == course and result.start == start and result.drops_left == course.drops
+  claim result.clock == 0 and result.state == :running
+  claim result.runner == Runner.standing_in(start)
+
   (runner, drill) = (Runner.standing_in(start), waiting_drill(start))
   Level { course, start, runner, drill, drops_left: course.drops }
 }
@@ -120,6 +135,27 @@ pub fn Level.tick(edit self, input: Input) -> List<Event> {
   // She's caught exactly when she's in a block that's being bitten.
   claim if old @state == :running {
     (@state is :caught(_)) == is_under_a_bite(@course.bits, @drill, @clock, @runner.at)
+  }
+
+  // If she's near a drop she gathers one, and with none left the checkpoint takes her unless she's
+  // caught.
+  claim if old @state == :running
+      and (any drop in old @drops_left { can_gather(@runner.at, drop) }) {
+    @drops_left.size == old @drops_left.size - 1
+  }
+
+  claim if @drops_left.is_empty() and @runner.at.tile() == @course.checkpoint.center() {
+    old @state != :running or @state != :running
+  }
+
+  // Being caught ends with her back at the start.
+  claim if old @state is :caught(ticks_left) {
+    @drops_left == old @drops_left
+      and if ticks_left > 1 {
+        @state == :caught(ticks_left - 1)
+      } else {
+        @state == :running and @runner == Runner.standing_in(@start)
+      }
   }
 
   var events = List<Event>()
@@ -192,6 +228,7 @@ fn Level.gather(edit self, edit events: List<Event>) {
 // She keeps the drops that she has, and the drilling isn't undone.
 pub fn Level.return_to_start(edit self) {
   claim @drops_left == old @drops_left and @clock == old @clock
+  claim @state == :running and @runner == Runner.standing_in(@start) and @drill.strike is none
 
   @state = :running
   @runner = Runner.standing_in(@start)
