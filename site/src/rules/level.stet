@@ -175,6 +175,8 @@ pub fn Level.tick(edit self, input: Input) -> List<Event> {
 }
 
 spec fn stepped(runner: Runner, walls: Walls, input: Input) -> Runner {
+  require fits(walls, runner.at)
+
   var moved = runner
   _ = moved.step(walls, input)
   moved

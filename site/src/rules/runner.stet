@@ -48,18 +48,21 @@ pub type Motion =
   | dashing(direction: Direction, ticks_left: Int)
   | emerging(from: Point, ticks_left: Int)
 
+// She never covers a whole tile in a tick, which `slide` relies on.
+type Speed = Int where -fastest_fall <= it <= fastest_fall
+
 pub data Runner {
   at: Point,
-  speed_x: Int = 0,
-  speed_y: Int = 0,
+  speed_x: Speed = 0,
+  speed_y: Speed = 0,
   facing: Direction = :right,
   motion: Motion = :free,
   has_dash: Bool = true,
-  jump_wish: Int = 0,
-  dash_wish: Int = 0,
+  jump_wish: Size = 0,
+  dash_wish: Size = 0,
   dash_aim: Direction? = none,
-  kick_left: Int = 0,
-  rest_left: Int = 0,
+  kick_left: Size = 0,
+  rest_left: Size = 0,
 }
 
 // She starts at the bottom of a block, which is the floor if that's the lowest of its room.
@@ -87,12 +90,14 @@ pub spec fn Runner.may_reach(self, walls: Walls, to: Point) -> Bool {
 }
 
 pub fn Runner.step(edit self, walls: Walls, input: Input) -> Feat? {
-  claim if fits(walls, old @at) { fits(walls, @at) and (old self).may_reach(walls, @at) }
+  proved require fits(walls, @at)
+  claim never panics
+  claim terminates
+  claim fits(walls, @at) and (old self).may_reach(walls, @at)
   claim if @means_to_dash() { (old self).means_to_dash() or input.presses_dash }
 
   // A dash that has come up against a thin wall goes through it.
   claim if old @motion is :dashing(direction, _)
-      and fits(walls, old @at)
       and (old self).touches(walls, direction)
       and dash.exit_beyond(walls, (old @at).tile(), direction) is some(exit) {
     @at.tile() == exit
