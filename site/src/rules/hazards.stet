@@ -51,8 +51,25 @@ pub fn Strike.danger(self) -> Danger {
 // The drill glides over the face of the sponge, so walls don't slow it.
 pub data Drill { at: Point, strike: Strike? = none }
 
+// The drill is never far from the arena, and a strike ends in time, so no sum here can overflow.
+pub spec fn Drill.is_sound(self) -> Bool {
+  is_near_arena(@at)
+    and if @strike is some(strike) {
+      0 <= strike.age < warning_ticks + plunge_ticks + recovery_ticks
+    } else {
+      true
+    }
+}
+
+spec fn is_near_arena(at: Point) -> Bool {
+  -10 * tile_size <= at.x <= 81 * tile_size and -10 * tile_size <= at.y <= 81 * tile_size
+}
+
 pub fn Drill.hunt(edit self, runner: Point, speed: Int) {
   require runner.tile().is_inside()
+  proved require @is_sound()
+  claim never panics
+  claim @is_sound()
 
   // A strike is never moved or hurried, so its block is marked for the whole of the warning.
   claim if @strike is some(strike) {
@@ -70,6 +87,11 @@ pub fn Drill.hunt(edit self, runner: Point, speed: Int) {
 }
 
 fn approach(from: Point, to: Point, speed: Int) -> Point {
+  proved require is_near_arena(from) and is_near_arena(to) and speed > 0
+  claim never panics
+  claim min(from.x, to.x) <= result.x <= max(from.x, to.x)
+  claim min(from.y, to.y) <= result.y <= max(from.y, to.y)
+
   (across, down) = (to.x - from.x, to.y - from.y)
   distance = (across * across + down * down).isqrt()
   if distance <= speed { return to }

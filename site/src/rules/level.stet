@@ -36,7 +36,9 @@ pub type Level {
       and @drops_left.is_empty()
       and @runner.at.tile() == @course.checkpoint.center()
   }
-  claim if @drill.strike is some(strike) { strike.age >= 0 and @clock >= fuse_ticks }
+  claim @drops_left.size <= @course.drops.size
+  claim @drill.is_sound()
+  claim if @drill.strike is not none { @clock >= fuse_ticks }
   claim every pub method { (old self).may_lead_to(self) }
   // A drop goes only when she's near it, and never comes back.
   claim every pub method {
@@ -98,6 +100,7 @@ pub fn Level.gathered(self) -> Size { @course.drops.size - @drops_left.size }
 pub fn Level.dangers(self) -> List<(Block, Danger)> {
   claim every bit in @course.bits { result.has((bit.block, bit.danger(@clock))) }
   claim if @drill.strike is some(strike) { result.has((strike.block, strike.danger())) }
+  claim result.size == @course.bits.size + if @drill.strike is none { 0 } else { 1 }
 
   var found = @course.bits.map(bit => (bit.block, bit.danger(@clock)))
   if @drill.strike is some(strike) { found.push((strike.block, strike.danger())) }
@@ -110,6 +113,8 @@ fn Level.is_bitten(self) -> Bool {
 }
 
 pub fn Level.tick(edit self, input: Input) -> List<Event> {
+  claim never panics except [clock_ran_out]
+  claim terminates
   claim @clock == old @clock + 1
   claim @course == old @course and @start == old @start
 
@@ -123,12 +128,7 @@ pub fn Level.tick(edit self, input: Input) -> List<Event> {
 
   // Nothing but the walls and the player has any say in how she moves, except that a drop gives her
   // dash back.
-  claim if old @state == :running {
-    moved = stepped(old @runner, @walls(), input)
-    @runner
-      == Runner { ..moved, has_dash: moved.has_dash or @drops_left.size < old @drops_left.size }
-  }
-
+  claim if old @state == :running { has_moved_on(old self, self, input) }
   claim if old @state == :running { (old @runner).may_reach(@walls(), @runner.at) }
   claim if @runner.means_to_dash() { (old @runner).means_to_dash() or input.presses_dash }
 
@@ -144,8 +144,8 @@ pub fn Level.tick(edit self, input: Input) -> List<Event> {
     @drops_left.size == old @drops_left.size - 1
   }
 
-  claim if @drops_left.is_empty() and @runner.at.tile() == @course.checkpoint.center() {
-    old @state != :running or @state != :running
+  claim if old @state == :running and @state == :running and @drops_left.is_empty() {
+    @runner.at.tile() != @course.checkpoint.center()
   }
 
   // Being caught ends with her back at the start.
@@ -159,7 +159,7 @@ pub fn Level.tick(edit self, input: Input) -> List<Event> {
   }
 
   var events = List<Event>()
-  @clock += 1
+  @clock = Size.of(@clock + 1) else clock_ran_out()
   if @clock == fuse_ticks { events.push(:drilled) }
   match @state {
     :running => @play(input, edit events)
@@ -172,6 +172,17 @@ pub fn Level.tick(edit self, input: Input) -> List<Event> {
   }
 
   events
+}
+
+// That would take twenty million years.
+fn clock_ran_out() -> never { panic("the level's clock has run out") }
+
+spec fn has_moved_on(before: Level, after: Level, input: Input) -> Bool {
+  require fits(after.walls(), before.runner.at)
+
+  moved = stepped(before.runner, after.walls(), input)
+  has_gathered = after.drops_left.size < before.drops_left.size
+  after.runner == Runner { ..moved, has_dash: moved.has_dash or has_gathered }
 }
 
 spec fn stepped(runner: Runner, walls: Walls, input: Input) -> Runner {
@@ -194,8 +205,12 @@ pub spec fn is_under_a_bite(bits: [hazards.Bit], drill: Drill, clock: Size, at: 
 
 fn Level.play(edit self, input: Input, edit events: List<Event>) {
   require @state == :running
+  claim has_moved_on(old self, self, input)
 
   if @runner.step(@walls(), input) is some(feat) { events.push(:moved(feat)) }
+
+  // This step only makes the proof quicker.
+  prove @runner == stepped(old @runner, @walls(), input)
   if @walls() == :drilled { @move_drill(edit events) }
   @gather(edit events)
   if @is_bitten() {
