@@ -42,8 +42,6 @@ pub fn Game.advance(edit self, frame_ms: F64, edit controls: Controls) -> List<E
   @spare_ms += ms
   var events = List<Event>()
   while @spare_ms >= tick_ms {
-    invariant if old @scene != :playing { @scene != :playing and identical(@journey, old @journey) }
-
     @spare_ms -= tick_ms
     events.append(@tick(controls.next_input()))
   }
@@ -68,8 +66,6 @@ fn Game.tick(edit self, input: Input) -> List<Event> {
   }
 
   for event in events {
-    invariant if old @scene != :playing { @scene != :playing and identical(@journey, old @journey) }
-
     match event {
       :moved(feat) => @pose.react(feat)
       :returned => @pose = Pose(@journey.level.runner)

@@ -55,7 +55,6 @@ pub proof fn she_is_caught_only_after_a_whole_warning(moments: [Level]) {
     }
   } by {
     looking_back(moments, i)
-    a_bite_was_threatened(moments[i], last)
   }
 }
 

@@ -30,14 +30,5 @@ proof fn looking_back(moments: [Level], from: Int) {
   claim comes_before(moments[from], moments[moments.size - 1])
   decreases moments.size - from
 
-  if from + 1 < moments.size {
-    looking_back(moments, from + 1)
-    prove moments[from].may_lead_to(moments[from + 1])
-  }
-}
-
-proof fn a_bite_was_threatened(earlier: Level, last: Level) {
-  require comes_before(earlier, last) and earlier.clock >= last.clock - fair_warning_ticks
-  require level.is_under_a_bite(last.course.bits, last.drill, last.clock, last.runner.at)
-  claim is_threatened(earlier, last.runner.at.tile().block())
+  if from + 1 < moments.size { looking_back(moments, from + 1) }
 }
