@@ -96,6 +96,15 @@ pub fn Runner.step(edit self, walls: Walls, input: Input) -> Feat? {
   claim fits(walls, @at) and (old self).may_reach(walls, @at)
   claim if @means_to_dash() { (old self).means_to_dash() or input.presses_dash }
 
+  // She has one dash, which comes back when she's on the ground or passes through a wall.
+  claim if @motion is :dashing(_, _) and old @motion is not :dashing(_, _) {
+    old @has_dash and not @has_dash
+  }
+
+  claim if not old @has_dash {
+    @has_dash == (result == :pierced or (old @motion is :free and (old self).is_grounded(walls)))
+  }
+
   // A dash that has come up against a thin wall goes through it.
   claim if old @motion is :dashing(direction, _)
       and (old self).touches(walls, direction)
