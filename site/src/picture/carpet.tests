@@ -1,5 +1,5 @@
-import test_tabs { BrowserTab, wait }
-import ../helpers { brightness, color, playing_at, seen_from }
+import test_tabs { BrowserTab, css, wait }
+import ../helpers { brightness, color, open_at, playing_at, seen_from }
 import ../rules/arena { Block, Tile }
 import ../rules/journey { Journey, Tally, hideout_at }
 import ../rules/sponge { Ninth, middle }
@@ -66,4 +66,26 @@ test "the canvas has holes and marks just where the addresses say, before a roun
   // The crumbs have settled, and each tile that's left has a small mark for the round after.
   wait(1s)
   expect expect_true_tiles(tab, journey, depth + 4) == Set.of(["x", "."])
+}
+
+test "the sponge beyond her arena is dimmed" {
+  tab = playing_at(1)
+
+  // She's 13.5 tiles from the arena's right edge, and the tiles on both sides of that are solid.
+  inside = brightness(color(tab, 13.0, 1.0))
+  expect inside > 330 and 100 < brightness(color(tab, 14.0, 1.0)) < inside * 2 / 3
+}
+
+test "on the whole sponge, the stamps have the third and fourth rounds' holes in their places" {
+  set_time_limit(120s)
+  tab = open_at(9)
+  wait(6_500ms)
+
+  // The sponge is 384 pixels wide from (384, 108). A solid tile has a hole at its own middle too.
+  for i in 0..81 {
+    tile = Tile { x: 54 + i % 9, y: 9 + i / 9 }
+    at = Vector { x: F64(tile.x) + 0.2, y: F64(tile.y) + 0.2 } * (384.0 / 81.0)
+    looks_solid = brightness(tab.color_at(css("canvas"), 384.0 + at.x, 108.0 + at.y)) > 270
+    expect (tile, looks_solid) == (tile, sponge.is_solid(tile.address(), 4))
+  }
 }
