@@ -185,12 +185,12 @@ spec fn has_moved_on(before: Level, after: Level, input: Input) -> Bool {
   after.runner == Runner { ..moved, has_dash: moved.has_dash or has_gathered }
 }
 
-spec fn stepped(runner: Runner, walls: Walls, input: Input) -> Runner {
-  require fits(walls, runner.at)
+// Only the claims call this. It isn't a spec function, since the proofs are then much slower.
+fn stepped(take runner: Runner, walls: Walls, input: Input) -> Runner {
+  proved require fits(walls, runner.at)
 
-  var moved = runner
-  _ = moved.step(walls, input)
-  moved
+  _ = runner.step(walls, input)
+  runner
 }
 
 pub spec fn is_under_a_bite(bits: [hazards.Bit], drill: Drill, clock: Size, at: Point) -> Bool {
@@ -207,18 +207,19 @@ fn Level.play(edit self, input: Input, edit events: List<Event>) {
   require @state == :running
   claim has_moved_on(old self, self, input)
 
-  if @runner.step(@walls(), input) is some(feat) { events.push(:moved(feat)) }
+  walls = @walls()
+  if @runner.step(walls, input) is some(feat) { events.push(:moved(feat)) }
 
   // This step only makes the proof quicker.
-  prove @runner == stepped(old @runner, @walls(), input)
-  if @walls() == :drilled { @move_drill(edit events) }
+  prove @runner == stepped(old @runner, walls, input)
+  if walls == :drilled { @move_drill(edit events) }
   @gather(edit events)
   if @is_bitten() {
     @state = :caught(caught_ticks)
     events.push(:was_caught)
   } else if @drops_left.is_empty() and @runner.at.tile() == @course.checkpoint.center() {
     // A pocket is solid until the round, so she can't be here any sooner.
-    proof body.no_part_of_her_is_in_a_wall(@walls(), @runner.at, @runner.at)
+    proof body.no_part_of_her_is_in_a_wall(walls, @runner.at, @runner.at)
     @state = :escaped
     events.push(:reached_checkpoint)
   }

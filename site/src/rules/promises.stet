@@ -1,4 +1,4 @@
-// The brief's three rules, stated about a whole journey.
+// The brief's rules, stated about a whole journey.
 import ./arena { Block }
 import ./body
 import ./dash
@@ -31,7 +31,8 @@ pub proof fn only_doomed_places_go(before: Journey, input: Input, after: Journey
 const fair_warning_ticks = runner.ticks_per_second * 8 / 10
 
 // `moments` is a level as it was after each call that changed it, up to one in which she's caught.
-// The level has lasted for a whole warning, and her block was listed in every moment of that.
+// Level's own claims make any such list a history, with no tick left out. The level has then lasted
+// for a whole warning, and her block was listed in every moment of that.
 pub proof fn she_is_caught_only_after_a_whole_warning(moments: [Level]) {
   require moments.size >= 2 and is_history(moments)
 

@@ -68,6 +68,8 @@ pub data Runner {
 // She starts at the bottom of a block, which is the floor if that's the lowest of its room.
 pub fn Runner.standing_in(block: Block) -> Runner {
   claim if block.is_room() { fits(:thick, result.at) and fits(:drilled, result.at) }
+  claim result.at.tile() == block.center().toward(:down)
+  claim result.has_dash and not result.means_to_dash()
 
   center = body.center_of(block.center())
   Runner { at: center.toward(:down, body.tile_size * 3 / 2 - body.half_height) }
@@ -94,6 +96,7 @@ pub fn Runner.step(edit self, walls: Walls, input: Input) -> Feat? {
   claim never panics
   claim terminates
   claim fits(walls, @at) and (old self).may_reach(walls, @at)
+  claim (result == :pierced) == (@at.tile().hole() != (old @at).tile().hole())
   claim if @means_to_dash() { (old self).means_to_dash() or input.presses_dash }
 
   // She has one dash, which comes back when she's on the ground or passes through a wall.
@@ -147,6 +150,9 @@ fn Runner.try_dash(edit self) -> Bool {
 fn Runner.dash_on(edit self, walls: Walls, direction: Direction, ticks_left: Int) -> Feat? {
   proved require @motion == :dashing(direction, ticks_left)
   claim if fits(walls, old @at) { fits(walls, @at) and (old self).may_reach(walls, @at) }
+  claim if fits(walls, old @at) {
+    (result == :pierced) == (@at.tile().hole() != (old @at).tile().hole())
+  }
 
   @at = slide(walls, @at, direction, dash_speed)
   is_blocked = @touches(walls, direction)
@@ -157,6 +163,15 @@ fn Runner.dash_on(edit self, walls: Walls, direction: Direction, ticks_left: Int
     prove if fits(walls, old @at) { entry.hole() == (old @at).tile().hole() }
     prove if fits(walls, old @at) {
       dash.is_through_thin_wall(walls, (old @at).tile(), out.tile(), direction)
+    }
+
+    prove if fits(walls, old @at) and out.tile().hole() == entry.hole() { false } by {
+      arena.a_hole_has_no_wall_in_it(
+        walls,
+        entry,
+        out.tile(),
+        out.tile().toward(direction, steps: -1),
+      )
     }
 
     @motion = :emerging(@at, emerging_ticks)
