@@ -23,29 +23,41 @@ It's written in Stet, whose pages are experimental, and has been tried only in C
 - A level is played in one square of the sponge, 81 tiles across, and has one round of drilling, 2.2 seconds in. She can't dash out of that square, and the sponge beyond it is dimmed.
 - A wall is thin if it's one or two tiles thick. She has one dash in the air, which comes back when she lands, passes through a wall or gathers a drop.
 - A round only opens holes, so it can't hurt her. The danger is the drill that follows her from the second level on, and the bits that are left turning in holes. Neither changes what's solid.
-- Being caught sends her back to the level's start. She keeps her drops, and the drilling isn't undone.
+- Being caught sends her back to the level's start. She keeps her drops, and the drilling isn't undone. A reload starts the level afresh, from its countdown.
 
 ## The rules that it keeps
 
-The proofs are about the code in site/src/rules, and say nothing of a call that panics. Nothing that's drawn is proved.
+The proofs are about the code in site/src/rules, and one rule in game.stet. Nothing that's drawn is proved, and nor is the way from the keys to her input. The tests of the picture read pixels back from Chromium, in a window of 800 by 600.
 
 **What's solid follows from the address and the round, at any depth.**
 - Proved: the test for solid agrees with the brief's definition, for every address and round. The walls in her square are exactly those that their full addresses give, and no part of her is ever in one. Shrinking leaves the round as it was, and her new room is the same square of the sponge as the checkpoint.
-- Only tested: the holes on the screen match their addresses, including a thousand levels down. In a zoom, holes of less than about a pixel fade out.
+- Only tested: the holes on the screen match their addresses, in play, all through a zoom, and a thousand levels down. In a zoom, holes of less than about a pixel fade out.
+- Checked at run time: saved progress is ignored unless its room is a real hole of the sponge.
 
 **Doomed squares are marked before they go.**
-- Proved: a place stops being solid only if it was doomed, and only as a level's countdown ends. She's caught only in a block that's being bitten, and a bit or the drill bites only after a warning on that block.
-- Only tested: the marks are drawn on just the doomed squares, a warning is drawn in red, and it lasts 0.8 seconds.
+- Proved: a place stops being solid only if it was doomed, and only as a level's countdown ends. Each level begins with its whole countdown, and that doesn't run during a zoom.
+- Proved: she's caught exactly when she's in a block that's being bitten. That block was on the level's list of dangers, as marked or as already biting, in every tick of the 0.8 seconds before. The picture draws from that list.
+- Only tested: the marks are drawn on just the doomed squares, both the large ones in a countdown and the small ones after it. A bit's warning and the drill's are drawn in red for the whole 0.8 seconds, even over the checkpoint. Which beat a bit bites on is only tested too. In a zoom, marks of less than three pixels may be left out.
+
+**She gets through thin walls alone, and only by a dash.**
+- Proved: unless she's sent back to the start, she leaves a hole only during a dash, and only through a wall of one or two tiles that's next to her. A dash needs a press of its button, and one that comes up against a thin wall straight ahead goes through it. It spends her one dash, which comes back just when she stands on the ground, passes through a wall, gathers a drop or is sent back.
+- Only tested: that a press starts a dash in the direction that she aims, and how nearly in line with a thin wall she has to be.
 
 **Jumps feel the same at every size.**
-- Proved: in each tick, two runners of any sizes who are in the same state, at the same time in their levels and with the same buttons, go to the same place.
+- Proved: take two runners of any sizes, who are in the same state and place in their squares, with the same time left until their rounds. Given the same buttons, they have the same place, speed and all the rest of their state after every tick, until one is caught or reaches her checkpoint. The one exception is a drop, which gives a dash back, so the proof of a whole jump is for runners who gather drops in the same ticks or not at all.
 - Only tested: how high she jumps and how fast she runs, that this doesn't depend on the frame rate, and that it looks the same on the screen.
 
-It's also proved that a checkpoint counts only when no drops are left. Gathering them is only tested. A bot that changes its buttons five times a second finishes all nine levels without being caught, and a sample of those below. That's a test and not a proof, and no person has tried how hard they are. The sounds haven't been listened to.
+**A final zoom outward shows how tiny the last hiding place was.**
+- Only tested: the zoom follows every ninth checkpoint. It outlines each square that she has been through, with a label that's true to its size, and ends with a lens on her in her room. A label's words are checked before they're drawn. On the canvas, a test sees only that there are words, and that a longer label is wider.
+
+**The rest.**
+- Proved: a drop is gathered only when she's within 0.9 of a tile of it, and never comes back. The checkpoint counts just when she's in it with no drops left, and isn't caught there. Being caught sends her back to the start, with her drops and the drilling kept.
+- Proved: a level's tick always ends, and never panics until its clock runs out, after twenty million years. The other proofs say nothing of a call that panics, and it's only tested that reading a map, working out an endless level and drawing don't.
+- Only tested: a bot that changes its buttons five times a second finishes all nine levels without being caught, and a sample of those below. No person has tried how hard they are, and the sounds haven't been listened to.
 
 ## The code
 
-- site/src/rules has the sponge, the runner, the hazards and the levels, in whole numbers. Begin with sponge.stet. promises.stet states the three rules about a whole journey, and story.stet has the maps.
+- site/src/rules has the sponge, the runner, the hazards and the levels, in whole numbers. Begin with sponge.stet. promises.stet states the main rules about a whole journey, and story.stet has the maps.
 - site/src/picture draws a frame. survey.stet finds the holes that are on the screen.
 - In site/src, game.stet adds time, scenes and a camera to the rules, session.stet has the page's state, and app.stet is the page.
 
