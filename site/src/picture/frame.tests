@@ -66,3 +66,17 @@ test "the title shows a returning player the same lens, once it has replayed the
   wait(2s)
   expect_her_in_the_lens(tab)
 }
+
+test "the title marks the fifth round's squares before it drills them" {
+  set_time_limit(120s)
+  tab = open_at(9)
+  tab.resize(1_280, 800)
+
+  // One of them is 2.5 pixels wide around (1027.8, 506.2), and goes five seconds in.
+  wait(3_900ms)
+  plain = brightness(pixel(tab, 1_027, 506))
+  wait(1s)
+  marked = brightness(pixel(tab, 1_027, 506))
+  wait(200ms)
+  expect plain - 50 > marked > brightness(pixel(tab, 1_027, 506)) + 50
+}
