@@ -1,10 +1,15 @@
 import test_tabs { BrowserTab, TestColor, css, wait }
 import ../helpers { brightness, moves_at, open_at, play, playing_at }
+import ./geometry { Vector }
 
 with test_tabs
 
 fn pixel(tab: BrowserTab, x: Int, y: Int) -> TestColor {
   tab.color_at(css("canvas"), F64(x), F64(y))
+}
+
+fn brightness_at(tab: BrowserTab, at: Vector) -> Int {
+  brightness(tab.color_at(css("canvas"), at.x, at.y))
 }
 
 fn is_white(tab: BrowserTab, x: Int, y: Int) -> Bool { brightness(pixel(tab, x, y)) > 720 }
@@ -79,4 +84,35 @@ test "the title marks the fifth round's squares before it drills them" {
   marked = brightness(pixel(tab, 1_027, 506))
   wait(200ms)
   expect plain - 50 > marked > brightness(pixel(tab, 1_027, 506)) + 50
+}
+
+// A square of this round, on the diagonal beyond the sponge's center, where the drill never is.
+fn square_of_round(sponge: Rect, round: Int) -> Rect {
+  size = sponge.width() / 3.0.powi(round)
+  along = sponge.width() * 2.0 / 3.0 + if round == 1 { -size / 6.0 } else { size * 1.5 }
+  geometry.square_around(sponge.corner() + Vector { x: along, y: along }, size)
+}
+
+test "in any window, the title marks every square of a pixel or more until its round" {
+  set_time_limit(120s)
+  (width, height) = each((300, 200), (390, 800), (800, 600), (1_920, 1_080))
+  tab = open_at(9)
+  tab.resize(width, height)
+  sponge = camera.whole_sponge(Rect { left: 0.0, top: 0.0, right: F64(width), bottom: F64(height) })
+  wait(100ms)
+  plain = brightness_at(tab, square_of_round(sponge, 2).center())
+
+  // A round falls in each second.
+  var unmarked_rounds = List<Int>()
+  for round in 1..=12 {
+    square = square_of_round(sponge, round)
+    if square.width() < 1.0 { break }
+    wait(800ms)
+    before = brightness_at(tab, square.center())
+    wait(200ms)
+    after = brightness_at(tab, square.center())
+    if not (plain - 10 > before > after + 10) { unmarked_rounds.push(round) }
+  }
+
+  expect unmarked_rounds == []
 }
