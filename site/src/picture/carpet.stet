@@ -15,7 +15,7 @@ pub fn Carpet.draw(self, pen: Pen, scratch: Pen, screen: Rect) {
   fill_rects(pen, survey.slabs.map(slab => slab.grown(0.5)), @colors.face)
   draw_tunnels(pen, survey.holes, screen, @colors)
   @draw_distance(pen, survey.holes, screen)
-  draw_stamps(pen, scratch, survey, @colors)
+  @draw_stamps(pen, scratch, survey)
   draw_marks(pen, survey.doomed, @urgency, @colors)
 }
 
@@ -71,15 +71,21 @@ fn Carpet.draw_distance(self, pen: Pen, holes: [Rect], screen: Rect) {
   pen.restore()
 }
 
-fn draw_stamps(pen: Pen, scratch: Pen, survey: Survey, colors: Palette) {
+// The finest squares fade in as they grow to a pixel, or the zoom would flicker.
+pub fn visibility(square_width: F64) -> F64 { share(square_width, 1.0 / 3.0, 1.0) }
+
+// A stamp has the holes of its own rounds, and the marks of the round after them.
+fn Carpet.draw_stamps(self, pen: Pen, scratch: Pen, survey: Survey) {
   first = survey.stamps.first() else return
   whole = square(Vector {}, F64(scratch.canvas.width))
   scratch.clear_rect(0, 0, whole.right, whole.bottom)
   var squares: List<Rect> = [whole]
-  for round in 1..=min(survey.stamp_rounds, 4) {
-    // The finest holes fade in as they grow to a pixel, or the zoom would flicker.
-    scratch.global_alpha = share(first.width() / 3.0.powi(round), 1.0 / 3.0, 1.0)
-    fill_rects(scratch, squares.map(rect => rect.grown(-rect.width() / 3.0)), colors.back)
+  for round in 1..=min(survey.stamp_rounds + 1, 4) {
+    is_doomed = round > survey.stamp_rounds
+    strength = if is_doomed { tint(@urgency) } else { 1.0 }
+    scratch.global_alpha = strength * visibility(first.width() / 3.0.powi(round))
+    middles = squares.map(rect => rect.grown(-rect.width() / 3.0))
+    fill_rects(scratch, middles, if is_doomed { @colors.ink } else { @colors.back })
     if round < 4 { squares = squares.flat_map(rect => outer_parts(rect, whole)) }
   }
 
@@ -89,11 +95,14 @@ fn draw_stamps(pen: Pen, scratch: Pen, survey: Survey, colors: Palette) {
   }
 }
 
-// A doomed square is always tinted and crossed, and darkens as its round comes closer.
+// A doomed square darkens as its round comes closer.
+fn tint(urgency: F64) -> F64 { 0.13 + 0.3 * urgency }
+
+// A doomed square is always tinted, and is crossed too if there's room.
 fn draw_marks(pen: Pen, doomed: [Rect], urgency: F64, colors: Palette) {
   first = doomed.first() else return
   pen.save()
-  pen.global_alpha = 0.13 + 0.3 * urgency
+  pen.global_alpha = tint(urgency)
   fill_rects(pen, doomed, colors.ink)
   if first.width() > 6.0 {
     pen.global_alpha = 0.2 + 0.8 * urgency

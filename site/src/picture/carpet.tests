@@ -79,7 +79,7 @@ test "the sponge beyond her arena is dimmed" {
 test "on the whole sponge, the stamps have the third and fourth rounds' holes in their places" {
   set_time_limit(120s)
   tab = open_at(9)
-  wait(6_500ms)
+  wait(7_500ms)
 
   // The sponge is 384 pixels wide from (384, 108). A solid tile has a hole at its own middle too.
   for i in 0..81 {

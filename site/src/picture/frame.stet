@@ -4,7 +4,7 @@ import ../game { Game }
 import ../rules/hazards { fuse_ticks }
 import ./auger { Auger }
 import ./camera
-import ./carpet { Carpet }
+import ./carpet { Carpet, visibility }
 import ./cast
 import ./geometry { Rect, eased, share }
 import ./lens { Lens }
@@ -14,9 +14,6 @@ import ./strokes { Pen, add_rect }
 import ./survey { Shot }
 
 const title_round_seconds = 1.0
-
-// Holes from later rounds than this are too small to see on the whole sponge.
-const last_title_round = 5
 
 pub fn draw(pen: Pen, scratch: Pen, game: Game, screen: Rect, may_shake: Bool) {
   var shot = camera.shot_of(game, screen)
@@ -44,7 +41,8 @@ fn urgency(game: Game) -> F64 {
 
 // The title replays the rounds so far, and then shows where she is.
 fn draw_title(pen: Pen, scratch: Pen, game: Game, carpet: Carpet, screen: Rect) {
-  rounds = min(carpet.round, last_title_round)
+  whole = camera.whole_sponge(screen)
+  rounds = min(carpet.round, visible_rounds(whole))
   replayed = game.scene_seconds / title_round_seconds
   round = replayed.floor().to_int_clamped(0, rounds)
   progress = replayed - F64(round)
@@ -54,11 +52,18 @@ fn draw_title(pen: Pen, scratch: Pen, game: Game, carpet: Carpet, screen: Rect) 
     carpet.draw(pen, scratch, screen)
   }
 
-  Auger.replaying(camera.whole_sponge(screen), progress, round == rounds).draw(pen, game.seconds)
+  Auger.replaying(whole, progress, round == rounds).draw(pen, game.seconds)
   if round == rounds {
     nest.draw(pen, carpet.shot, game.seconds)
     draw_lens(pen, scratch, game, carpet, screen, progress * title_round_seconds)
   }
+}
+
+// The holes of any later round are too small to be drawn on the whole sponge.
+fn visible_rounds(whole: Rect) -> Size {
+  var rounds = 0
+  while visibility(whole.width() / 3.0.powi(rounds + 1)) > 0.0 { rounds += 1 }
+  rounds
 }
 
 fn draw_lens(pen: Pen, scratch: Pen, game: Game, carpet: Carpet, screen: Rect, seconds: F64) {

@@ -66,7 +66,7 @@ test "the zoom out labels the arenas as they pass, and ends with a lens on her h
 test "the title shows a returning player the same lens, once it has replayed the rounds" {
   set_time_limit(120s)
   tab = open_at(9)
-  wait(4_500ms)
+  wait(5_500ms)
   expect not is_white(tab, 668, 419)
   wait(2s)
   expect_her_in_the_lens(tab)

@@ -38,15 +38,12 @@ fn offset(ninth: Ninth) -> Vector { Vector { x: F64(ninth.column), y: F64(ninth.
 // Holes in a square that's smaller than this are too many to list, and are drawn from a stamp.
 const stamp_size = 81.0
 
-// A mark that's smaller than this couldn't be seen.
-const smallest_mark = 1.5
-
 pub data Survey {
   // The outer squares that the sponge was cut from. Whatever isn't in one is open.
   slabs: List<Rect> = [],
   // The holes, with the largest first.
   holes: List<Rect> = [],
-  // The squares that the next round will remove.
+  // The squares that the next round will remove, apart from those in stamps.
   doomed: List<Rect> = [],
   // Small squares, each of which has had `stamp_rounds` of drilling of its own.
   stamps: List<Rect> = [],
@@ -69,10 +66,7 @@ pub fn Survey.of(shot: Shot, round: Size, screen: Rect) -> Survey {
     rounds_left -= 1
   }
 
-  if rounds_left == 0 and size / 3.0 >= smallest_mark {
-    survey.doomed = squares.map(rect => part(rect, middle))
-  }
-
+  if rounds_left == 0 { survey.doomed = squares.map(rect => part(rect, middle)) }
   survey
 }
 
