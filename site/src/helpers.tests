@@ -8,6 +8,13 @@ import ./rules/journey { Hideout, Journey, Tally, hideout_at }
 import ./rules/runner { Input }
 import ./session { Progress }
 
+// The windows that the picture is checked in, and how many pixels wide a tile is in each.
+pub table Display | width: Int | height: Int | pixel_ratio: F64 | tile: F64 {
+  small           | 800        | 600         | 1.0              | 26.647
+  large           | 1_920      | 1_080       | 1.0              | 55.385
+  sideways_phone  | 844        | 390         | 3.0              | 23.0
+}
+
 // Opens the page for a player who has already passed this many checkpoints.
 pub fn open_at(depth: Size, tally: Tally = Tally {}) -> BrowserTab {
   open_in(hideout_at(depth), tally: tally)
@@ -15,10 +22,10 @@ pub fn open_at(depth: Size, tally: Tally = Tally {}) -> BrowserTab {
 
 // A frame is exactly ten ticks, which keeps a test quick and lets it repeat the bot's moves to the
 // tick.
-pub fn open_in(hideout: Hideout, tally: Tally = Tally {}) -> BrowserTab {
+pub fn open_in(hideout: Hideout, tally: Tally = Tally {}, display: Display = :small) -> BrowserTab {
   tab = open_blank_tab()
   tab.set_frame_rate(10)
-  tab.resize(800, 600)
+  tab.resize(display.width, display.height, pixel_ratio: display.pixel_ratio)
   tab.visit("/")
   store_progress(tab, Progress { hideout, tally })
   tab.reload()
@@ -35,8 +42,8 @@ pub fn start_level(tab: BrowserTab) {
   while tab.count(css("progress")) == 0 { wait(100ms) }
 }
 
-pub fn playing_at(depth: Size) -> BrowserTab {
-  tab = open_at(depth)
+pub fn playing_at(depth: Size, display: Display = :small) -> BrowserTab {
+  tab = open_in(hideout_at(depth), display: display)
   start_level(tab)
   tab
 }
@@ -71,12 +78,10 @@ pub fn is_at_far_wall(tab: BrowserTab) -> Bool {
   tab.color_at(css("canvas"), canvas.width / 2.0 + 45.0, canvas.height / 2.0 - 8.0).r > 180
 }
 
-// In a window of 800 by 600, a tile is this many pixels wide.
-const tile = 26.647
-
 // The color that's so many tiles from the middle of the screen, where she stands as a level begins.
-pub fn color(tab: BrowserTab, right: F64, down: F64) -> TestColor {
-  tab.color_at(css("canvas"), 400.0 + right * tile, 300.0 + down * tile)
+pub fn color(tab: BrowserTab, right: F64, down: F64, display: Display = :small) -> TestColor {
+  (x, y) = (F64(display.width) / 2.0, F64(display.height) / 2.0)
+  tab.color_at(css("canvas"), x + right * display.tile, y + down * display.tile)
 }
 
 // How many tiles the center of a block is from her, while she stands on the floor of `room`.

@@ -1,5 +1,5 @@
 import test_tabs { BrowserTab, css, wait }
-import ../helpers { brightness, color, open_at, playing_at, seen_from }
+import ../helpers { Display, brightness, color, open_at, playing_at, seen_from }
 import ../rules/arena { Block, Tile }
 import ../rules/journey { Journey, Tally, hideout_at }
 import ../rules/sponge { Ninth, middle }
@@ -7,10 +7,10 @@ import ../rules/sponge { Ninth, middle }
 with test_tabs
 
 // A hole is dark, and a marked tile is darker at its middle than at its corner.
-fn symbol_on_screen(tab: BrowserTab, center: Vector) -> Str {
-  corner = brightness(color(tab, center.x - 0.33, center.y - 0.33))
+fn symbol_on_screen(tab: BrowserTab, display: Display, center: Vector) -> Str {
+  corner = brightness(color(tab, center.x - 0.33, center.y - 0.33, display: display))
   if corner < 280 { return "." }
-  if brightness(color(tab, center.x, center.y)) < corner - 30 { "x" } else { "#" }
+  if brightness(color(tab, center.x, center.y, display: display)) < corner - 30 { "x" } else { "#" }
 }
 
 // Either the tile itself is doomed, or once the level's round has fallen, its middle ninth is.
@@ -35,13 +35,18 @@ fn bare_blocks(journey: Journey) -> List<Block> {
 }
 
 // Compares each tile of those blocks with its address, and returns the symbols that it found.
-fn expect_true_tiles(tab: BrowserTab, journey: Journey, round: Size) -> Set<Text> {
+fn expect_true_tiles(
+  tab: BrowserTab,
+  display: Display,
+  journey: Journey,
+  round: Size,
+) -> Set<Text> {
   var found = Set<Text>()
   for block in bare_blocks(journey) {
     for i in 0..9 {
       tile = Tile { x: block.x * 3 + i % 3, y: block.y * 3 + i / 3 }
       offset = Vector { x: F64(i % 3 - 1), y: F64(i / 3 - 1) }
-      shown = symbol_on_screen(tab, seen_from(journey.hideout.room, block) + offset)
+      shown = symbol_on_screen(tab, display, seen_from(journey.hideout.room, block) + offset)
       expect (tile, shown)
         == (tile, symbol_by_address(journey.hideout.path + tile.address(), round))
       found.add(shown)
@@ -53,19 +58,29 @@ fn expect_true_tiles(tab: BrowserTab, journey: Journey, round: Size) -> Set<Text
 
 test "the canvas has holes and marks just where the addresses say, before a round and after it" {
   set_time_limit(120s)
-  depth = each(1, 60)
+  (depth, display) =
+    each((1, Display.small), (60, Display.small), (1, Display.large), (60, Display.sideways_phone))
   journey = Journey(hideout_at(depth), Tally {})
-  tab = playing_at(depth)
+  tab = playing_at(depth, display: display)
   tab.set_reduced_motion(true)
 
   // These are the first frame of the countdown and the last.
-  expect expect_true_tiles(tab, journey, depth + 3) == Set.of(["#", "x", "."])
+  expect expect_true_tiles(tab, display, journey, depth + 3) == Set.of(["#", "x", "."])
   wait(2_100ms)
-  expect expect_true_tiles(tab, journey, depth + 3) == Set.of(["#", "x", "."])
+  expect expect_true_tiles(tab, display, journey, depth + 3) == Set.of(["#", "x", "."])
 
   // The crumbs have settled, and each tile that's left has a small mark for the round after.
   wait(1s)
-  expect expect_true_tiles(tab, journey, depth + 4) == Set.of(["x", "."])
+  expect expect_true_tiles(tab, display, journey, depth + 4) == Set.of(["x", "."])
+}
+
+test "a doomed square is tinted beside its cross, and darkens as its round comes closer" {
+  tab = playing_at(1)
+
+  // The second tile under her floor is doomed, and its cross doesn't reach its left side.
+  (plain, early) = (brightness(color(tab, -0.6, 1.86)), brightness(color(tab, -0.4, 1.86)))
+  wait(2s)
+  expect plain - 50 > early > brightness(color(tab, -0.4, 1.86)) + 30
 }
 
 test "the sponge beyond her arena is dimmed" {
