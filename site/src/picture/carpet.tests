@@ -104,3 +104,13 @@ test "on the whole sponge, the stamps have the third and fourth rounds' holes in
     expect (tile, looks_solid) == (tile, sponge.is_solid(tile.address(), 4))
   }
 }
+
+test "no hole closes up in the distant sponge as the round falls" {
+  tab = playing_at(1)
+  tab.set_reduced_motion(true)
+
+  // That shows through the room below her.
+  before = color(tab, -2.7, 5.0)
+  wait(3_500ms)
+  expect color(tab, -2.7, 5.0) == before
+}
