@@ -1,4 +1,4 @@
-import test_tabs { BrowserTab, css, wait }
+import test_tabs { BrowserTab, TestColor, css, wait }
 import ../helpers { Display, brightness, color, open_at, playing_at, seen_from }
 import ../rules/arena { Block, Tile }
 import ../rules/journey { Journey, Tally, hideout_at }
@@ -113,4 +113,23 @@ test "no hole closes up in the distant sponge as the round falls" {
   before = color(tab, -2.7, 5.0)
   wait(3_500ms)
   expect color(tab, -2.7, 5.0) == before
+}
+
+fn colors_in_the_distance(tab: BrowserTab, display: Display) -> List<TestColor> {
+  List.filled_by(40, i => {
+    color(tab, F64(i % 10) * 0.77 - 3.5, F64(i / 10) * 0.73 + 3.55, display: display)
+  })
+}
+
+test "nothing in the distance is marked, so in any window a round leaves it just as it was" {
+  set_time_limit(120s)
+  display = each(Display.all)
+  tab = playing_at(1, display: display)
+  tab.set_reduced_motion(true)
+  before = colors_in_the_distance(tab, display)
+  wait(3_500ms)
+  expect colors_in_the_distance(tab, display) == before
+
+  // There's a sponge there to see, with holes in it.
+  expect before.any(it => brightness(it) < 75) and before.any(it => brightness(it) > 85)
 }
