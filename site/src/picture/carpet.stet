@@ -52,10 +52,11 @@ fn draw_ledge(pen: Pen, hole: Rect, end: Rect, near_y: F64, far_y: F64, color: S
   fill_shape(pen, corners, color)
 }
 
-// Through the larger holes, a dim copy of the sponge drifts by in the distance.
+// Through the larger holes, a dim copy of the sponge drifts by in the distance. It has no marks, so
+// no round may change it. It has had more rounds than could be seen, and shows its larger holes.
 fn Carpet.draw_distance(self, pen: Pen, holes: [Rect], screen: Rect) {
   shot = Shot { ..@shot, levels_out: @shot.levels_out + 1.1 }
-  survey = Survey.of(shot, @round, screen)
+  survey = Survey.of(shot, shot.path.size + 10, screen)
   pen.save()
 
   // There's nothing beyond the whole sponge, so it fades as that comes into view.
