@@ -45,3 +45,10 @@ test "each outline goes around her, and its label is true to its size on the scr
     }
   }
 }
+
+test "a phone that's held sideways shows the width of the arena above hers" {
+  screen = Rect { left: 0.0, top: 0.0, right: 667.0, bottom: 330.0 }
+  expect shots_of_ending(screen).flat_map(outlines).any(outline => {
+    outline.label == "2.8 cm" and outline.label_opacity > 0.5 and screen.has(outline.label_center())
+  })
+}
