@@ -1,33 +1,50 @@
 import ../controls { Controls }
-import ../game { zooming_out_at }
+import ../game { Game, zooming_out_at }
 import ./camera
 
-// The shot in each frame of the last zoom out, at ten frames a second.
-fn shots_of_ending(screen: Rect) -> List<Shot> {
-  var game = zooming_out_at(9), controls = Controls()
-  var shots = List<Shot>()
+// Each frame of the zoom out that follows this many checkpoints, at ten frames a second.
+fn frames_of_ending(depth: Size) -> List<Game> {
+  var game = zooming_out_at(depth), controls = Controls()
+  var frames = List<Game>()
   while game.scene == :revealing {
     _ = game.advance(100.0, edit controls)
-    shots.push(camera.shot_of(game, screen))
+    frames.push(game)
   }
 
-  shots
+  frames
 }
 
-test "the zoom out shows the width of each arena in turn, from hers to the whole sponge" {
-  (right, bottom) = each((800.0, 600.0), (390.0, 800.0), (1_920.0, 1_080.0))
-  screen = Rect { left: 0.0, top: 0.0, right, bottom }
+fn shots_of_ending(screen: Rect) -> List<Shot> {
+  frames_of_ending(9).map(game => camera.shot_of(game, screen))
+}
+
+// The labels that could be read in some frame, in the order that they come.
+fn legible_labels(frames: [Game], screen: Rect) -> List<Text> {
   var seen = Set<Text>()
-  for shot in shots_of_ending(screen) {
-    for outline in outlines(shot) {
+  for game in frames {
+    for outline in outlines(camera.shot_of(game, screen)) {
       is_legible = outline.label_opacity > 0.5 and screen.grown(-13.0).has(outline.label_center())
       if is_legible { seen.add(outline.label) }
     }
   }
 
-  labels = seen.map(label => label)
-  expect labels == List.filled_by(10, levels => measure.arena_width(9 - levels))
-  expect labels.first() == "9.3 mm" and labels.last() == "182 m"
+  seen.map(label => label)
+}
+
+test "in any window, the zoom out shows the width of each arena in turn, from hers to the sponge" {
+  set_time_limit(120s)
+  (depth, hers) = each((9, "9.3 mm"), (18, "470 nm"))
+  frames = frames_of_ending(depth)
+  widths = List.filled_by(depth + 1, levels => measure.arena_width(depth - levels))
+  expect widths.first() == hers and widths.last() == "182 m"
+
+  sides = [280.0, 330.0, 390.0, 480.0, 600.0, 800.0, 1_080.0, 1_920.0]
+  for right in sides {
+    for bottom in sides {
+      screen = Rect { left: 0.0, top: 0.0, right, bottom }
+      expect (screen, legible_labels(frames, screen)) == (screen, widths)
+    }
+  }
 }
 
 test "each outline goes around her, and its label is true to its size on the screen" {
