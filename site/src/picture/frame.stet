@@ -26,7 +26,7 @@ pub fn draw(pen: Pen, scratch: Pen, game: Game, screen: Rect, may_shake: Bool) {
   draw_vignette(pen, screen, colors, share(shot.levels_out, 2.0, 1.0))
   dim_beyond_arena(pen, shot, screen)
   cast.draw(pen, game, shot.ancestor(0).rect, screen, colors)
-  if game.scene is :diving | :revealing | :revealed { nest.draw(pen, shot, game.seconds) }
+  if game.scene is :diving | :revealing | :revealed { nest.draw(pen, shot, screen, game.seconds) }
   if game.scene == :revealed {
     draw_lens(pen, scratch, game, carpet, screen, game.scene_seconds)
   }
@@ -54,7 +54,7 @@ fn draw_title(pen: Pen, scratch: Pen, game: Game, carpet: Carpet, screen: Rect) 
 
   Auger.replaying(whole, progress, round == rounds).draw(pen, game.seconds)
   if round == rounds {
-    nest.draw(pen, carpet.shot, game.seconds)
+    nest.draw(pen, carpet.shot, screen, game.seconds)
     draw_lens(pen, scratch, game, carpet, screen, progress * title_round_seconds)
   }
 }

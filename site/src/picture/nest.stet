@@ -11,25 +11,28 @@ import ./survey { Anchor, Shot }
 data Outline { rect: Rect, label: Text, opacity: F64, label_opacity: F64 }
 
 // Only the arenas from a few levels either side of the camera's are of a size to see.
-fn outlines(shot: Shot) -> List<Outline> {
+fn outlines(shot: Shot, screen: Rect) -> List<Outline> {
+  // She's in the middle of the screen, so an arena's lower edge may not come into view until the
+  // arena is half as wide as the screen's shorter side. Its label has to outlast that.
+  label_gone_at = min(220.0, min(screen.width(), screen.height()) * 0.3)
   var found = List<Outline>()
   camera_level = shot.levels_out.floor().to_int_clamped()
   for levels in max(camera_level - 6, 0)..=min(camera_level, shot.path.size) {
     Anchor { address, rect } = shot.ancestor(levels)
     opacity = share(shot.levels_out, 0.0, 0.5) * share(rect.width(), 3.0, 12.0)
-    label_opacity = opacity * share(rect.width(), 220.0, 260.0)
+    label_opacity = opacity * share(rect.width() / label_gone_at, 1.0, 1.18)
     found.push(Outline { rect, label: measure.arena_width(address.size), opacity, label_opacity })
   }
 
   found
 }
 
-pub fn draw(pen: Pen, shot: Shot, seconds: F64) {
+pub fn draw(pen: Pen, shot: Shot, screen: Rect, seconds: F64) {
   pen.save()
   pen.font = "600 15px system-ui, sans-serif"
   pen.text_baseline = :middle
   pen.line_join = :round
-  for outline in outlines(shot) { outline.draw(pen) }
+  for outline in outlines(shot, screen) { outline.draw(pen) }
   pen.global_alpha = share(shot.levels_out, 0.5, 1.2)
   draw_ring(pen, shot.on_screen, seconds)
   pen.restore()

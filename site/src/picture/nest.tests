@@ -22,7 +22,7 @@ fn shots_of_ending(screen: Rect) -> List<Shot> {
 fn legible_labels(frames: [Game], screen: Rect) -> List<Text> {
   var seen = Set<Text>()
   for game in frames {
-    for outline in outlines(camera.shot_of(game, screen)) {
+    for outline in outlines(camera.shot_of(game, screen), screen) {
       is_legible = outline.label_opacity > 0.5 and screen.grown(-13.0).has(outline.label_center())
       if is_legible { seen.add(outline.label) }
     }
@@ -48,10 +48,10 @@ test "in any window, the zoom out shows the width of each arena in turn, from he
 }
 
 test "each outline goes around her, and its label is true to its size on the screen" {
-  shots = shots_of_ending(Rect { left: 0.0, top: 0.0, right: 800.0, bottom: 600.0 })
-  for shot in shots {
+  screen = Rect { left: 0.0, top: 0.0, right: 800.0, bottom: 600.0 }
+  for shot in shots_of_ending(screen) {
     sponge_width = shot.ancestor(9).rect.width()
-    for outline in outlines(shot) {
+    for outline in outlines(shot, screen) {
       (amount, some(unit)) = outline.label.cut(' ') else panic("a label has no unit")
       per_meter = if unit == "mm" { 1_000.0 } else if unit == "cm" { 100.0 } else { 1.0 }
       meters = (amount.to_float() else panic("a label has no number")) / per_meter
@@ -65,7 +65,7 @@ test "each outline goes around her, and its label is true to its size on the scr
 
 test "a phone that's held sideways shows the width of the arena above hers" {
   screen = Rect { left: 0.0, top: 0.0, right: 667.0, bottom: 330.0 }
-  expect shots_of_ending(screen).flat_map(outlines).any(outline => {
+  expect shots_of_ending(screen).flat_map(shot => outlines(shot, screen)).any(outline => {
     outline.label == "2.8 cm" and outline.label_opacity > 0.5 and screen.has(outline.label_center())
   })
 }
