@@ -51,3 +51,9 @@ test "a drill with no speed never strikes" {
   drill.hunt(runner, 0)
   expect drill.strike is none
 }
+
+test "a bit's red square doesn't fill up at the round if the bit isn't about to bite" {
+  bit = Bit { block, rhythm: :pulsing(1) }
+  expect bit.danger(fuse_ticks) == :clear
+  expect bit.danger(fuse_ticks - 1) == :marked(0)
+}
