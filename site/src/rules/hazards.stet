@@ -37,6 +37,29 @@ pub proof fn a_bit_never_bites_unannounced(bit: Bit, clock: Size, earlier: Size)
   claim bit.danger(earlier) is not :clear
 }
 
+// From one tick to the next, a mark is a true countdown. It starts from nothing, never stops once
+// it has begun to grow, and turns into a bite just when it's full.
+spec fn counts_down(now: Danger, next: Danger) -> Bool {
+  match now {
+    :clear => next is :clear | :marked(0)
+    :marked(0) => next is :clear | :marked(0 | 1)
+    :marked(ticks) if ticks < warning_ticks - 1 => next == :marked(ticks + 1)
+    :marked(_) => next is :biting(_)
+    :biting(_) => next is :biting(_) | :clear | :marked(0)
+  }
+}
+
+pub proof fn a_bit_bites_just_as_its_mark_fills(bit: Bit, clock: Size, next: Size) {
+  require next == clock + 1
+  claim bit.danger(0) == :marked(0) and counts_down(bit.danger(clock), bit.danger(next))
+}
+
+pub proof fn the_drill_bites_just_as_its_mark_fills(strike: Strike, next: Strike) {
+  require strike.age >= 0 and next.age == strike.age + 1
+  claim counts_down(strike.danger(), next.danger())
+  claim if strike.age == 0 { strike.danger() == :marked(0) }
+}
+
 // After it bites, the drill takes a moment to pull out.
 const plunge_ticks = 35
 const recovery_ticks = 50
