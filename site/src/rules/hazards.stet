@@ -24,11 +24,26 @@ pub const fuse_ticks = 220
 
 // Bits come in with the round, so until then each one only marks its block.
 pub fn Bit.danger(self, clock: Size) -> Danger {
-  if clock < fuse_ticks { return :marked(max(clock - (fuse_ticks - warning_ticks), 0)) }
+  if clock < fuse_ticks {
+    return :marked(max(clock - (@first_bite() - warning_ticks), 0))
+  }
+
   :pulsing(beat) = @rhythm else return :biting(clock - fuse_ticks)
-  phase = (clock - fuse_ticks + (4 - beat) * beat_ticks) % cycle_ticks
+  phase = phase_of(beat, clock)
   if phase < warning_ticks { return :marked(phase) }
   if phase < warning_ticks + bite_ticks { :biting(phase - warning_ticks) } else { :clear }
+}
+
+// The ticks since this beat's latest warning began.
+fn phase_of(beat: Beat, clock: Size) -> Int {
+  (clock - fuse_ticks - beat * beat_ticks).floor_mod(cycle_ticks)
+}
+
+// That's at the round, unless the round falls between two of the bit's bites.
+fn Bit.first_bite(self) -> Int {
+  :pulsing(beat) = @rhythm else return fuse_ticks
+  since_bite = (phase_of(beat, fuse_ticks) - warning_ticks).floor_mod(cycle_ticks)
+  if since_bite < bite_ticks { fuse_ticks } else { fuse_ticks + cycle_ticks - since_bite }
 }
 
 pub proof fn a_bit_never_bites_unannounced(bit: Bit, clock: Size, earlier: Size) {
