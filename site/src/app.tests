@@ -130,3 +130,12 @@ test "random presses and reloads break nothing" {
   tab.run_random_steps(30)
   expect tab.count(css("canvas")) == 1
 }
+
+test "the game goes on for a player whose saved time and catches are the most that can be saved" {
+  set_time_limit(120s)
+  most = 2.pow(56)
+  tab = open_at(1, tally: Tally { ticks: most, catches: most })
+  start_level(tab)
+  wait(7_300ms)
+  expect tab.is_visible("Caught! You keep your dewdrops.")
+}
