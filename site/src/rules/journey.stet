@@ -65,6 +65,8 @@ pub fn Journey.depth(self) -> Size { @hideout.depth() }
 pub fn Journey.round(self) -> Int { @depth() + @level.walls().rounds }
 
 pub fn Journey.tick(edit self, input: Input) -> List<Event> {
+  claim never panics except [level.clock_ran_out]
+  claim terminates
   claim @hideout == old @hideout
   claim @round() == old @round() + if @level.clock == fuse_ticks { 1 } else { 0 }
 

@@ -175,7 +175,7 @@ pub fn Level.tick(edit self, input: Input) -> List<Event> {
 }
 
 // That would take twenty million years.
-fn clock_ran_out() -> never { panic("the level's clock has run out") }
+pub fn clock_ran_out() -> never { panic("the level's clock has run out") }
 
 spec fn has_moved_on(before: Level, after: Level, input: Input) -> Bool {
   require fits(after.walls(), before.runner.at)
