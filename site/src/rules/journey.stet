@@ -38,6 +38,7 @@ pub fn Hideout.shrunk_into(self, pocket: Pocket) -> Hideout {
   Hideout { path: (copy @path) + [ninth], room: Block { x: tile.x % 27, y: tile.y % 27 } }
 }
 
+// A saved tally may hold any count, so each stops at its limit.
 pub data Tally { ticks: Size = 0, catches: Size = 0 }
 
 pub type Journey {
@@ -71,8 +72,8 @@ pub fn Journey.tick(edit self, input: Input) -> List<Event> {
   claim @round() == old @round() + if @level.clock == fuse_ticks { 1 } else { 0 }
 
   events = @level.tick(input)
-  @tally.ticks += 1
-  if events.has(:was_caught) { @tally.catches += 1 }
+  @tally.ticks.increment_capped()
+  if events.has(:was_caught) { @tally.catches.increment_capped() }
   events
 }
 
