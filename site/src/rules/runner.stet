@@ -84,6 +84,8 @@ pub fn Runner.is_grounded(self, walls: Walls) -> Bool { @touches(walls, :down) }
 // Whether she's in a dash, or has a press of its button waiting.
 pub spec fn Runner.means_to_dash(self) -> Bool { @motion is :dashing(_, _) or @dash_wish != 0 }
 
+spec fn Runner.is_ready_to_dash(self) -> Bool { @motion is :free and @has_dash and @rest_left == 0 }
+
 // The only way from one hole to another is a dash, straight through a thin wall.
 pub spec fn Runner.may_reach(self, walls: Walls, to: Point) -> Bool {
   to.tile().hole() == @at.tile().hole()
@@ -99,11 +101,29 @@ pub fn Runner.step(edit self, walls: Walls, input: Input) -> Feat? {
   claim (result == :pierced) == (@at.tile().hole() != (old @at).tile().hole())
   claim if @means_to_dash() { (old self).means_to_dash() or input.presses_dash }
 
-  // She has one dash, which comes back when she's on the ground or passes through a wall.
-  claim if @motion is :dashing(_, _) and old @motion is not :dashing(_, _) {
-    old @has_dash and not @has_dash
+  // A press starts a dash if she's ready for one. Otherwise it waits, but not for long.
+  claim if input.presses_dash and (old self).is_ready_to_dash() {
+    @motion is :dashing(direction, _) and direction == (input.aim else old @facing)
   }
 
+  claim @dash_wish <= if input.presses_dash { press_memory } else { old @dash_wish }
+  claim if old @motion is :free and not input.presses_dash {
+    @dash_wish == 0 or @dash_wish < old @dash_wish
+  }
+
+  // A dash keeps to its line, and runs out.
+  claim if old @motion is :dashing(line, had) and @motion is :dashing(direction, has) {
+    direction == line and 0 < has < had
+  }
+
+  // Starting a dash uses up its press and her one dash, and nothing else takes that from her.
+  claim if @motion is :dashing(_, _) and old @motion is not :dashing(_, _) {
+    old @has_dash and not @has_dash and @dash_wish == 0
+  } else {
+    @has_dash or not old @has_dash
+  }
+
+  // It comes back when she's on the ground or passes through a wall.
   claim if not old @has_dash {
     @has_dash == (result == :pierced or (old @motion is :free and (old self).is_grounded(walls)))
   }
