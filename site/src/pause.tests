@@ -64,3 +64,10 @@ test "the title can't be paused" {
   tab.show()
   expect tab.count(role(:dialog)) == 0
 }
+
+test "the game stays paused if Escape is held down" {
+  tab = playing_at(0)
+  tab.key_down("escape")
+  tab.key_repeat("escape")
+  expect tab.is_visible("Paused")
+}
