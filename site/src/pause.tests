@@ -71,3 +71,17 @@ test "the game stays paused if Escape is held down" {
   tab.key_repeat("escape")
   expect tab.is_visible("Paused")
 }
+
+test "a key that's held does no more than it did as it went down" {
+  set_time_limit(120s)
+  clicks: List<Text> = each([], ["Pause"], ["Pause", "Start over"])
+  tab = playing_at(1)
+  key = each("escape", "r", "m", "enter")
+  for label in clicks { tab.click(label) }
+  tab.key_down(key)
+  shown = tab.screen()
+  for _ in 0..2 {
+    tab.key_repeat(key)
+    expect tab.screen() == shown
+  }
+}
