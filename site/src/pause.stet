@@ -16,8 +16,13 @@ const commands: List<Command<Shortcut>> = [
 var listener = shortcuts.Listener()
 
 pub fn run_shortcut(key: KeyEvent) {
-  if key.repeat or not session.has_controls { return }
-  match @listener.press(key, commands) else return {
+  if not session.has_controls { return }
+  shortcut = @listener.press(key, commands) else return
+
+  // A repeat is kept from the browser too, which would close the dialog at an Escape.
+  key.prevent_default()
+  if key.repeat { return }
+  match shortcut {
     :pause => if session.is_paused { session.resume() } else { session.pause() }
     :retry => session.retry()
     :mute => sound.toggle()
