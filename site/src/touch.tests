@@ -58,3 +58,13 @@ test "a player with a keyboard sees keys, and one with a phone sees buttons" {
   phone = on_a_phone()
   expect phone.is_visible("Jump") and not phone.is_visible("Space")
 }
+
+test "she runs on after a second finger has brushed the pad" {
+  tab = on_a_phone()
+  tab.finger_down(css(pad), 125.0, 70.0)
+  tab.finger_down(css(pad), 70.0, 70.0, finger: 2)
+  tab.finger_up(finger: 2)
+  tab.finger_move(css(pad), 128.0, 70.0)
+  wait(2s)
+  expect is_at_far_wall(tab)
+}
