@@ -1,4 +1,4 @@
-import test_tabs { BrowserTab, css, open_blank_tab, wait }
+import test_tabs { BrowserTab, TestColor, css, open_blank_tab, wait }
 import ./helpers { is_at_far_wall, playing_at, start_level }
 
 with test_tabs
@@ -67,4 +67,31 @@ test "she runs on after a second finger has brushed the pad" {
   tab.finger_move(css(pad), 128.0, 70.0)
   wait(2s)
   expect is_at_far_wall(tab)
+}
+
+// The screen's middle column, from her head down to the floor, shows how high she is.
+fn column_of(tab: BrowserTab) -> List<TestColor> {
+  List.filled_by(12, i => tab.color_at(css("canvas"), 195.0, 330.0 + F64(i) * 8.0))
+}
+
+// What the player sees a moment after holding a control, with or without a second finger's touch.
+fn after_holding(target: Str, x: F64, lifted: Int?) -> (List<TestColor>, Int) {
+  tab = on_a_phone()
+  tab.finger_down(target, x, 40.0)
+  if lifted is some(finger) {
+    tab.finger_down(target, x - 6.0, 46.0, finger: 2)
+    tab.finger_up(finger: finger)
+  }
+
+  wait(400ms)
+  seen = (column_of(tab), tab.count(css(".held")))
+  tab.close()
+  seen
+}
+
+test "a control is held for as long as any finger is on it" {
+  set_time_limit(120s)
+  (target, x) = each((css(pad), 125.0), (Text("Jump"), 40.0))
+  alone = after_holding(target, x, none)
+  for lifted in [1, 2] { expect after_holding(target, x, lifted) == alone }
 }
