@@ -15,38 +15,37 @@ pub view TouchControls() {
   </div>
 }
 
+// Each finger holds its own buttons, so that lifting one doesn't let go of another's.
+fn finger_of(event: PointerEvent) -> Text { "finger {event.id}" }
+
 // The thumb can roll from one arrow to another without lifting.
 view ArrowPad() {
-  var finger: Int? = none
-  var direction: Direction? = none
+  // The fingers that are on the pad, and where each one points.
+  var fingers = Map<Int, Direction?>()
 
   fn steer(event: PointerEvent) {
-    if @finger != event.id { return }
-    @direction = direction_of(event.x - event.width / 2.0, event.y - event.height / 2.0)
-    session.hold("pad", if @direction is some(toward) { [:arrow(toward)] } else { [] })
+    direction = direction_of(event.x - event.width / 2.0, event.y - event.height / 2.0)
+    @fingers[event.id] = direction
+    session.hold(finger_of(event), if direction is some(toward) { [:arrow(toward)] } else { [] })
   }
 
   fn lift(event: PointerEvent) {
-    if @finger != event.id { return }
-    @finger = none
-    @direction = none
-    session.release("pad")
+    _ = @fingers.swap_remove(event.id)
+    session.release(finger_of(event))
   }
 
   <div
     class="pad"
     role="group"
     aria-label="Arrows"
-    on.pointerdown={
-      @finger = event.id
-      steer(event)
-    }
-    on.pointermove={steer(event)}
+    on.pointerdown={steer(event)}
+    on.pointermove={if @fingers.has(event.id) { steer(event) }}
     on.pointerup={lift(event)}
     on.pointercancel={lift(event)}
   >
     for arrow in Direction.all {
-      <Icon name={icons.chevron_up} class="arrow-{arrow.name}" class.held={@direction == arrow}/>
+      is_held = @fingers.any((_, direction) => direction == arrow)
+      <Icon name={icons.chevron_up} class="arrow-{arrow.name}" class.held={is_held}/>
     }
   </div>
 }
@@ -64,10 +63,10 @@ fn direction_of(right: F64, down: F64) -> Direction? {
 view ThumbButton(label: Str, button: Button) {
   <button
     class="plain thumb"
-    on.pointerdown={session.hold(label, [button])}
+    on.pointerdown={session.hold(finger_of(event), [button])}
     on.pointermove={}
-    on.pointerup={session.release(label)}
-    on.pointercancel={session.release(label)}
+    on.pointerup={session.release(finger_of(event))}
+    on.pointercancel={session.release(finger_of(event))}
     on.contextmenu.prevent={}
   >
     {label}

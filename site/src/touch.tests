@@ -95,3 +95,16 @@ test "a control is held for as long as any finger is on it" {
   alone = after_holding(target, x, none)
   for lifted in [1, 2] { expect after_holding(target, x, lifted) == alone }
 }
+
+test "a thumb that lifts while the game is paused holds nothing afterward" {
+  tab = on_a_phone()
+  tab.finger_down(css(pad), 125.0, 70.0)
+  expect tab.count(css(".held")) == 1
+  tab.hide()
+  tab.show()
+  tab.finger_move(css("dialog"), 100.0, 400.0)
+  tab.finger_up()
+  tab.tap("Resume")
+  wait(2s)
+  expect tab.count(css(".held")) == 0 and not is_at_far_wall(tab)
+}
