@@ -16,3 +16,7 @@ test "sizes go on where units, integers and floats run out" {
   expect hideouts_across(36) == "4,052,555,153,018,976,267"
   expect hideouts_across(37) == "3⁴⁰"
 }
+
+test "the arenas of 6.75 m and 2.25 m are rounded the same way" {
+  expect arena_width(3) == "6.8 m" and arena_width(4) == "2.3 m"
+}
