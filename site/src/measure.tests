@@ -20,3 +20,19 @@ test "sizes go on where units, integers and floats run out" {
 test "the arenas of 6.75 m and 2.25 m are rounded the same way" {
   expect arena_width(3) == "6.8 m" and arena_width(4) == "2.3 m"
 }
+
+test "every size that has a unit is the exact one, rounded half up" {
+  for depth in 0..=31 {
+    sizes = [(runner_height(depth), 162), (hideout_width(depth), 675), (arena_width(depth), 18_225)]
+    for (label, centimeters_at_top) in sizes {
+      (amount, some(unit)) = label.cut(' ') else panic("a size has no unit")
+      (_, power) = units.first_where(((name, _)) => name == unit) else panic("an unknown unit")
+
+      // This is in whole numbers, by way of femtometers. An amount under ten has one decimal.
+      (above, below) = (centimeters_at_top * 10.pow(13), 3.pow(depth) * 10.pow(power + 15))
+      parts = if above < below * 10 { 10 } else { 1 }
+      nearest = (above * parts * 2 + below) / (below * 2)
+      expect (label, amount.to_float()) == (label, some(F64(nearest) / F64(parts)))
+    }
+  }
+}
