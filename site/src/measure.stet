@@ -20,13 +20,15 @@ const units: List<(Text, Int)> = [
   ("m", 0), ("cm", -2), ("mm", -3), ("µm", -6), ("nm", -9), ("pm", -12), ("fm", -15),
 ]
 
-// It goes by logarithms, since a float can't hold a length from very far down.
 fn length(meters_at_top: F64, depth: Size) -> Text {
-  power = meters_at_top.log10() - F64(depth) * 3.0.log10()
+  meters = meters_at_top / 3.0.powi(depth)
   for (unit, unit_power) in units {
-    if power >= F64(unit_power) { return "{rounded(10.0.pow(power - F64(unit_power)))} {unit}" }
+    amount = meters * 10.0.powi(-unit_power)
+    if amount >= 1.0 { return "{rounded(amount)} {unit}" }
   }
 
+  // From here it goes by logarithms, since a float can't hold a length from very far down.
+  power = meters_at_top.log10() - F64(depth) * 3.0.log10()
   whole_power = power.floor()
   "{rounded(10.0.pow(power - whole_power))} × 10{superscript(whole_power.to_int_clamped())} m"
 }
