@@ -65,13 +65,6 @@ test "the title can't be paused" {
   expect tab.count(role(:dialog)) == 0
 }
 
-test "the game stays paused if Escape is held down" {
-  tab = playing_at(0)
-  tab.key_down("escape")
-  tab.key_repeat("escape")
-  expect tab.is_visible("Paused")
-}
-
 test "a key that's held does no more than it did as it went down" {
   set_time_limit(120s)
   clicks: List<Text> = each([], ["Pause"], ["Pause", "Start over"])

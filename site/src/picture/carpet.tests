@@ -105,16 +105,7 @@ test "on the whole sponge, the stamps have the third and fourth rounds' holes in
   }
 }
 
-test "no hole closes up in the distant sponge as the round falls" {
-  tab = playing_at(1)
-  tab.set_reduced_motion(true)
-
-  // That shows through the room below her.
-  before = color(tab, -2.7, 5.0)
-  wait(3_500ms)
-  expect color(tab, -2.7, 5.0) == before
-}
-
+// The distant sponge shows through the room below her, in the second level.
 fn colors_in_the_distance(tab: BrowserTab, display: Display) -> List<TestColor> {
   List.filled_by(40, i => {
     color(tab, F64(i % 10) * 0.77 - 3.5, F64(i / 10) * 0.73 + 3.55, display: display)

@@ -101,7 +101,7 @@ pub fn Runner.step(edit self, walls: Walls, input: Input) -> Feat? {
   claim (result == :pierced) == (@at.tile().hole() != (old @at).tile().hole())
   claim if @means_to_dash() { (old self).means_to_dash() or input.presses_dash }
 
-  // A press starts a dash if she's ready for one. Otherwise it waits, but not for long.
+  // A press starts a dash if she's ready for one. One that has to wait is soon forgotten.
   claim if input.presses_dash and (old self).is_ready_to_dash() {
     @motion is :dashing(direction, _) and direction == (input.aim else old @facing)
   }
