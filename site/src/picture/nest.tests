@@ -69,3 +69,14 @@ test "a phone that's held sideways shows the width of the arena above hers" {
     outline.label == "2.8 cm" and outline.label_opacity > 0.5 and screen.has(outline.label_center())
   })
 }
+
+test "the label of an arena isn't covered by that of the next, when they share a lower edge" {
+  screen = Rect { left: 0.0, top: 0.0, right: 800.0, bottom: 600.0 }
+  expect shots_of_ending(screen).any(shot => {
+    shown = outlines(shot, screen).filter(outline => {
+      outline.label_opacity > 0.0 and screen.has(outline.label_center())
+    })
+
+    shown.any(it => it.label == "2.8 cm") and not shown.any(it => it.label == "8.3 cm")
+  })
+}
