@@ -18,13 +18,22 @@ fn shots_of_ending(screen: Rect) -> List<Shot> {
   frames_of_ending(9).map(game => camera.shot_of(game, screen))
 }
 
-// The labels that could be read in some frame, in the order that they come.
+// This is enough for the longest of these labels.
+fn room_for(outline: Outline) -> Rect {
+  Vector { x, y } = outline.label_center()
+  Rect { left: x - 45.0, top: y - 15.0, right: x + 45.0, bottom: y + 15.0 }
+}
+
+// The labels that could be read in some frame with no other touching them, in the order that they
+// come.
 fn legible_labels(frames: [Game], screen: Rect) -> List<Text> {
   var seen = Set<Text>()
   for game in frames {
-    for outline in outlines(camera.shot_of(game, screen), screen) {
-      is_legible = outline.label_opacity > 0.5 and screen.grown(-13.0).has(outline.label_center())
-      if is_legible { seen.add(outline.label) }
+    shown = outlines(camera.shot_of(game, screen), screen).filter(it => it.label_opacity > 0.0)
+    for outline in shown {
+      is_clear = shown.count(other => room_for(other).overlaps(room_for(outline))) == 1
+      is_on_screen = screen.grown(-13.0).has(outline.label_center())
+      if outline.label_opacity > 0.5 and is_clear and is_on_screen { seen.add(outline.label) }
     }
   }
 
