@@ -48,8 +48,12 @@ test "the zoom out labels the arenas as they pass, and ends with a lens on her h
   tab = playing_at(8)
   play(tab, moves_at(8), () => {})
 
+  // "2.8 cm" is on an edge that two arenas share, and the outer one's line doesn't cross it.
+  wait(7_200ms)
+  expect has_words(tab, 504, 473) and is_white(tab, 504 + label_width(tab, 504, 473) / 2, 470)
+
   // The arena that's two out from hers is now 296 pixels across, with "8.3 cm" on its lower edge.
-  wait(8s)
+  wait(800ms)
   expect is_white(tab, 292, 220) and is_white(tab, 440, 71)
   expect has_words(tab, 440, 367)
   longer_label = label_width(tab, 440, 367)

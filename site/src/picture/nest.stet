@@ -12,27 +12,36 @@ data Outline { rect: Rect, label: Text, opacity: F64, label_opacity: F64 }
 
 // Only the arenas from a few levels either side of the camera's are of a size to see.
 fn outlines(shot: Shot, screen: Rect) -> List<Outline> {
-  // She's in the middle of the screen, so an arena's lower edge may not come into view until the
-  // arena is half as wide as the screen's shorter side. Its label has to outlast that.
-  label_gone_at = min(220.0, min(screen.width(), screen.height()) * 0.3)
   var found = List<Outline>()
   camera_level = shot.levels_out.floor().to_int_clamped()
   for levels in max(camera_level - 6, 0)..=min(camera_level, shot.path.size) {
     Anchor { address, rect } = shot.ancestor(levels)
     opacity = share(shot.levels_out, 0.0, 0.5) * share(rect.width(), 3.0, 12.0)
-    label_opacity = opacity * share(rect.width() / label_gone_at, 1.0, 1.18)
+
+    // Two labels could be in the same place, so each comes in only as the one inside it goes.
+    inner = if levels == 0 { 0.0 } else { label_share(rect.width() / 3.0, screen) }
+    label_opacity = opacity * (label_share(rect.width(), screen) - inner)
     found.push(Outline { rect, label: measure.arena_width(address.size), opacity, label_opacity })
   }
 
   found
 }
 
+// She's in the middle of the screen, so an arena's lower edge may not come into view until the
+// arena is half as wide as the screen's shorter side. Its label fades a little after that.
+fn label_share(arena_width: F64, screen: Rect) -> F64 {
+  share(arena_width / min(screen.width(), screen.height()), 0.3, 0.35)
+}
+
+// The labels go on last, since an arena's lower edge may be part of the next one's.
 pub fn draw(pen: Pen, shot: Shot, screen: Rect, seconds: F64) {
   pen.save()
   pen.font = "600 15px system-ui, sans-serif"
   pen.text_baseline = :middle
   pen.line_join = :round
-  for outline in outlines(shot, screen) { outline.draw(pen) }
+  found = outlines(shot, screen)
+  for outline in found { outline.draw_lines(pen) }
+  for outline in found { outline.draw_label(pen) }
   pen.global_alpha = share(shot.levels_out, 0.5, 1.2)
   draw_ring(pen, shot.on_screen, seconds)
   pen.restore()
@@ -40,10 +49,13 @@ pub fn draw(pen: Pen, shot: Shot, screen: Rect, seconds: F64) {
 
 fn Outline.label_center(self) -> Vector { Vector { x: @rect.center().x, y: @rect.bottom } }
 
-fn Outline.draw(self, pen: Pen) {
+fn Outline.draw_lines(self, pen: Pen) {
   pen.global_alpha = @opacity
   stroke_rect(pen, @rect, night, min(@rect.width() / 8.0, 8.0))
   stroke_rect(pen, @rect, "white", min(@rect.width() / 20.0, 3.5))
+}
+
+fn Outline.draw_label(self, pen: Pen) {
   pen.global_alpha = @label_opacity
   draw_tag(pen, @label, @label_center())
 }
