@@ -18,6 +18,13 @@ It's written in Stet, whose pages are experimental, and has been tried only in C
     stet prove          # proves the claims
     stet release        # writes the site to site/dist
 
+## Questions for the owner
+
+- Should a reload keep more? It loses a level's drops, and one during the final zoom loses that ending: the title then offers level 10. Both could be saved.
+- Should a dash go through a thin wall at the rim of her square? It's stopped there, though the wall is as thin as any other. The alternative is to let her into the squares around it.
+- Should Pause and Mute work on a phone while a thumb is on the controls? The browser sends no click for a second finger, so she has to let go first. They could act as the finger lifts instead.
+- On a small phone, the countdown overlaps the level's name, and the advice can cover a marked block below her, though not her own. Should the words shrink there, or go away sooner?
+
 ## What the brief left open
 
 - A level is played in one square of the sponge, 81 tiles across, and has one round of drilling, 2.2 seconds in. She can't dash out of that square, and the sponge beyond it is dimmed.
@@ -27,7 +34,7 @@ It's written in Stet, whose pages are experimental, and has been tried only in C
 
 ## The rules that it keeps
 
-The proofs are about the code in site/src/rules, and one rule in game.stet. Nothing that's drawn is proved, and nor is the way from the keys to her input. The tests of the picture read pixels back from Chromium, in a window of 800 by 600.
+The proofs are about the code in site/src/rules, and one rule in game.stet. Nothing that's drawn is proved, and nor is the way from the keys to her input. The tests of the picture read pixels back from Chromium, mostly in a window of 800 by 600. The holes and their marks are also read in a large window and on a phone.
 
 **What's solid follows from the address and the round, at any depth.**
 - Proved: the test for solid agrees with the brief's definition, for every address and round. The walls in her square are exactly those that their full addresses give, and no part of her is ever in one. Shrinking leaves the round as it was, and her new room is the same square of the sponge as the checkpoint.
@@ -36,23 +43,23 @@ The proofs are about the code in site/src/rules, and one rule in game.stet. Noth
 
 **Doomed squares are marked before they go.**
 - Proved: a place stops being solid only if it was doomed, and only as a level's countdown ends. Each level begins with its whole countdown, and that doesn't run during a zoom.
-- Proved: she's caught exactly when she's in a block that's being bitten. That block was on the level's list of dangers, as marked or as already biting, in every tick of the 0.8 seconds before. The picture draws from that list.
-- Only tested: the marks are drawn on just the doomed squares, both the large ones in a countdown and the small ones after it. A bit's warning and the drill's are drawn in red for the whole 0.8 seconds, even over the checkpoint. Which beat a bit bites on is only tested too. In a zoom, marks of less than three pixels may be left out.
+- Proved: she's caught exactly when she's in a block that's being bitten. That block was on the level's list of dangers, as marked or as already biting, in every tick of the 0.8 seconds before. A mark counts up from nothing, and turns into a bite just as it's full. The picture draws from that list.
+- Only tested: the marks are drawn on just the doomed squares, both the large ones in a countdown and the small ones after it, and in each round that the title replays. A round doesn't change the dim sponge in the distance, which has no marks. A bit's warning and the drill's are drawn in red for the whole 0.8 seconds, even over the checkpoint. Which beat a bit bites on is only tested too. Marks of less than about a pixel fade out, as holes do.
 
 **She gets through thin walls alone, and only by a dash.**
-- Proved: unless she's sent back to the start, she leaves a hole only during a dash, and only through a wall of one or two tiles that's next to her. A dash needs a press of its button, and one that comes up against a thin wall straight ahead goes through it. It spends her one dash, which comes back just when she stands on the ground, passes through a wall, gathers a drop or is sent back.
-- Only tested: that a press starts a dash in the direction that she aims, and how nearly in line with a thin wall she has to be.
+- Proved: unless she's sent back to the start, she leaves a hole only during a dash, and only through a wall of one or two tiles that's next to her. A dash needs a press of its button, and uses that press up. If she's ready to dash, a press starts one in the direction that she aims. It keeps to that direction and runs out, and if it comes up against a thin wall straight ahead, it goes through. Only starting a dash spends her one dash, which comes back just when she stands on the ground, passes through a wall, gathers a drop or is sent back.
+- Only tested: that she's soon ready for another dash, and how nearly in line with a thin wall she has to be.
 
 **Jumps feel the same at every size.**
 - Proved: take two runners of any sizes, who are in the same state and place in their squares, with the same time left until their rounds. Given the same buttons, they have the same place, speed and all the rest of their state after every tick, until one is caught or reaches her checkpoint. The one exception is a drop, which gives a dash back, so the proof of a whole jump is for runners who gather drops in the same ticks or not at all.
 - Only tested: how high she jumps and how fast she runs, that this doesn't depend on the frame rate, and that it looks the same on the screen.
 
 **A final zoom outward shows how tiny the last hiding place was.**
-- Only tested: the zoom follows every ninth checkpoint. It outlines each square that she has been through, with a label that's true to its size, and ends with a lens on her in her room. A label's words are checked before they're drawn. On the canvas, a test sees only that there are words, and that a longer label is wider.
+- Only tested: the zoom follows every ninth checkpoint. It outlines each square that she has been through, labels them one at a time with their true sizes, and ends with a lens on her in her room. A label's words are checked before they're drawn, and so is that each comes onto the screen clear of the others, in windows of 64 shapes. On the canvas, a test sees only that there are words, and that a longer label is wider.
 
 **The rest.**
-- Proved: a drop is gathered only when she's within 0.9 of a tile of it, and never comes back. The checkpoint counts just when she's in it with no drops left, and isn't caught there. Being caught sends her back to the start, with her drops and the drilling kept.
-- Proved: a level's tick always ends, and never panics until its clock runs out, after twenty million years. The other proofs say nothing of a call that panics, and it's only tested that reading a map, working out an endless level and drawing don't.
+- Proved: a drop is gathered only when she's within 0.9 of a tile of it, and never comes back. The checkpoint counts just when she's in it with no drops left, and isn't caught there. Being caught sends her back to the start, with her drops and the drilling kept. It's only tested that the page shrinks her at a checkpoint, and saves.
+- Proved: a tick of the rules always ends, and whatever was saved, it never panics until the level's clock runs out, after twenty million years. The other proofs say nothing of a call that panics, and it's only tested that reading a map, working out an endless level and drawing don't.
 - Only tested: a bot that changes its buttons five times a second finishes all nine levels without being caught, and a sample of those below. No person has tried how hard they are, and the sounds haven't been listened to.
 
 ## The code
