@@ -18,19 +18,13 @@ It's written in Stet, whose pages are experimental, and has been tried only in C
     stet prove          # proves the claims
     stet release        # writes the site to site/dist
 
-## Questions for the owner
-
-- Should a reload keep more? It loses a level's drops, and one during the final zoom loses that ending: the title then offers level 10. Both could be saved.
-- Should a dash go through a thin wall at the rim of her square? It's stopped there, though the wall is as thin as any other. The alternative is to let her into the squares around it.
-- Should Pause and Mute work on a phone while a thumb is on the controls? The browser sends no click for a second finger, so she has to let go first. They could act as the finger lifts instead.
-- On a small phone, the countdown overlaps the level's name, and the advice can cover a marked block below her, though not her own. Should the words shrink there, or go away sooner?
-
 ## What the brief left open
 
 - A level is played in one square of the sponge, 81 tiles across, and has one round of drilling, 2.2 seconds in. She can't dash out of that square, and the sponge beyond it is dimmed.
-- A wall is thin if it's one or two tiles thick. She has one dash in the air, which comes back when she lands, passes through a wall or gathers a drop.
+- A wall is thin if it's one or two tiles thick. A wall at the rim of her square stops a dash, however thin it is. She has one dash in the air, which comes back when she lands, passes through a wall or gathers a drop.
 - A round only opens holes, so it can't hurt her. The danger is the drill that follows her from the second level on, and the bits that are left turning in holes. Neither changes what's solid.
-- Being caught sends her back to the level's start. She keeps her drops, and the drilling isn't undone. A reload starts the level afresh, from its countdown.
+- Being caught sends her back to the level's start. She keeps her drops, and the drilling isn't undone.
+- A reload starts the level afresh, from its countdown and with all of its drops to gather, since levels are short.
 
 ## The rules that it keeps
 
