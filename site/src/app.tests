@@ -4,7 +4,7 @@ import ./helpers {
   store_progress,
 }
 import ./rules/journey { Tally, hideout_at }
-import ./session { Progress }
+import ./rules/progress { Progress }
 
 with test_tabs
 

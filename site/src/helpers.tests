@@ -6,7 +6,7 @@ import ./rules/arena { Block }
 import ./rules/bot
 import ./rules/journey { Hideout, Journey, Tally, hideout_at }
 import ./rules/runner { Input }
-import ./session { Progress }
+import ./rules/progress { Progress }
 
 // The windows that the picture is checked in, and how many pixels wide a tile is in each.
 pub table Display | width: Int | height: Int | pixel_ratio: F64 | tile: F64 {

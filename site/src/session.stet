@@ -1,16 +1,12 @@
 // The page's state, and everything that changes it.
-import json { Json }
 import storage
 import ./controls { Button, Controls }
 import ./game { Game }
 import ./notes
 import ./rules/hazards { beat_ticks }
-import ./rules/journey { Hideout, Journey, Tally, first_hideout }
+import ./rules/journey { Journey, Tally, first_hideout }
+import ./rules/progress { Progress }
 import ./sound
-
-// What's kept at each checkpoint.
-pub data Progress { hideout: Hideout = first_hideout, tally: Tally = Tally {} }
-pub Progress is Json
 
 live saved = storage.slot("progress", Progress {})
 
@@ -38,10 +34,9 @@ pub fn advance(frame_ms: F64) {
 // The tune has two notes to each of the bits' beats.
 fn tune_step() -> Size { @game.journey.level.clock / (beat_ticks / 2) }
 
-// Another tab may have gone deeper, and its progress is then the one to keep.
 fn save() {
-  reached = Progress { hideout: @game.journey.hideout, tally: @game.journey.tally }
-  @saved.change(it => if reached.hideout.depth() > it.hideout.depth() { it = copy reached })
+  (hideout, tally) = (@game.journey.hideout, @game.journey.tally)
+  @saved.change(it => it.reach_checkpoint(hideout, tally))
 }
 
 pub fn dive() {
