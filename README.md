@@ -25,6 +25,7 @@ It's written in Stet, whose pages are experimental, and has been tried only in C
 - A round only opens holes, so it can't hurt her. The danger is the drill that follows her from the second level on, and the bits that are left turning in holes. Neither changes what's solid.
 - Being caught sends her back to the level's start. She keeps her drops, and the drilling isn't undone.
 - A reload starts the level afresh, from its countdown and with all of its drops to gather, since levels are short.
+- From the moment she reaches a ninth checkpoint she's owed its ending, until the closing screen has been shown, whether the zoom ran out or was skipped. While it's owed, the title's main button reads "See the ending" in every tab, and plays the whole zoom. Starting over forgets it, and so does a deeper checkpoint in another tab. If two tabs reach the same ninth checkpoint, the later one's ending is owed, with its time and catches.
 
 ## The rules that it keeps
 
@@ -50,6 +51,10 @@ The proofs are about the code in site/src/rules, and one rule in game.stet. Noth
 
 **A final zoom outward shows how tiny the last hiding place was.**
 - Only tested: the zoom follows every ninth checkpoint. It outlines each square that she has been through, labels them one at a time with their true sizes, and ends with a lens on her in her room. A label's words are checked before they're drawn, and so is that each comes onto the screen clear of the others, in windows of 64 shapes. On the canvas, a test sees only that there are words, and that a longer label is wider.
+
+**An ending that she has earned isn't lost before she has seen it.**
+- Proved: saving a ninth checkpoint leaves its ending owed, with her time and catches, unless deeper progress is saved. No checkpoint makes the saved progress shallower, and only a deeper one takes an owed ending away. A closing screen settles only the ending that has its own place, time and catches.
+- Only tested: that the page saves at the checkpoint, and settles the ending just as the closing screen is shown. The title's offer, starting over, and opening older saves are only tested too.
 
 **The rest.**
 - Proved: a drop is gathered only when she's within 0.9 of a tile of it, and never comes back. The checkpoint counts just when she's in it with no drops left, and isn't caught there. Being caught sends her back to the start, with her drops and the drilling kept. It's only tested that the page shrinks her at a checkpoint, and saves.

@@ -1,16 +1,18 @@
 // An ending is owed from its checkpoint until its closing screen, whatever comes between.
-import test_tabs { BrowserTab, css, wait }
-import ./helpers { moves_at, open_at, play, start_level }
-import ./rules/journey { Tally }
+import json
+import test_tabs { BrowserTab, css, open_tab, wait }
+import ./helpers { moves_at, open_at, owed_at, play, start_level, store_progress }
+import ./rules/journey { Tally, hideout_at }
+import ./rules/progress { Progress }
+import ./rules/runner { Input }
 
 with test_tabs
 
-// Returns just after she reaches the level's checkpoint. A small window is quicker to draw.
-fn after_level(number: Size) -> BrowserTab {
-  tab = open_at(number - 1, tally: Tally { ticks: 30_000, catches: 7 })
-  tab.resize(568, 320)
+// Returns just after she reaches the checkpoint of the level at this depth.
+fn after_playing(depth: Size, moves: [Input]) -> BrowserTab {
+  tab = open_at(depth, tally: Tally { ticks: 30_000, catches: 7 })
   start_level(tab)
-  play(tab, moves_at(number - 1), () => {})
+  play(tab, moves, () => {})
   tab
 }
 
@@ -21,14 +23,15 @@ fn offer_after_reload(tab: BrowserTab) -> Text {
 
 test "a reload during the final zoom keeps the ending, until its closing screen has been shown" {
   set_time_limit(240s)
-  unbroken = after_level(9)
+  moves = moves_at(8)
+  unbroken = after_playing(8, moves)
   wait(2s)
   unbroken.click("Skip")
   closing_screen = unbroken.screen()
   expect offer_after_reload(unbroken) == "Continue at 82 µm"
   unbroken.close()
 
-  tab = after_level(9)
+  tab = after_playing(8, moves)
   wait(4s)
   expect offer_after_reload(tab) == "See the ending"
   tab.click("See the ending")
@@ -43,4 +46,72 @@ test "a reload during the final zoom keeps the ending, until its closing screen 
   start_level(tab)
   expect tab.is_visible("Level 10 of 18 · 82 µm tall")
   expect tab.attribute(css("progress"), "value") == "220"
+}
+
+test "an ending is owed as she shrinks, and through any number of reloads until it's skipped" {
+  set_time_limit(240s)
+  (depth, afterward) = each((8, "Continue at 82 µm"), (17, "Continue at 4.2 nm"))
+  tab = after_playing(depth, moves_at(depth))
+  expect tab.has_text(css(".banner"), "Now she’s")
+  for watched in [0s, 3s] {
+    expect offer_after_reload(tab) == "See the ending"
+    tab.click("See the ending")
+    wait(watched)
+  }
+
+  expect offer_after_reload(tab) == "See the ending"
+  tab.click("See the ending")
+  tab.click("Skip")
+  expect offer_after_reload(tab) == afterward
+}
+
+test "the eighth checkpoint owes no ending" {
+  set_time_limit(240s)
+  expect offer_after_reload(after_playing(7, moves_at(7))) == "Continue at 247 µm"
+}
+
+test "progress that was saved before endings were kept opens, and owes none" {
+  tab = open_at(0)
+  hideout = json.encode(Progress { hideout: hideout_at(9) }).cut_text(`,"tally"`).0
+  tab.store(:local, "progress", hideout + `,"tally":{"ticks":30000,"catches":7}}`)
+  expect offer_after_reload(tab) == "Continue at 82 µm"
+}
+
+test "starting over forgets an owed ending" {
+  tab = owed_at(9)
+  tab.click("Start over")
+  tab.click("Forget my progress")
+  expect tab.texts(css("button")) == ["Start"]
+  expect offer_after_reload(tab) == "Start"
+}
+
+test "a closing screen leaves alone what another tab has saved since" {
+  set_time_limit(120s)
+  (depth, owes_ending, offer) = each(
+    (9, true, "See the ending"),
+    (10, false, "Continue at 27 µm"),
+    (18, true, "See the ending"),
+  )
+  tab = owed_at(9)
+  tab.click("See the ending")
+  store_progress(tab, Progress {
+    hideout: hideout_at(depth),
+    tally: Tally { ticks: 5 },
+    owes_ending,
+  })
+
+  tab.click("Skip")
+  expect offer_after_reload(tab) == offer
+}
+
+test "a title that's open in another tab offers the ending just while it's owed" {
+  set_time_limit(120s)
+  early = open_at(0)
+  store_progress(early, Progress { hideout: hideout_at(9), owes_ending: true })
+  late = open_tab("/")
+  expect early.texts(css("button")) == ["See the ending", "Start over"]
+  early.click("See the ending")
+  early.click("Skip")
+  expect early.texts(css("h2")) == ["Her hiding place is 343 µm wide"]
+  expect late.texts(css("button")) == ["Continue at 82 µm", "Start over"]
 }

@@ -3,7 +3,7 @@ import ./controls { Controls }
 import ./picture/effects { Effects }
 import ./picture/geometry { Vector, eased, share }
 import ./picture/pose { Pose, in_tiles }
-import ./rules/journey { Journey, levels_per_descent }
+import ./rules/journey { Journey }
 import ./rules/level { Event }
 import ./rules/runner { Input, ticks_per_second }
 import ./scene { Scene, shrink_seconds }
@@ -86,6 +86,11 @@ pub fn Game.dive(edit self) {
   if @scene is :title | :revealed { @show(:diving) }
 }
 
+// Goes from the title to the start of the zoom out.
+pub fn Game.reveal(edit self) {
+  if @scene == :title { @show(:revealing) }
+}
+
 pub fn Game.retry(edit self) {
   if @scene != :playing { return }
   @journey.retry()
@@ -105,7 +110,7 @@ pub fn Game.finish_scene(edit self) {
 // Whether she has just made the last checkpoint of a descent, and the drill has yet to follow.
 pub fn Game.is_at_end(self) -> Bool {
   match @scene {
-    :shrinking(_, _) => @journey.depth() % levels_per_descent == 0
+    :shrinking(_, _) => @journey.hideout.ends_a_descent()
     :revealing | :revealed => true
     :title | :diving | :playing => false
   }

@@ -36,6 +36,14 @@ pub fn store_progress(tab: BrowserTab, progress: Progress) {
   tab.store(:local, "progress", json.encode(progress))
 }
 
+// Opens the title for a player who has passed this many checkpoints, and is owed the ending.
+pub fn owed_at(depth: Size) -> BrowserTab {
+  tab = open_at(0)
+  store_progress(tab, Progress { hideout: hideout_at(depth), owes_ending: true })
+  tab.reload()
+  tab
+}
+
 // Returns when the level's clock is at zero.
 pub fn start_level(tab: BrowserTab) {
   tab.click(css("button.primary"))

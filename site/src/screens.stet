@@ -12,15 +12,21 @@ pub view Title() {
       "Gather the dewdrops, reach the checkpoint, and shrink into a hole that’s too small for it."
     </p>
     <div class="row">
-      <button class="primary" autofocus on.click={session.dive()}>
+      <button
+        class="primary"
+        autofocus
+        on.click={if session.owes_ending { session.see_ending() } else { session.dive() }}
+      >
         <Icon name={icons.play}/>
-        if session.depth == 0 {
+        if session.owes_ending {
+          "See the ending"
+        } else if session.depth == 0 {
           "Start"
         } else {
           "Continue at {measure.runner_height(session.depth)}"
         }
       </button>
-      if session.depth > 0 { <StartOver/> }
+      if session.owes_ending or session.depth > 0 { <StartOver/> }
     </div>
     <MoveKeys/>
   </section>

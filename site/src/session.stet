@@ -14,6 +14,8 @@ pub var game = Game(Journey(@saved.value.hideout, @saved.value.tally))
 pub var is_paused = false
 var controls = Controls()
 
+pub live owes_ending = @saved.value.owes_ending
+
 // The game changes in every frame, so the views read these, which seldom do.
 pub live scene = @game.scene
 pub live depth = @game.journey.depth()
@@ -21,9 +23,10 @@ pub live has_controls = @scene is :diving | :playing | :shrinking(_, _)
 
 pub fn advance(frame_ms: F64) {
   if @is_paused { return }
-  last_step = tune_step()
+  (last_step, last_scene) = (tune_step(), @scene)
   events = @game.advance(frame_ms, edit @controls)
   if events.has(:reached_checkpoint) { save() }
+  if @scene == :revealed and last_scene != :revealed { settle_ending() }
   for event in events {
     sound.play(notes.for_event(event, @game.journey.level.gathered()))
   }
@@ -39,6 +42,17 @@ fn save() {
   @saved.change(it => it.reach_checkpoint(hideout, tally))
 }
 
+fn settle_ending() {
+  (hideout, tally) = (@game.journey.hideout, @game.journey.tally)
+  @saved.change(it => it.settle_ending(hideout, tally))
+}
+
+// The ending may have been earned in another tab, since this one opened.
+pub fn see_ending() {
+  @game = Game(Journey(@saved.value.hideout, @saved.value.tally))
+  @game.reveal()
+}
+
 pub fn dive() {
   sound.wake()
 
@@ -47,7 +61,10 @@ pub fn dive() {
   @game.dive()
 }
 
-pub fn skip_zoom() { @game.finish_scene() }
+pub fn skip_zoom() {
+  @game.finish_scene()
+  if @scene == :revealed { settle_ending() }
+}
 
 pub fn pause() {
   @controls = Controls()

@@ -22,6 +22,7 @@ pub const first_hideout = Hideout { path: [], room: Block { x: 3, y: 5 } }
 pub fn Hideout.depth(self) -> Size { @path.size }
 pub fn Hideout.address(self) -> List<Ninth> { @path + @room.center().address()[..3] }
 pub fn Hideout.chapter(self) -> Chapter? { Chapter.all.get(@depth()) }
+pub fn Hideout.ends_a_descent(self) -> Bool { @depth() > 0 and @depth() % levels_per_descent == 0 }
 
 fn Hideout.course(self) -> Course { @chapter()?.course() else endless.course_at(@depth(), @room) }
 

@@ -1,6 +1,6 @@
 // What's kept from one visit to the next. All of a player's tabs share it.
 import json { Json }
-import ./journey { Hideout, Tally, first_hideout, levels_per_descent }
+import ./journey { Hideout, Tally, first_hideout }
 
 pub data Progress {
   hideout: Hideout = first_hideout,
@@ -26,5 +26,16 @@ pub fn Progress.reach_checkpoint(edit self, hideout: Hideout, tally: Tally) {
   claim @hideout.depth() >= was
   claim if old @owes_ending { @owes_ending or @hideout.depth() > was }
 
-  if hideout.depth() > @hideout.depth() { self = Progress { hideout, tally } }
+  depth = hideout.depth()
+  if depth > @hideout.depth() or (depth == @hideout.depth() and hideout.ends_a_descent()) {
+    self = Progress { hideout, tally, owes_ending: hideout.ends_a_descent() }
+  }
+}
+
+// Call this as a closing screen is shown. An ending that another tab has earned since stays owed.
+pub fn Progress.settle_ending(edit self, hideout: Hideout, tally: Tally) {
+  claim @hideout == old @hideout and @tally == old @tally
+  claim @owes_ending == (old @owes_ending and (hideout != @hideout or tally != @tally))
+
+  if hideout == @hideout and tally == @tally { @owes_ending = false }
 }
