@@ -108,3 +108,22 @@ test "a thumb that lifts while the game is paused holds nothing afterward" {
   wait(2s)
   expect tab.count(css(".held")) == 0 and not is_at_far_wall(tab)
 }
+
+fn is_muted(tab: BrowserTab) -> Bool { tab.attribute("Mute", "aria-pressed") == "true" }
+
+test "a second finger mutes the game and she runs on, and it can pause the game too" {
+  tab = on_a_phone()
+  tab.finger_down(css(pad), 125.0, 70.0)
+  tab.finger_down("Mute", 19.0, 19.0, finger: 2)
+  tab.finger_up(finger: 2)
+  expect is_muted(tab)
+  wait(2s)
+  expect is_at_far_wall(tab)
+
+  tab.finger_down("Pause", 19.0, 19.0, finger: 2)
+  tab.finger_up(finger: 2)
+  expect tab.is_visible("Paused")
+  tab.finger_up()
+  wait(500ms)
+  expect tab.is_visible("Paused")
+}
