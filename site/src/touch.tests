@@ -127,3 +127,64 @@ test "a second finger mutes the game and she runs on, and it can pause the game 
   wait(500ms)
   expect tab.is_visible("Paused")
 }
+
+// What a finger does once it has landed on a button.
+type Gesture = lifts | wobbles | slides_off | slides_off_and_back | is_canceled
+
+fn finish(tab: BrowserTab, target: Str, gesture: Gesture) {
+  if gesture == :is_canceled { return tab.cancel_touch() }
+  path: List<F64> = match gesture {
+    :wobbles => [36.0]
+    :slides_off => [120.0]
+    :slides_off_and_back => [120.0, 19.0]
+    else => []
+  }
+
+  for y in path { tab.finger_move(target, 19.0, y, finger: 3) }
+  tab.finger_up(finger: 3)
+}
+
+test "Pause and Mute act once as a finger lifts from them, whatever other fingers are down" {
+  set_time_limit(120s)
+  held: List<Text> = each([], [css(pad)], [css(pad), "Jump"], [css("canvas")])
+  tab = on_a_phone()
+  for gesture in Gesture.all {
+    for target in ["Mute", "Pause"] {
+      was_muted = is_muted(tab)
+      for i, other in held { tab.finger_down(other, 40.0, 30.0, finger: i + 1) }
+      tab.finger_down(target, 19.0, 19.0, finger: 3)
+      expect is_muted(tab) == was_muted and tab.count(css("dialog")) == 0
+      finish(tab, target, gesture)
+      if gesture != :is_canceled {
+        for i in 0..held.size { tab.finger_up(finger: i + 1) }
+      }
+
+      wait(400ms)
+      is_paused = tab.is_visible("Paused")
+      if is_paused { tab.click("Resume") }
+      acts = gesture is :lifts | :wobbles
+      expect (gesture, is_paused, is_muted(tab) != was_muted)
+        == (gesture, acts and target == "Pause", acts and target == "Mute")
+    }
+  }
+}
+
+test "a lone tap, a click and the keyboard each mute or pause just once, in any order" {
+  set_time_limit(120s)
+  tab = on_a_phone()
+  for way in ["tap", "click", "tap", "enter", "click", "tap", "tap"] {
+    was_muted = is_muted(tab)
+    for target in ["Mute", "Pause"] {
+      match way {
+        "tap" => tab.tap(target)
+        "click" => tab.click(target)
+        else => tab.press_in(target, way)
+      }
+    }
+
+    wait(400ms)
+    expect tab.is_visible("Paused")
+    tab.click("Resume")
+    expect is_muted(tab) != was_muted
+  }
+}
