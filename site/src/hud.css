@@ -9,7 +9,7 @@
 }
 
 .hud .row { flex-wrap: nowrap; align-items: start; gap: 0.4rem }
-.hud button { width: 2.4rem; height: 2.4rem; border: none; border-radius: 12px; background: var(--glass) }
+.hud :global(button) { width: 2.4rem; height: 2.4rem; border: none; border-radius: 12px; background: var(--glass) }
 
 .plate { margin: 0; padding: 0.5rem 0.9rem; border-radius: 12px; background: var(--glass) }
 

@@ -6,6 +6,7 @@ import ./rules/hazards { fuse_ticks }
 import ./rules/journey { levels_per_descent }
 import ./session
 import ./sound
+import ./touch { TapButton }
 
 pub view Hud() {
   live is_at_end = session.game.is_at_end()
@@ -18,17 +19,17 @@ pub view Hud() {
           <Drops/>
           <Time/>
         </div>
-        <button
+        <TapButton
           class="icon"
           aria-label="Mute"
           aria-pressed={sound.is_muted}
-          on.click={sound.toggle()}
+          on.press={sound.toggle()}
         >
           <Icon name={if sound.is_muted { icons.volume_x } else { icons.volume_2 }}/>
-        </button>
-        <button class="icon" aria-label="Pause" on.click={session.pause()}>
+        </TapButton>
+        <TapButton class="icon" aria-label="Pause" on.press={session.pause()}>
           <Icon name={icons.pause}/>
-        </button>
+        </TapButton>
       </div>
     </header>
   }

@@ -1,11 +1,16 @@
 // Controls for two thumbs. They show only where a finger is the main pointer.
 import icons { Icon }
 import ./controls { Button }
+import ./picture/geometry { Vector }
 import ./rules/arena { Direction }
 import ./session
 
 // A thumb that's this close to the pad's center, in pixels, is only resting there.
 const dead_zone = 14.0
+
+// A browser gives a button the touches that land just outside it, so a finger has slid off only
+// once it's also this many pixels from where it landed.
+const least_slide = 8.0
 
 pub view TouchControls() {
   <div class="touch">
@@ -72,3 +77,42 @@ view ThumbButton(label: Str, button: Button) {
     {label}
   </button>
 }
+
+// A browser sends no click for a finger while another is down, so this follows fingers itself. It
+// stops a lone finger's click, which would act again, or land on whatever the press has opened.
+pub view TapButton(children: view(), on.press, ...button) {
+  // Where each finger that's pressing it landed.
+  var fingers = Map<Int, Vector>()
+
+  fn follow(event: PointerEvent) {
+    landed = @fingers.get(event.id) else return
+    is_inside = 0.0 <= event.x <= event.width and 0.0 <= event.y <= event.height
+    has_slid = (place_of(event) - landed).length() > least_slide
+    if has_slid and not is_inside { _ = @fingers.swap_remove(event.id) }
+  }
+
+  fn lift(event: PointerEvent) {
+    follow(event)
+    if not @fingers.has(event.id) { return }
+    @fingers.clear()
+    on.press()
+  }
+
+  <button
+    ...
+    style.touch-action="none"
+    on.pointerdown={if is_finger(event) { @fingers[event.id] = place_of(event) }}
+    on.pointermove={follow(event)}
+    on.pointerup={lift(event)}
+    on.pointercancel={_ = @fingers.swap_remove(event.id)}
+    on.touchend.prevent={}
+    on.click={if not is_finger(event) { on.press() }}
+  >
+    children()
+  </button>
+}
+
+// A pen counts, since some browsers treat one as a finger.
+fn is_finger(event: PointerEvent) -> Bool { event.touch or event.pen }
+
+fn place_of(event: PointerEvent) -> Vector { Vector { x: event.x, y: event.y } }

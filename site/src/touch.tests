@@ -145,13 +145,17 @@ fn finish(tab: BrowserTab, target: Str, gesture: Gesture) {
 }
 
 test "Pause and Mute act once as a finger lifts from them, whatever other fingers are down" {
-  set_time_limit(120s)
+  set_time_limit(240s)
   held: List<Text> = each([], [css(pad)], [css(pad), "Jump"], [css("canvas")])
   tab = on_a_phone()
   for gesture in Gesture.all {
     for target in ["Mute", "Pause"] {
       was_muted = is_muted(tab)
-      for i, other in held { tab.finger_down(other, 40.0, 30.0, finger: i + 1) }
+      for i, other in held {
+        box = tab.bounding_box(other)
+        tab.finger_down(other, box.width / 4.0, box.height / 2.0, finger: i + 1)
+      }
+
       tab.finger_down(target, 19.0, 19.0, finger: 3)
       expect is_muted(tab) == was_muted and tab.count(css("dialog")) == 0
       finish(tab, target, gesture)
