@@ -56,6 +56,24 @@ pub fn playing_at(depth: Size, display: Display = :small) -> BrowserTab {
   tab
 }
 
+// Starts a level on a touch screen, or in a plain window, of this size.
+pub fn playing_in(
+  width: Int,
+  height: Int,
+  depth: Size,
+  is_touch: Bool = true,
+  tally: Tally = Tally {},
+) -> BrowserTab {
+  tab = open_blank_tab()
+  if is_touch { tab.add_touch_screen() }
+  tab.set_frame_rate(10)
+  tab.resize(width, height)
+  store_progress(tab, Progress { hideout: hideout_at(depth), tally })
+  tab.visit("/")
+  start_level(tab)
+  tab
+}
+
 pub fn moves_at(depth: Size) -> List<Input> {
   bot.solve(Journey(hideout_at(depth), Tally {}).level) else panic("the bot found no way through")
 }
