@@ -1,7 +1,9 @@
 // Where the words and buttons go, over a level.
-import test_tabs { BoundingBox, BrowserTab, css, wait }
-import ./helpers { playing_in }
+import test_tabs { BoundingBox, BrowserTab, becomes_true, css, wait }
+import ./helpers { moves_at, play, playing_in }
+import ./picture/camera
 import ./picture/geometry { Rect, Vector, square_around }
+import ./rules/journey { Tally }
 
 with test_tabs
 
@@ -49,4 +51,51 @@ test "on a sideways phone, nothing covers the dewdrop that the second level's ad
     expect tab.is_visible(css(".advice p"))
     expect rects(tab, overlays).filter(it => it.overlaps(square_around(drop, 40.0))) == []
   }
+}
+
+// The least that's promised, some real screens, and the corners of each layout in hud.css.
+const windows: List<(Int, Int)> = [
+  (568, 320), (667, 330), (568, 400), (640, 360), (844, 390), (2_000, 320), (569, 568), (568, 568),
+  (320, 568), (360, 568), (390, 740), (521, 568), (320, 1_400), (799, 600), (799, 1_100),
+  (800, 599), (800, 600), (800, 1_400), (1_350, 600), (1_351, 600), (1_920, 950), (3_440, 1_300),
+]
+
+// She's in the middle of the window whenever she's at rest.
+fn expect_good_layout_in_every_window(tab: BrowserTab) {
+  for (width, height) in windows {
+    tab.resize(width, height)
+    expect_all_whole(tab, width, height)
+    screen = Rect { left: 0.0, top: 0.0, right: F64(width), bottom: F64(height) }
+    too_near = rects(tab, ".banner, .advice p").filter(it => {
+      (it.nearest_to(screen.center()) - screen.center()).length() < 6.0 * camera.tile_pixels(screen)
+    })
+
+    expect (width, height, too_near) == (width, height, [])
+  }
+
+  tab.resize(568, 320)
+}
+
+// The first four levels have all of the advice, but for that on being caught.
+test "in any window, no two things overlap, and advice and banners are six tiles from the middle" {
+  set_time_limit(240s)
+  (is_touch, depth) = (each(true, false), each(0..4))
+  tab = playing_in(568, 320, depth, is_touch: is_touch)
+  var seen = Set<List<Text>>()
+  play(tab, moves_at(depth), () => {
+    words = tab.texts(css(".banner, .advice"))
+    if not seen.has(words) { expect_good_layout_in_every_window(tab) }
+    seen.add(words)
+  })
+
+  expect seen.size >= 3 and tab.has_text(css(".banner"), "Now she’s")
+}
+
+test "the same holds with the most drops, a long way down, after ten hours, and when she's caught" {
+  set_time_limit(240s)
+  (is_touch, depth) = (each(true, false), each(8, 100))
+  tab = playing_in(568, 320, depth, is_touch: is_touch, tally: Tally { ticks: 3_600_000 })
+  expect_good_layout_in_every_window(tab)
+  expect becomes_true(10s, () => tab.is_visible("Caught! You keep your dewdrops."))
+  expect_good_layout_in_every_window(tab)
 }
