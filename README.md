@@ -26,6 +26,7 @@ It's written in Stet, whose pages are experimental, and has been tried only in C
 - Being caught sends her back to the level's start. She keeps her drops, and the drilling isn't undone.
 - A reload starts the level afresh, from its countdown and with all of its drops to gather, since levels are short.
 - From the moment she reaches a ninth checkpoint she's owed its ending, until the closing screen has been shown, whether the zoom ran out or was skipped. While it's owed, the title's main button reads "See the ending" in every tab, and plays the whole zoom. Starting over forgets it, and so does a deeper checkpoint in another tab. If two tabs reach the same ninth checkpoint, the later one's ending is owed, with its time and catches.
+- In a large window the countdown is at the top and the advice at the bottom. In a smaller or very wide one they're at the two sides, or both at the top if it's upright.
 
 ## The rules that it keeps
 

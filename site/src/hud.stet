@@ -11,46 +11,45 @@ import ./touch { TapButton }
 pub view Hud() {
   live is_at_end = session.game.is_at_end()
 
-  if not @is_at_end {
-    <header class="hud">
+  <div class="hud">
+    if not @is_at_end {
       <Place/>
-      <div class="row">
-        <div class="plate score">
-          <Drops/>
-          <Time/>
-        </div>
-        <TapButton
-          class="icon"
-          aria-label="Mute"
-          aria-pressed={sound.is_muted}
-          on.press={sound.toggle()}
-        >
-          <Icon name={if sound.is_muted { icons.volume_x } else { icons.volume_2 }}/>
-        </TapButton>
-        <TapButton class="icon" aria-label="Pause" on.press={session.pause()}>
-          <Icon name={icons.pause}/>
-        </TapButton>
-      </div>
-    </header>
-  }
-  if session.scene == :playing {
-    <Countdown/>
-    <Advice/>
-  } else if session.scene is :shrinking(_, _) {
-    <p class="plate banner" role="status">"Now she’s {measure.likeness(session.depth)}"</p>
-  }
+      <Corner/>
+    }
+    if session.scene == :playing {
+      <Countdown/>
+      <Advice/>
+    } else if session.scene is :shrinking(_, _) {
+      <p class="plate banner" role="status">"Now she’s {measure.likeness(session.depth)}"</p>
+    }
+  </div>
+}
+
+view Corner() {
+  <div class="corner">
+    <div class="plate score">
+      <Drops/>
+      <Time/>
+    </div>
+    <TapButton class="icon" aria-label="Mute" aria-pressed={sound.is_muted} on.press={sound.toggle()}>
+      <Icon name={if sound.is_muted { icons.volume_x } else { icons.volume_2 }}/>
+    </TapButton>
+    <TapButton class="icon" aria-label="Pause" on.press={session.pause()}>
+      <Icon name={icons.pause}/>
+    </TapButton>
+  </div>
 }
 
 view Place() {
   live title = session.game.journey.hideout.chapter()?.title else "Deeper Still"
   live last_level = (session.depth / levels_per_descent + 1) * levels_per_descent
 
-  <div class="plate place">
+  <header class="plate place">
     <h1>{@title}</h1>
     <p>
       "Level {session.depth + 1} of {@last_level} · {measure.runner_height(session.depth)} tall"
     </p>
-  </div>
+  </header>
 }
 
 view Drops() {
