@@ -1,7 +1,7 @@
 // Steps that the page tests share.
 import json
 import test_tabs { BrowserTab, TestColor, css, open_blank_tab, wait }
-import ./picture/geometry { Vector }
+import ./picture/geometry { Rect, Vector }
 import ./rules/arena { Block }
 import ./rules/bot
 import ./rules/journey { Hideout, Journey, Tally, hideout_at }
@@ -80,6 +80,11 @@ pub fn moves_at(depth: Size) -> List<Input> {
 
 // Makes the bot's moves on the keyboard, and calls `watch` after each.
 pub fn play(tab: BrowserTab, moves: [Input], watch: fn()) {
+  play_by_frames(tab, moves, (_, is_over) => if is_over { watch() })
+}
+
+// The same, but calls `watch` after each frame, with the move and whether that's now over.
+pub fn play_by_frames(tab: BrowserTab, moves: [Input], watch: fn(Input, Bool)) {
   var is_space_down = false
   for move in moves {
     holds_space = move.holds_jump and not move.presses_dash
@@ -90,9 +95,12 @@ pub fn play(tab: BrowserTab, moves: [Input], watch: fn()) {
     arrow = move.aim?.name else ["left", "", "right"][move.steer + 1]
     if arrow != "" { tab.key_down(arrow) }
     if move.presses_dash { tab.press("x") }
-    wait(10ms * bot.move_ticks)
+    for ticks in 10..=bot.move_ticks by 10 {
+      wait(100ms)
+      watch(move, ticks == bot.move_ticks)
+    }
+
     if arrow != "" { tab.key_up(arrow) }
-    watch()
   }
 
   if is_space_down { tab.key_up("space") }
@@ -116,3 +124,14 @@ pub fn seen_from(room: Block, block: Block) -> Vector {
 }
 
 pub fn brightness(color: TestColor) -> Int { color.r + color.g + color.b }
+
+// All that's shown over a level.
+pub const overlays = ":is(.plate, .hud button, .pad, .thumb)"
+
+// Where each match is that shows.
+pub fn rects(tab: BrowserTab, selector: Str) -> List<Rect> {
+  if not tab.is_visible(css(selector)) { return [] }
+  tab.bounding_boxes(css(selector)).map(box => {
+    Rect { left: box.x, top: box.y, right: box.x + box.width, bottom: box.y + box.height }
+  })
+}

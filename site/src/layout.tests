@@ -1,21 +1,11 @@
 // Where the words and buttons go, over a level.
-import test_tabs { BoundingBox, BrowserTab, becomes_true, css, wait }
-import ./helpers { moves_at, play, playing_in }
+import test_tabs { BrowserTab, becomes_true, css, wait }
+import ./helpers { moves_at, overlays, play, playing_in, rects }
 import ./picture/camera
 import ./picture/geometry { Rect, Vector, square_around }
 import ./rules/journey { Tally }
 
 with test_tabs
-
-const overlays = ".plate, .hud button, .pad, .thumb"
-
-fn rect_of(box: BoundingBox) -> Rect {
-  Rect { left: box.x, top: box.y, right: box.x + box.width, bottom: box.y + box.height }
-}
-
-fn rects(tab: BrowserTab, selector: Str) -> List<Rect> {
-  if tab.is_visible(css(selector)) { tab.bounding_boxes(css(selector)).map(rect_of) } else { [] }
-}
 
 fn expect_all_whole(tab: BrowserTab, width: Int, height: Int) {
   shown = rects(tab, overlays)

@@ -1,0 +1,89 @@
+// She's seldom quite in the middle of the screen, so what's near her can be behind the words.
+import test_tabs { BrowserTab, css }
+import ./controls { Button, Controls }
+import ./game { Game }
+import ./helpers { moves_at, overlays, play_by_frames, playing_in, rects }
+import ./picture/camera
+import ./picture/geometry { Rect, Vector, square_around }
+import ./rules/arena { Block }
+import ./rules/journey { Journey, Tally, hideout_at }
+import ./rules/runner { Input }
+
+with test_tabs
+
+fn buttons_of(move: Input) -> List<Button> {
+  var buttons = List<Button>()
+  if move.aim is some(aim) { buttons.push(:arrow(aim)) }
+  if move.steer != 0 {
+    buttons.push(:arrow(if move.steer < 0 { :left } else { :right }))
+  }
+
+  if move.holds_jump { buttons.push(:jump) }
+  if move.presses_dash { buttons.push(:dash) }
+  buttons
+}
+
+// Plays a level on the page and in a Game beside it, which tells `watch` where things are.
+fn watch_level(width: Int, height: Int, depth: Size, watch: fn(BrowserTab, Game, Rect)) {
+  tab = playing_in(width, height, depth)
+  tab.set_reduced_motion(true)
+  screen = Rect { left: 0.0, top: 0.0, right: F64(width), bottom: F64(height) }
+  var game = Game(Journey(hideout_at(depth), Tally {})), controls = Controls()
+  game.dive()
+  game.finish_scene()
+  var is_new_move = true
+  play_by_frames(tab, moves_at(depth), (move, is_over) => {
+    if is_new_move {
+      controls.hold("bot", if move.holds_jump and not move.presses_jump { [:jump] } else { [] })
+      controls.hold("bot", buttons_of(move))
+    }
+
+    is_new_move = is_over
+    _ = game.advance(100.0, edit controls)
+    watch(tab, game, screen)
+  })
+
+  expect game.journey.depth() == depth + 1 and tab.has_text(css(".banner"), "Now she’s")
+}
+
+// Where a block's hole is on the screen, or none unless some of it is within six tiles of her.
+fn near_hole(game: Game, screen: Rect, block: Block) -> Rect? {
+  center = Vector { x: F64(block.x) * 3.0 + 1.5, y: F64(block.y) * 3.0 + 1.5 }
+  (size, her) = (if block.is_room() { 3.0 } else { 1.0 }, game.runner_at())
+  if (square_around(center, size).nearest_to(her) - her).length() > 6.0 { return none }
+  arena = camera.shot_of(game, screen).ancestor(0).rect
+  tile = arena.width() / 81.0
+  square_around(arena.corner() + center * tile, size * tile)
+}
+
+// test/glass.js checks that the picture really does show through whatever has this attribute.
+fn opaque_overlays(tab: BrowserTab) -> List<Rect> {
+  rects(tab, "{overlays}:not([data-see-through])")
+}
+
+fn has_a_red_corner(tab: BrowserTab, screen: Rect, mark: Rect) -> Bool {
+  reach = 23.0 * if mark.width() > 50.0 { 1.41 } else { 0.66 }
+  [(-1.0, -1.0), (1.0, -1.0), (-1.0, 1.0), (1.0, 1.0)].any(((x, y)) => {
+    at = mark.center() + Vector { x, y } * reach
+    if not screen.has(at) { return false }
+    color = tab.color_at(css("canvas"), at.x, at.y)
+    color.r > 200 and color.g < 110
+  })
+}
+
+test "on a sideways phone, each warning near her in the fourth level shows in every frame" {
+  set_time_limit(240s)
+  var marks_during_advice = 0
+  watch_level(568, 320, 3, (tab, game, screen) => {
+    opaque = opaque_overlays(tab)
+    for (block, danger) in game.journey.level.dangers() {
+      if danger is not :marked(_) or game.scene != :playing { continue }
+      mark = near_hole(game, screen, block) else continue
+      expect opaque.filter(it => it.overlaps(mark)) == []
+      if screen.grown(-8.0).has(mark.center()) { expect has_a_red_corner(tab, screen, mark) }
+      if tab.has_text(css("main"), "These bits keep a beat") { marks_during_advice += 1 }
+    }
+  })
+
+  expect marks_during_advice > 20
+}
