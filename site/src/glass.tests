@@ -87,3 +87,23 @@ test "on a sideways phone, each warning near her in the fourth level shows in ev
 
   expect marks_during_advice > 20
 }
+
+fn blocks_that_matter(game: Game) -> List<Block> {
+  level = game.journey.level
+  dangerous = level.dangers().filter(it => it.1 is not :clear).map(it => it.0)
+  dangerous + level.drops_left + [level.course.checkpoint]
+}
+
+test "no warning, bit, drop or checkpoint within six tiles of her is ever behind anything dark" {
+  set_time_limit(240s)
+  ((width, height), depth) = (each((568, 320), (320, 568)), each(1, 2, 6))
+  var let_through = 0
+  watch_level(width, height, depth, (tab, game, screen) => {
+    near = blocks_that_matter(game).filter_map(block => near_hole(game, screen, block))
+    opaque = opaque_overlays(tab)
+    expect near.filter(hole => opaque.any(it => it.overlaps(hole))) == []
+    let_through += rects(tab, overlays).count(it => near.any(hole => it.overlaps(hole)))
+  })
+
+  expect let_through > 0
+}
