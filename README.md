@@ -15,6 +15,7 @@ It's written in Stet, whose pages are experimental, and has been tried only in C
 
     stet run --watch    # serves it at http://127.0.0.1:8080, and needs Node 22.15 or later
     stet test           # runs the tests, some of them in Chromium
+                        # with --scripts, it runs test/glass.js too
     stet prove          # proves the claims
     stet release        # writes the site to site/dist
 
@@ -27,6 +28,7 @@ It's written in Stet, whose pages are experimental, and has been tried only in C
 - A reload starts the level afresh, from its countdown and with all of its drops to gather, since levels are short.
 - From the moment she reaches a ninth checkpoint she's owed its ending, until the closing screen has been shown, whether the zoom ran out or was skipped. While it's owed, the title's main button reads "See the ending" in every tab, and plays the whole zoom. Starting over forgets it, and so does a deeper checkpoint in another tab. If two tabs reach the same ninth checkpoint, the later one's ending is owed, with its time and catches.
 - In a large window the countdown is at the top and the advice at the bottom. In a smaller or very wide one they're at the two sides, or both at the top if it's upright.
+- Words and controls lose their dark back while a warning, a bit, a drop or the checkpoint that's within six tiles of her is behind them. They do the same for the badge that points to a goal off the screen.
 
 ## The rules that it keeps
 
@@ -57,6 +59,10 @@ The proofs are about the code in site/src/rules, and one rule in game.stet. Noth
 - Proved: saving a ninth checkpoint leaves its ending owed, with her time and catches, unless deeper progress is saved. No checkpoint makes the saved progress shallower, and only a deeper one takes an owed ending away. A closing screen settles only the ending that has its own place, time and catches.
 - Only tested: that the page saves at the checkpoint, and settles the ending just as the closing screen is shown. The title's offer, starting over, and opening older saves are only tested too.
 
+**Words never hide each other, or a warning that's near her.**
+- Only tested: in windows of 22 shapes from 568 by 320 and 320 by 568 up, with and without a touch screen, nothing that's shown over a level is cut off or overlaps. Every piece of advice and each banner keeps six tiles from the middle, where she is at rest.
+- Only tested: in each frame of a bot's play on those two smallest screens, in three or four levels, whatever is over something near her is see-through. test/glass.js reads the screen itself, and checks that more than half of a red square then shows. Whether the words are still easy to read was judged by eye.
+
 **The rest.**
 - Proved: a drop is gathered only when she's within 0.9 of a tile of it, and never comes back. The checkpoint counts just when she's in it with no drops left, and isn't caught there. Being caught sends her back to the start, with her drops and the drilling kept. It's only tested that the page shrinks her at a checkpoint, and saves.
 - Proved: a tick of the rules always ends, and whatever was saved, it never panics until the level's clock runs out, after twenty million years. The other proofs say nothing of a call that panics, and it's only tested that reading a map, working out an endless level and drawing don't.
@@ -66,6 +72,6 @@ The proofs are about the code in site/src/rules, and one rule in game.stet. Noth
 
 - site/src/rules has the sponge, the runner, the hazards and the levels, in whole numbers. Begin with sponge.stet. promises.stet states the main rules about a whole journey, and story.stet has the maps.
 - site/src/picture draws a frame. survey.stet finds the holes that are on the screen.
-- In site/src, game.stet adds time, scenes and a camera to the rules, session.stet has the page's state, and app.stet is the page.
+- In site/src, game.stet adds time, scenes and a camera to the rules, session.stet has the page's state, and app.stet is the page. glass.stet makes words see-through, over the places that picture/sights.stet lists.
 
 The page uses Stet's look, icons, dialog and shortcuts. The keys that are held to move her don't go through widgets/shortcuts, which reports a press but not a release.

@@ -60,6 +60,17 @@ kbd.shortcut { padding: 0; border: none; background: none }
 .pause { display: grid; gap: 1.1rem; width: 32rem; background: #17142e }
 .pause > * { margin: 0 }
 
+/* glass.stet says when it's see-through. The shadows then keep its words and icons easy to read. */
+.glass {
+  background: var(--glass);
+  text-shadow: 0 0 2px var(--night), 0 0 2px var(--night), 0 0 2px var(--night), 0 1px 1px var(--night);
+  transition: background-color 0.4s;
+}
+
+.glass[data-see-through] { --dim: #fffaf0; background: rgb(13 11 28 / 0.2); transition: none }
+.glass[data-see-through] kbd { background: none }
+.glass[data-see-through] svg { filter: drop-shadow(0 0 1px var(--night)) }
+
 .skip { position: absolute; right: 1rem; bottom: 1rem; background: var(--glass) }
 
 @keyframes appear { from { opacity: 0 } }

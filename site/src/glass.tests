@@ -1,5 +1,5 @@
 // She's seldom quite in the middle of the screen, so what's near her can be behind the words.
-import test_tabs { BrowserTab, css }
+import test_tabs { BrowserTab, css, wait }
 import ./controls { Button, Controls }
 import ./game { Game }
 import ./helpers { moves_at, overlays, play_by_frames, playing_in, rects }
@@ -106,4 +106,17 @@ test "no warning, bit, drop or checkpoint within six tiles of her is ever behind
   })
 
   expect let_through > 0
+}
+
+test "the pad is see-through while the badge of a far drop is behind it, and dark again afterward" {
+  set_time_limit(120s)
+  tab = playing_in(568, 320, 3)
+  wait(1s)
+
+  // The nearest drop is nine tiles to her left and eight below, which a taller screen shows.
+  expect tab.color_at(css("canvas"), 79.0, 248.0).b > 200
+  expect rects(tab, "[data-see-through]") == rects(tab, ".pad")
+  tab.resize(568, 500)
+  wait(100ms)
+  expect rects(tab, "[data-see-through]") == []
 }

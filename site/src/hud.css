@@ -13,14 +13,14 @@
   pointer-events: none;
 }
 
-.plate { margin: 0; padding: 0.5em 0.9em; border-radius: 12px; background: var(--glass) }
+.plate { margin: 0; padding: 0.5em 0.9em; border-radius: 12px }
 
 .place { grid-area: place; justify-self: start; animation: appear 0.5s }
 .place h1 { margin: 0; font-size: 1.05em; line-height: 1.3 }
 .place p { margin: 0; color: var(--dim); font-size: 0.85em }
 
 .corner { grid-area: corner; justify-self: end; display: flex; align-items: start; gap: var(--gap); animation: appear 0.5s }
-.corner :global(button) { flex: none; width: 2.4rem; height: 2.4rem; border: none; border-radius: 12px; background: var(--glass); pointer-events: auto }
+.corner :global(button) { flex: none; width: 2.4rem; height: 2.4rem; border: none; border-radius: 12px; pointer-events: auto }
 
 .score { display: flex; align-items: center; gap: 0.75em; font-weight: 600; font-variant-numeric: tabular-nums }
 .drops { display: flex; color: #6c6794 }

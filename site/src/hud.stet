@@ -20,21 +20,21 @@ pub view Hud() {
       <Countdown/>
       <Advice/>
     } else if session.scene is :shrinking(_, _) {
-      <p class="plate banner" role="status">"Now she’s {measure.likeness(session.depth)}"</p>
+      <p class="glass plate banner" role="status">"Now she’s {measure.likeness(session.depth)}"</p>
     }
   </div>
 }
 
 view Corner() {
   <div class="corner">
-    <div class="plate score">
+    <div class="glass plate score">
       <Drops/>
       <Time/>
     </div>
-    <TapButton class="icon" aria-label="Mute" aria-pressed={sound.is_muted} on.press={sound.toggle()}>
+    <TapButton class="glass icon" aria-label="Mute" aria-pressed={sound.is_muted} on.press={sound.toggle()}>
       <Icon name={if sound.is_muted { icons.volume_x } else { icons.volume_2 }}/>
     </TapButton>
-    <TapButton class="icon" aria-label="Pause" on.press={session.pause()}>
+    <TapButton class="glass icon" aria-label="Pause" on.press={session.pause()}>
       <Icon name={icons.pause}/>
     </TapButton>
   </div>
@@ -44,7 +44,7 @@ view Place() {
   live title = session.game.journey.hideout.chapter()?.title else "Deeper Still"
   live last_level = (session.depth / levels_per_descent + 1) * levels_per_descent
 
-  <header class="plate place">
+  <header class="glass plate place">
     <h1>{@title}</h1>
     <p>
       "Level {session.depth + 1} of {@last_level} · {measure.runner_height(session.depth)} tall"
@@ -73,7 +73,7 @@ view Countdown() {
   live ticks_left = max(fuse_ticks - session.game.journey.level.clock, 0)
 
   if @ticks_left > 0 {
-    <div class="plate banner">
+    <div class="glass plate banner">
       <p>"Round {session.game.journey.round() + 1} takes every square marked ✕"</p>
       <progress
         aria-label="Time until the drilling"
@@ -89,7 +89,7 @@ view Advice() {
 
   <div class="advice" role="status">
     if @lesson is some(lesson) {
-      <p class="plate" key={lesson}>
+      <p class="glass plate" key={lesson}>
         <span class="words">{lesson.words}</span>
         <span class="keys">
           for i, name in lesson.keys.words().list() key i { <kbd>{name}</kbd> }

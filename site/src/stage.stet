@@ -1,7 +1,9 @@
 // The canvas, and the loop that moves the game on and draws it.
 import browser
+import ./glass
 import ./picture/frame
 import ./picture/geometry { Rect }
+import ./picture/sights
 import ./picture/strokes { Pen }
 import ./session
 
@@ -23,6 +25,10 @@ fn animate(canvas: HTMLCanvasElement) {
     screen = fit_to_window(canvas, pen)
     is_calm = Window.matches_media("(prefers-reduced-motion: reduce)")
     frame.draw(pen, scratch, session.game, screen, not is_calm)
+
+    // This frame may have brought new words.
+    await next_draw()
+    glass.clear_over(sights.of(session.game, screen))
   }
 }
 

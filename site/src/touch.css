@@ -12,7 +12,7 @@
   flex: none;
   border: 2px solid rgb(255 255 255 / 0.45);
   border-radius: 50%;
-  background: rgb(13 11 28 / 0.6);
+  --glass: rgb(13 11 28 / 0.6);
   touch-action: none;
 }
 

@@ -40,7 +40,7 @@ view ArrowPad() {
   }
 
   <div
-    class="pad"
+    class="glass pad"
     role="group"
     aria-label="Arrows"
     on.pointerdown={steer(event)}
@@ -67,7 +67,7 @@ fn direction_of(right: F64, down: F64) -> Direction? {
 // The empty pointermove keeps the finger's events coming here if it slides off.
 view ThumbButton(label: Str, button: Button) {
   <button
-    class="plain thumb"
+    class="glass plain thumb"
     on.pointerdown={session.hold(finger_of(event), [button])}
     on.pointermove={}
     on.pointerup={session.release(finger_of(event))}

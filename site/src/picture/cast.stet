@@ -14,16 +14,8 @@ import ./strokes { Pen, fill_rects, placed }
 pub fn draw(pen: Pen, game: Game, arena: Rect, screen: Rect, colors: Palette) {
   tile = arena.width() / 81.0
   if tile < 0.5 { return }
-  (left, top) = ((screen.left - arena.left) / tile, (screen.top - arena.top) / tile)
-  view = Rect {
-    left,
-    top,
-    right: left + screen.width() / tile,
-    bottom: top + screen.height() / tile,
-  }
-
   placed(pen, arena.corner(), tile, () => {
-    if not game.is_at_end() { draw_course(pen, game, view) }
+    if not game.is_at_end() { draw_course(pen, game, view_of(arena, screen)) }
     if game.scene is :shrinking(_, drill_from) {
       Auger.outgrown(drill_from, game.pose.at, game.scene_seconds).draw(pen, game.seconds)
     }
@@ -31,6 +23,13 @@ pub fn draw(pen: Pen, game: Game, arena: Rect, screen: Rect, colors: Palette) {
     draw_sparks(pen, game.effects.sparks, colors)
     if game.journey.level.state is not :caught(_) { figure_of(game).draw(pen) }
   })
+}
+
+// The part of the arena that's on the screen, in tiles.
+pub fn view_of(arena: Rect, screen: Rect) -> Rect {
+  tile = arena.width() / 81.0
+  (left, top) = ((screen.left - arena.left) / tile, (screen.top - arena.top) / tile)
+  Rect { left, top, right: left + screen.width() / tile, bottom: top + screen.height() / tile }
 }
 
 pub fn figure_of(game: Game) -> Figure {

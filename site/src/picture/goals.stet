@@ -111,10 +111,15 @@ pub fn next_goal(level: Level) -> Vector {
 }
 
 // If the next goal is out of `view`, a badge at the edge points to it.
-pub fn draw_pointer(pen: Pen, level: Level, view: Rect) {
+pub fn pointer_at(level: Level, view: Rect) -> Vector? {
   goal = next_goal(level)
-  if view.has(goal) { return }
-  at = Rect { ..view.grown(-1.2), top: view.top + 3.6, bottom: view.bottom - 3.2 }.nearest_to(goal)
+  if view.has(goal) { return none }
+  Rect { ..view.grown(-1.2), top: view.top + 3.6, bottom: view.bottom - 3.2 }.nearest_to(goal)
+}
+
+pub fn draw_pointer(pen: Pen, level: Level, view: Rect) {
+  at = pointer_at(level, view) else return
+  goal = next_goal(level)
   angle = (goal.y - at.y).atan2(goal.x - at.x)
   placed(pen, at, 1.0, () => {
     fill_shape(
