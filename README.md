@@ -53,7 +53,7 @@ The proofs are about the code in site/src/rules, and one rule in game.stet. Noth
 - Only tested: how high she jumps and how fast she runs, that this doesn't depend on the frame rate, and that it looks the same on the screen.
 
 **A final zoom outward shows how tiny the last hiding place was.**
-- Only tested: the zoom follows every ninth checkpoint. It outlines each square that she has been through, labels them one at a time with their true sizes, and ends with a lens on her in her room. A label's words are checked before they're drawn, and so is that each comes onto the screen clear of the others, in windows of 64 shapes. On the canvas, a test sees only that there are words, and that a longer label is wider.
+- Only tested: the zoom follows every ninth checkpoint. It outlines each square that she has been through, labels them one at a time with their true sizes, and ends with a lens on her in her room. Each label is worked out to come onto the screen clear of the others, in windows of 64 shapes. In one window, the words of the ten labels after level 9 are read back from the canvas.
 
 **An ending that she has earned isn't lost before she has seen it.**
 - Proved: saving a ninth checkpoint leaves its ending owed, with her time and catches, unless deeper progress is saved. No checkpoint makes the saved progress shallower, and only a deeper one takes an owed ending away. A closing screen settles only the ending that has its own place, time and catches.
@@ -65,12 +65,13 @@ The proofs are about the code in site/src/rules, and one rule in game.stet. Noth
 
 **The rest.**
 - Proved: a drop is gathered only when she's within 0.9 of a tile of it, and never comes back. The checkpoint counts just when she's in it with no drops left, and isn't caught there. Being caught sends her back to the start, with her drops and the drilling kept. It's only tested that the page shrinks her at a checkpoint, and saves.
+- Only tested: Pause and Mute act once for a finger, a click or a key, whatever other fingers are down. The touches are Chromium's simulated ones.
 - Proved: a tick of the rules always ends, and whatever was saved, it never panics until the level's clock runs out, after twenty million years. The other proofs say nothing of a call that panics, and it's only tested that reading a map, working out an endless level and drawing don't.
 - Only tested: a bot that changes its buttons five times a second finishes all nine levels without being caught, and a sample of those below. No person has tried how hard they are, and the sounds haven't been listened to.
 
 ## The code
 
-- site/src/rules has the sponge, the runner, the hazards and the levels, in whole numbers. Begin with sponge.stet. promises.stet states the main rules about a whole journey, and story.stet has the maps.
+- site/src/rules has the sponge, the runner, the hazards and the levels, in whole numbers. Begin with sponge.stet. promises.stet states the main rules about a whole journey, progress.stet says what's saved, and story.stet has the maps.
 - site/src/picture draws a frame. survey.stet finds the holes that are on the screen.
 - In site/src, game.stet adds time, scenes and a camera to the rules, session.stet has the page's state, and app.stet is the page. glass.stet makes words see-through, over the places that picture/sights.stet lists.
 

@@ -1,6 +1,10 @@
+import test_tabs { wait }
 import ../controls { Controls }
 import ../game { Game, zooming_out_at }
+import ../helpers { owed_at }
+import ../rules/journey { Journey, Tally, hideout_at }
 import ./camera
+import ./labels { read_label }
 
 // Each frame of the zoom out that follows this many checkpoints, at ten frames a second.
 fn frames_of_ending(depth: Size) -> List<Game> {
@@ -88,4 +92,31 @@ test "the label of an arena isn't covered by that of the next, when they share a
 
     shown.any(it => it.label == "2.8 cm") and not shown.any(it => it.label == "8.3 cm")
   })
+}
+
+test "the words that are painted on the labels are the true sizes, in order" with test_tabs {
+  set_time_limit(240s)
+  tab = owed_at(9)
+  tab.resize(800, 600, pixel_ratio: 2.0)
+  tab.click("See the ending")
+
+  // A Game beside the page's says where each label is, once it has fully come in.
+  screen = Rect { left: 0.0, top: 0.0, right: 800.0, bottom: 600.0 }
+  var game = Game(Journey(hideout_at(9), Tally {})), controls = Controls()
+  game.reveal()
+  expect camera.shot_of(game, screen).levels_out == 0.0
+  var painted = Map<Text, Text>()
+  while game.scene == :revealing {
+    wait(100ms)
+    _ = game.advance(100.0, edit controls)
+    for outline in outlines(camera.shot_of(game, screen), screen) {
+      is_whole = outline.label_opacity == 1.0 and screen.grown(-45.0).has(outline.label_center())
+      if is_whole and not painted.has(outline.label) {
+        painted[outline.label] = read_label(tab, outline.label_center())
+      }
+    }
+  }
+
+  expect painted.values().join(", ")
+    == "9.3 mm, 2.8 cm, 8.3 cm, 25 cm, 75 cm, 2.3 m, 6.8 m, 20 m, 61 m, 182 m"
 }
