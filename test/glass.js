@@ -2,12 +2,13 @@
 // A page test can read only the canvas's own pixels, so this looks at the built site's screen. With
 // the canvas painted red, each see-through piece of glass has to show the red, and its words too.
 const { spawn, spawnSync } = require("node:child_process");
+const { once } = require("node:events");
 const fs = require("node:fs");
 const http = require("node:http");
 const os = require("node:os");
 const path = require("node:path");
 
-const { SITE, PORT, URL: address, CHROME, CHROME_PATH } = process.env;
+const { SITE, CHROME, CHROME_PATH } = process.env;
 const types = { ".html": "text/html", ".js": "text/javascript", ".css": "text/css" };
 
 function serveSite() {
@@ -16,7 +17,7 @@ function serveSite() {
     if (!fs.existsSync(file)) return response.writeHead(404).end();
     response.writeHead(200, { "content-type": types[path.extname(file)] ?? "text/plain" });
     response.end(fs.readFileSync(file));
-  }).listen(PORT, "127.0.0.1");
+  }).listen(0, "127.0.0.1");
 }
 
 // Returns Chromium's process, and a function that calls its DevTools protocol.
@@ -75,7 +76,7 @@ async function measure(png) {
   });
 }
 
-async function check(call, width, height, isTouch) {
+async function check(call, url, width, height, isTouch) {
   const { targetId } = await call("Target.createTarget", { url: "about:blank" });
   const { sessionId } = await call("Target.attachToTarget", { targetId, flatten: true });
   const send = (method, params) => call(method, params, sessionId);
@@ -89,7 +90,7 @@ async function check(call, width, height, isTouch) {
   await send("Emulation.setDeviceMetricsOverride", { width, height, deviceScaleFactor: 2, mobile: isTouch });
   await send("Emulation.setTouchEmulationEnabled", { enabled: isTouch });
   await send("Emulation.setFocusEmulationEnabled", { enabled: true });
-  await send("Page.navigate", { url: address });
+  await send("Page.navigate", { url });
   await run(freezeOverRed);
   const pieces = await run(measure, (await send("Page.captureScreenshot")).data);
   await call("Target.closeTarget", { targetId });
@@ -112,7 +113,12 @@ async function main() {
   });
 
   try {
-    for (const screen of [[568, 320, true], [320, 568, true], [568, 320, false]]) await check(call, ...screen);
+    await once(server, "listening");
+    const url = `http://127.0.0.1:${server.address().port}/`;
+    for (const screen of [[568, 320, true], [320, 568, true], [568, 320, false]]) {
+      await check(call, url, ...screen);
+    }
+
     process.exitCode = 0;
   } catch (error) {
     console.error(error);
