@@ -61,7 +61,7 @@ The proofs are about the code in site/src/rules, and one rule in game.stet. Noth
 
 **Words never hide each other, or a warning that's near her.**
 - Only tested: in windows of 22 shapes from 568 by 320 and 320 by 568 up, with and without a touch screen, nothing that's shown over a level is cut off or overlaps. Every piece of advice and each banner keeps six tiles from the middle, where she is at rest.
-- Only tested: in each frame of a bot's play on those two smallest screens, in three or four levels, whatever is over something near her is see-through. test/glass.js reads the screen itself, and checks that more than half of a red square then shows. Whether the words are still easy to read was judged by eye.
+- Only tested: in each frame of a bot's play through levels 2, 3 and 7 on those two smallest screens, and level 4 on the sideways one, whatever is over something near her is see-through. test/glass.js reads the screen itself, and checks that more than half of a red square then shows. Whether the words are still easy to read was judged by eye.
 
 **The rest.**
 - Proved: a drop is gathered only when she's within 0.9 of a tile of it, and never comes back. The checkpoint counts just when she's in it with no drops left, and isn't caught there. Being caught sends her back to the start, with her drops and the drilling kept. It's only tested that the page shrinks her at a checkpoint, and saves.

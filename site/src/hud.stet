@@ -31,7 +31,12 @@ view Corner() {
       <Drops/>
       <Time/>
     </div>
-    <TapButton class="glass icon" aria-label="Mute" aria-pressed={sound.is_muted} on.press={sound.toggle()}>
+    <TapButton
+      class="glass icon"
+      aria-label="Mute"
+      aria-pressed={sound.is_muted}
+      on.press={sound.toggle()}
+    >
       <Icon name={if sound.is_muted { icons.volume_x } else { icons.volume_2 }}/>
     </TapButton>
     <TapButton class="glass icon" aria-label="Pause" on.press={session.pause()}>

@@ -50,7 +50,10 @@ fn is_dark(tab: BrowserTab, center: Vector, right: Int, down: Int) -> Bool {
 fn character(glyph: Ink) -> Text {
   rows = List.filled_by(32, y => y).filter(y => glyph.any(column => column[y]))
   if rows.size < 10 { return "." }
-  if rows.size < 20 { return if glyph.size > rows.size { "m" } else { "c" } }
+  if rows.size < 20 {
+    return if glyph.size > rows.size { "m" } else { "c" }
+  }
+
   cropped: Ink = glyph.map(column => rows.map(y => column[y]))
   best = List.filled_by(10, digit => digit).min_by(digit => mismatches(cropped, digit))
   "{best else panic("there are ten digits")}"
