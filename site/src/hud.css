@@ -15,7 +15,7 @@
 
 .plate { margin: 0; padding: 0.5em 0.9em; border-radius: 12px }
 
-.place { grid-area: place; justify-self: start; animation: appear 0.5s }
+.place { grid-area: place; justify-self: start; max-width: 32vw; animation: appear 0.5s }
 .place h1 { margin: 0; font-size: 1.05em; line-height: 1.3 }
 .place p { margin: 0; color: var(--dim); font-size: 0.85em }
 
@@ -53,6 +53,7 @@
   .hud { --gap: 0.3em; inset: var(--gap); line-height: 1.2 }
   .plate { padding: 0.3em 0.45em; border-radius: 8px }
   .corner :global(button) { border-radius: 8px }
+  .place { max-width: none }
   .place h1 { font-size: 1em }
   .place p { font-size: 0.9em }
   .score { flex-direction: column; gap: 0.1em }

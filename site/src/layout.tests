@@ -89,3 +89,12 @@ test "the same holds with the most drops, a long way down, after ten hours, and 
   expect becomes_true(10s, () => tab.is_visible("Caught! You keep your dewdrops."))
   expect_good_layout_in_every_window(tab)
 }
+
+test "nothing overlaps a thousand levels down, with the longest time that can be saved" {
+  set_time_limit(120s)
+  tab = playing_in(568, 320, 1_000, tally: Tally { ticks: 2.pow(56) })
+  for (width, height) in [(568, 320), (320, 568), (800, 600)] {
+    tab.resize(width, height)
+    expect_all_whole(tab, width, height)
+  }
+}
