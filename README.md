@@ -28,7 +28,24 @@ It's written in Stet, whose pages are experimental, and has been tried only in C
 - A reload starts the level afresh, from its countdown and with all of its drops to gather, since levels are short.
 - From the moment she reaches a ninth checkpoint she's owed its ending, until the closing screen has been shown, whether the zoom ran out or was skipped. While it's owed, the title's main button reads "See the ending" in every tab, and plays the whole zoom. Starting over forgets it, and so does a deeper checkpoint in another tab. If two tabs reach the same ninth checkpoint, the later one's ending is owed, with its time and catches.
 - In a large window the countdown is at the top and the advice at the bottom. In a smaller or very wide one they're at the two sides, or both at the top if it's upright.
-- Words and controls lose their dark back while a warning, a bit, a drop or the checkpoint that's within six tiles of her is behind them. They do the same for the badge that points to a goal off the screen.
+- Words and controls lose their dark back while a warning, a bit, a drop or the checkpoint that's within six tiles of her is behind them. They do the same for the badge that points to a goal off the screen. Advice does it for any of these, however far from her.
+
+## Best times and races
+
+"The descent" is the game itself, from one level down to the next.
+
+- A level's time runs from the start of its countdown until she reaches the checkpoint. Being caught counts, but pauses and zooms don't.
+- Every finish, in the descent or a race, is compared with the level's best, and only a lower time replaces it. It's saved at that moment, for all tabs, and starting over keeps it. A damaged record is ignored, and costs nothing else.
+- "Levels", on the title, the closing screen and the pause menu, lists each level that has a best time or comes before the saved checkpoint. With none, there's no button. Closing the list goes back to where it was opened.
+- Choosing a row zooms in on that level, just as it was in the descent, and races it. A descent's level that's left for a race starts afresh next time.
+- A race shows its own time and the best, and no advice. R, "Restart the race" and "Race again" begin it afresh with no zoom. "Leave the race" and a reload go to the title.
+- At the checkpoint she doesn't shrink. The result compares her time with the best at that moment, which another tab may have set since the race began. A jump or a dash that's pressed as she finishes doesn't dismiss it.
+- The ghost repeats the run that was the best as the race began, with its catches and returns, and vanishes at the checkpoint. It's silent, touches nothing, and is drawn behind her and every warning. A best of over five minutes has no ghost.
+
+These must always hold:
+- A level's best time never gets worse, whatever the tabs do, and its ghost is the very run that set it.
+- Racing never changes the descent: its saved checkpoint, time and catches, or an ending that's owed.
+- With the same buttons, a level plays just the same in a race as in the descent, ghost or no ghost.
 
 ## The rules that it keeps
 
