@@ -46,14 +46,22 @@ fn watch_level(width: Int, height: Int, depth: Size, watch: fn(BrowserTab, Game,
   expect game.journey.depth() == depth + 1 and tab.has_text(css(".banner"), "Now she’s")
 }
 
+fn hole_in_tiles(block: Block) -> Rect {
+  center = Vector { x: F64(block.x) * 3.0 + 1.5, y: F64(block.y) * 3.0 + 1.5 }
+  square_around(center, if block.is_room() { 3.0 } else { 1.0 })
+}
+
+fn hole_on_screen(game: Game, screen: Rect, block: Block) -> Rect {
+  arena = camera.shot_of(game, screen).ancestor(0).rect
+  (hole, tile) = (hole_in_tiles(block), arena.width() / 81.0)
+  square_around(arena.corner() + hole.center() * tile, hole.width() * tile)
+}
+
 // Where a block's hole is on the screen, or none unless some of it is within six tiles of her.
 fn near_hole(game: Game, screen: Rect, block: Block) -> Rect? {
-  center = Vector { x: F64(block.x) * 3.0 + 1.5, y: F64(block.y) * 3.0 + 1.5 }
-  (size, her) = (if block.is_room() { 3.0 } else { 1.0 }, game.runner_at())
-  if (square_around(center, size).nearest_to(her) - her).length() > 6.0 { return none }
-  arena = camera.shot_of(game, screen).ancestor(0).rect
-  tile = arena.width() / 81.0
-  square_around(arena.corner() + center * tile, size * tile)
+  her = game.runner_at()
+  if (hole_in_tiles(block).nearest_to(her) - her).length() > 6.0 { return none }
+  hole_on_screen(game, screen, block)
 }
 
 // test/glass.js checks that the picture really does show through whatever has this attribute.
@@ -119,4 +127,35 @@ test "the pad is see-through while the badge of a far drop is behind it, and dar
   tab.resize(568, 500)
   wait(100ms)
   expect rects(tab, "[data-see-through]") == []
+}
+
+test "at 1280 by 720, the second level's advice lets its dewdrop through" {
+  set_time_limit(120s)
+  tab = playing_in(1_280, 720, 1, is_touch: false)
+  wait(4s)
+
+  // The drop is 7.86 tiles below her, and a tile is 36.9 pixels.
+  color = tab.color_at(css("canvas"), 643.0, 652.0)
+  expect color.b > 200 and color.r < 120
+  expect rects(tab, ".advice p").any(it => it.has(Vector { x: 643.0, y: 652.0 }))
+  expect rects(tab, "[data-see-through]") == rects(tab, ".advice p")
+}
+
+test "advice is see-through over a warning, a bit, a drop or the checkpoint at any distance" {
+  set_time_limit(240s)
+  (width, height, depth) = each((1_280, 720, 1), (568, 320, 0), (800, 600, 3))
+  var far_ones_let_through = 0, frames_with_a_back = 0
+  watch_level(width, height, depth, (tab, game, screen) => {
+    (advice, opaque) = (rects(tab, ".advice p"), rects(tab, ".advice p:not([data-see-through])"))
+    frames_with_a_back += opaque.size
+    for block in blocks_that_matter(game) {
+      hole = hole_on_screen(game, screen, block)
+      expect opaque.filter(it => it.overlaps(hole)) == []
+      if near_hole(game, screen, block) is none {
+        far_ones_let_through += advice.count(it => it.overlaps(hole))
+      }
+    }
+  })
+
+  expect far_ones_let_through > 0 and frames_with_a_back > 0
 }

@@ -11,22 +11,26 @@ const near_tiles = 6.0
 // A pocket's brackets and the checkpoint's frame are this far outside their tile.
 const rim_tiles = 0.25
 
-// These are the dangers and goals that are near her, and the badge that points to a far one.
-pub fn of(game: Game, screen: Rect) -> List<Rect> {
+pub data Sight { rect: Rect, is_near: Bool }
+
+// These are the dangers and goals, and the badge that points to a far one, which counts as near.
+pub fn of(game: Game, screen: Rect) -> List<Sight> {
   if game.is_at_end() { return [] }
   (level, her) = (game.journey.level, game.runner_at())
-  var found = level.dangers().filter(it => it.1 is not :clear).map(it => dangers.open_part(it.0))
-  for goal in level.drops_left + [level.course.checkpoint] { found.push(dangers.open_part(goal)) }
-  found.retain(rect => (rect.nearest_to(her) - her).length() <= near_tiles)
+  dangerous = level.dangers().filter(it => it.1 is not :clear).map(it => it.0)
+  var found = (dangerous + level.drops_left + [level.course.checkpoint]).map(block => {
+    rect = dangers.open_part(block)
+    Sight { rect, is_near: (rect.nearest_to(her) - her).length() <= near_tiles }
+  })
 
   arena = camera.shot_of(game, screen).ancestor(0).rect
   if goals.pointer_at(level, cast.view_of(arena, screen)) is some(badge) {
-    found.push(square_around(badge, 1.0))
+    found.push(Sight { rect: square_around(badge, 1.0), is_near: true })
   }
 
   tile = arena.width() / 81.0
-  found.map(rect => {
-    size = rect.grown(rim_tiles + game.effects.shake).width()
-    square_around(arena.corner() + rect.center() * tile, size * tile)
+  found.map(sight => {
+    size = sight.rect.grown(rim_tiles + game.effects.shake).width()
+    Sight { ..sight, rect: square_around(arena.corner() + sight.rect.center() * tile, size * tile) }
   })
 }
