@@ -5,6 +5,7 @@ import ./picture/geometry { Vector, eased, share }
 import ./picture/pose { Pose, in_tiles }
 import ./rules/journey { Journey }
 import ./rules/level { Event }
+import ./rules/recording { Recording, Run }
 import ./rules/runner { Input, ticks_per_second }
 import ./scene { Scene, shrink_seconds }
 
@@ -23,14 +24,21 @@ pub type Game {
   pub readonly camera: Vector,
   // This drives whatever spins or bobs.
   pub readonly seconds: F64 = 0.0,
+  // The run that took her to her latest checkpoint.
+  pub readonly last_run: Run? = none,
+  recording: Recording = Recording(),
   spare_ms: F64 = 0.0,
 }
+  // A run's time is its level's clock, which begins with the countdown and goes on if she's caught.
+  claim @recording.ticks == @journey.level.clock
   // No countdown or warning runs during a zoom, when its marks could be too small to see.
   claim every pub method {
     if old @scene != :playing { identical(@journey, old @journey) }
   }
 
 pub fn Game.new(journey: Journey) -> Game {
+  require journey.level.clock == 0
+
   pose = Pose(journey.level.runner)
   Game { journey, pose, camera: pose.at }
 }
@@ -59,7 +67,7 @@ pub fn Game.advance(edit self, frame_ms: F64, edit controls: Controls) -> List<E
 fn Game.tick(edit self, input: Input) -> List<Event> {
   claim if old @scene != :playing { @scene != :playing and identical(@journey, old @journey) }
 
-  events = if @scene == :playing { @journey.tick(input) } else { List<Event>() }
+  events = if @scene == :playing { @play(input) } else { List<Event>() }
   @pose.tick(@journey.level.runner, @seconds)
   if @journey.level.runner.motion is not :free and @journey.level.state == :running {
     @effects.leave_trail(@pose.at)
@@ -69,7 +77,7 @@ fn Game.tick(edit self, input: Input) -> List<Event> {
     match event {
       :moved(feat) => @pose.react(feat)
       :returned => @pose = Pose(@journey.level.runner)
-      :reached_checkpoint => @shrink()
+      :reached_checkpoint => @finish_level()
       else => {}
     }
 
@@ -77,6 +85,16 @@ fn Game.tick(edit self, input: Input) -> List<Event> {
   }
 
   events
+}
+
+fn Game.play(edit self, input: Input) -> List<Event> {
+  @recording.add(input)
+  @journey.tick(input)
+}
+
+fn Game.finish_level(edit self) {
+  @last_run = @recording.finish(@journey.depth())
+  @shrink()
 }
 
 fn Game.show(edit self, scene: Scene) { (@scene, @scene_seconds) = (scene, 0.0) }
@@ -94,6 +112,7 @@ pub fn Game.reveal(edit self) {
 pub fn Game.retry(edit self) {
   if @scene != :playing { return }
   @journey.retry()
+  @recording.note_retry()
   @pose = Pose(@journey.level.runner)
 }
 
@@ -125,6 +144,7 @@ fn Game.shrink(edit self) {
   @show(:shrinking((@pose.at - corner) * 3.0, (drill - corner) * 3.0))
   @camera = (@camera - corner) * 3.0
   @journey.shrink()
+  @recording = Recording()
   @effects = Effects()
   @pose = Pose(@journey.level.runner)
 }

@@ -95,3 +95,21 @@ test "the picture doesn't jump as she shrinks" {
   expect game.journey.depth() == 2
   expect (now.corner() - was.corner()).length() < 0.001 and now.width().is_near(was.width(), 0.001)
 }
+
+test "each level's run is timed from its own countdown, with catches and without zooms" {
+  var game = Game(Journey(hideout_at(0), Tally { ticks: 9_000 }))
+  game.dive()
+  wait(edit game, 1.5)
+  reach_checkpoint(edit game)
+  first = game.last_run else panic("no run was kept")
+  expect first.depth == 0 and first.ticks == game.journey.tally.ticks - 9_000
+
+  while game.journey.tally.catches == 0 or game.journey.level.state != :running {
+    wait(edit game, 0.02)
+  }
+
+  reach_checkpoint(edit game)
+  second = game.last_run else panic("no run was kept")
+  expect second.depth == 1 and first.ticks + second.ticks == game.journey.tally.ticks - 9_000
+  expect second.ticks > 795 and second.steps()?.size == second.ticks
+}

@@ -70,7 +70,8 @@ pub view StartOver() {
 action ask_to_start_over() {
   skip if running
 
-  detail = "She’ll be life size again, and your checkpoints will be forgotten."
+  detail =
+    "She’ll be life size again, and your checkpoints will be forgotten. Your best times are kept."
   if await dialog.confirm(
     "Start over?",
     detail: detail,

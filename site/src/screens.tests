@@ -13,6 +13,7 @@ test "a new player is offered a start, and Space takes it" {
 test "a returning player can start over, but only after saying yes" {
   tab = open_at(3)
   tab.click("Start over")
+  expect tab.has_text(css("dialog"), "Your best times are kept.")
   tab.click("Cancel")
   tab.reload()
   expect tab.is_visible("Continue at 6 cm")

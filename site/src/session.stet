@@ -3,6 +3,7 @@ import storage
 import ./controls { Button, Controls }
 import ./game { Game }
 import ./notes
+import ./records
 import ./rules/hazards { beat_ticks }
 import ./rules/journey { Journey, Tally, first_hideout }
 import ./rules/progress { Progress }
@@ -25,7 +26,7 @@ pub fn advance(frame_ms: F64) {
   if @is_paused { return }
   (last_step, last_scene) = (tune_step(), @scene)
   events = @game.advance(frame_ms, edit @controls)
-  if events.has(:reached_checkpoint) { save() }
+  if events.has(:reached_checkpoint) { finish_level() }
   if @scene == :revealed and last_scene != :revealed { settle_ending() }
   for event in events {
     sound.play(notes.for_event(event, @game.journey.level.gathered()))
@@ -36,6 +37,12 @@ pub fn advance(frame_ms: F64) {
 
 // The tune has two notes to each of the bits' beats.
 fn tune_step() -> Size { @game.journey.level.clock / (beat_ticks / 2) }
+
+fn finish_level() {
+  run = @game.last_run else panic("a checkpoint always ends a run")
+  records.keep_if_best(run)
+  save()
+}
 
 fn save() {
   (hideout, tally) = (@game.journey.hideout, @game.journey.tally)

@@ -1,0 +1,16 @@
+// The saved runs. They're kept apart from the descent's progress, so they can't crowd it out.
+import page
+import storage
+import ./rules/bests
+import ./rules/recording { Run }
+
+live runs = storage.records<Run>("runs")
+
+pub live times = bests.best_times(@runs.all)
+
+// The new run and the removal of those that it beats are stored together, or not at all.
+pub fn keep_if_best(run: Run) {
+  beaten = bests.beaten_by(run, @runs.all) else return
+  @runs.set("{Clock.now().ms().zero_pad(15)} {page.uuid()}", run)
+  for key in beaten { @runs.remove(key) }
+}
