@@ -14,7 +14,7 @@ view Page() {
       :title => <Title/>
       :revealed => <Ending/>
       :revealing => <button class="skip" on.click={session.skip_zoom()}>"Skip"</button>
-      :diving | :playing | :shrinking(_, _) => {
+      :diving | :playing | :shrinking(_, _) | :finished => {
         <Hud/>
         <TouchControls/>
       }

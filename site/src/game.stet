@@ -1,9 +1,10 @@
 // A journey as it's watched: in frames of any length, and through a camera.
 import ./controls { Controls }
+import ./ghost { Ghost }
 import ./picture/effects { Effects }
 import ./picture/geometry { Vector, eased, share }
 import ./picture/pose { Pose, in_tiles }
-import ./rules/journey { Journey }
+import ./rules/journey { Hideout, Journey, Tally }
 import ./rules/level { Event }
 import ./rules/recording { Recording, Run }
 import ./rules/runner { Input, ticks_per_second }
@@ -24,6 +25,8 @@ pub type Game {
   pub readonly camera: Vector,
   // This drives whatever spins or bobs.
   pub readonly seconds: F64 = 0.0,
+  pub readonly is_race: Bool = false,
+  pub readonly ghost: Ghost? = none,
   // The run that took her to her latest checkpoint.
   pub readonly last_run: Run? = none,
   recording: Recording = Recording(),
@@ -31,6 +34,9 @@ pub type Game {
 }
   // A run's time is its level's clock, which begins with the countdown and goes on if she's caught.
   claim @recording.ticks == @journey.level.clock
+  // A race has no shrinking and no ending, and the descent has no ghost.
+  claim if @is_race { @scene is :diving | :playing | :finished } else { @ghost is none }
+  claim every pub method { @is_race == old @is_race }
   // No countdown or warning runs during a zoom, when its marks could be too small to see.
   claim every pub method {
     if old @scene != :playing { identical(@journey, old @journey) }
@@ -41,6 +47,14 @@ pub fn Game.new(journey: Journey) -> Game {
 
   pose = Pose(journey.level.runner)
   Game { journey, pose, camera: pose.at }
+}
+
+// Begins to zoom in on one level, for a race against its best run.
+pub fn Game.race(hideout: Hideout, best: Run?) -> Game {
+  claim result.is_race and result.journey.hideout == hideout and result.journey.level.clock == 0
+
+  ghost = if best is some(run) { Ghost.of(run, hideout) } else { none }
+  Game { ..Game(Journey(hideout, Tally {})), scene: :diving, is_race: true, ghost }
 }
 
 // The rules only ever take whole ticks, so a jump is also the same at every frame rate.
@@ -89,12 +103,13 @@ fn Game.tick(edit self, input: Input) -> List<Event> {
 
 fn Game.play(edit self, input: Input) -> List<Event> {
   @recording.add(input)
+  if edit @ghost is some(ghost) { ghost.tick(@seconds) }
   @journey.tick(input)
 }
 
 fn Game.finish_level(edit self) {
   @last_run = @recording.finish(@journey.depth())
-  @shrink()
+  if @is_race { @show(:finished) } else { @shrink() }
 }
 
 fn Game.show(edit self, scene: Scene) { (@scene, @scene_seconds) = (scene, 0.0) }
@@ -122,7 +137,7 @@ pub fn Game.finish_scene(edit self) {
     :diving => @show(:playing)
     :shrinking(_, _) => @show(if @is_at_end() { :revealing } else { :playing })
     :revealing => @show(:revealed)
-    :title | :playing | :revealed => {}
+    :title | :playing | :revealed | :finished => {}
   }
 }
 
@@ -131,7 +146,7 @@ pub fn Game.is_at_end(self) -> Bool {
   match @scene {
     :shrinking(_, _) => @journey.hideout.ends_a_descent()
     :revealing | :revealed => true
-    :title | :diving | :playing => false
+    :title | :diving | :playing | :finished => false
   }
 }
 
@@ -158,9 +173,13 @@ pub fn Game.shrink_left(self) -> F64 {
   }
 }
 
-// Where to draw her, which is usually between her last two ticks.
+// Where to draw a runner, which is usually between her last two ticks.
+pub fn Game.place_of(self, pose: Pose) -> Vector {
+  pose.previous.toward(pose.at, @spare_ms / tick_ms)
+}
+
 pub fn Game.runner_at(self) -> Vector {
-  at = @pose.previous.toward(@pose.at, @spare_ms / tick_ms)
+  at = @place_of(@pose)
   :shrinking(from, _) = @scene else return at
 
   // She settles in the middle of the pocket, and her feet stay on its floor as she gets smaller.

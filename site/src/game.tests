@@ -1,7 +1,9 @@
 import ./picture/camera
 import ./picture/geometry { Rect }
 import ./rules/bot
-import ./rules/journey { Tally, hideout_at }
+import ./rules/journey { hideout_at }
+import ./rules/level { Level }
+import ./rules/recording { Step, idle_run }
 
 fn playing_at(depth: Size) -> Game {
   var game = Game(Journey(hideout_at(depth), Tally {}))
@@ -112,4 +114,112 @@ test "each level's run is timed from its own countdown, with catches and without
   second = game.last_run else panic("no run was kept")
   expect second.depth == 1 and first.ticks + second.ticks == game.journey.tally.ticks - 9_000
   expect second.ticks > 795 and second.steps()?.size == second.ticks
+}
+
+fn racing(depth: Size, best: Run?) -> Game {
+  var game = Game.race(hideout_at(depth), best)
+  game.finish_scene()
+  game
+}
+
+// A level in play, with where she was drawn after each tick, or none if she was out of sight.
+data Watched { game: Game, levels: List<Level> = [], places: List<Vector?> = [] }
+
+fn Watched.take_step(edit self, step: Step) {
+  if @game.scene != :playing { return }
+  if step.retries { @game.retry() }
+  _ = @game.tick(step.input)
+  @levels.push(@game.journey.level)
+  is_in_sight = @game.scene == :playing and @game.journey.level.state == :running
+  @places.push(if is_in_sight { @game.pose.at } else { none })
+}
+
+fn Watched.make_moves(edit self, moves: [Input]) {
+  for input in moves.flat_map(bot.inputs) { @take_step(Step { input }) }
+}
+
+// Goes back to the start, and has the bot do the rest.
+fn Watched.retry_and_finish(edit self) {
+  while @game.journey.level.state is :caught(_) { @take_step(Step { input: Input {} }) }
+  @take_step(Step { input: Input {}, retries: true })
+  if @game.scene != :playing { return }
+  @make_moves(bot.solve(@game.journey.level) else panic("the bot found no way through"))
+}
+
+fn ghost_place(game: Game) -> Vector? {
+  ghost = try game.ghost
+  if ghost.is_in_sight() { ghost.pose.at } else { none }
+}
+
+// She's caught in the second level, gathers a drop, goes back to the start, and then finishes.
+fn eventful_run() -> Watched {
+  var first = Watched { game: playing_at(1) }
+  first.make_moves(List.filled(40, Input {}))
+  expect first.game.journey.tally.catches == 1
+  for move in bot.solve(first.game.journey.level) else panic("the bot found no way through") {
+    if first.game.journey.level.gathered() == 0 { first.make_moves([move]) }
+  }
+
+  first.retry_and_finish()
+  first
+}
+
+test "the ghost makes a whole run with its catch and its retry, and touches nothing of hers" {
+  first = eventful_run()
+  run = first.game.last_run else panic("no run was kept")
+  expect run.ticks == first.places.size and first.places.count(it => it is none) == 70 + 1
+
+  var race = racing(1, run), alone = playing_at(1)
+  for place in first.places + List.filled(50, none) {
+    expect race.tick(Input {}) == alone.tick(Input {})
+    expect ghost_place(race) == place
+    expect race.journey == alone.journey and race.effects.sparks == alone.effects.sparks
+  }
+
+  expect race.journey.level.gathered() == 0
+}
+
+test "whatever is pressed, the ghost is where she was at every tick" (stretches: List<(Step, u8)>) {
+  set_time_limit(120s)
+  var first = Watched { game: playing_at(0) }
+  for (step, ticks) in stretches[..min(stretches.size, 12)] {
+    first.take_step(step)
+    for _ in 0..ticks % 40 { first.take_step(Step { input: step.input }) }
+  }
+
+  var race = racing(0, first.game.last_run else first.game.recording.finish(0))
+  for place in first.places[..max(first.places.size - 1, 0)] {
+    _ = race.tick(Input {})
+    expect ghost_place(race) == place
+  }
+}
+
+test "with the same buttons, a race plays just as the descent did, ghost or no ghost" {
+  set_time_limit(120s)
+  depth = each(0..11)
+  var descent = Watched { game: playing_at(depth) }
+  descent.make_moves(List.filled(40, Input {}))
+  descent.retry_and_finish()
+  run = descent.game.last_run else panic("no run was kept")
+  for best in [none, some(run), some(idle_run(depth, 900))] {
+    var race = Watched { game: racing(depth, best) }
+    for step in run.steps() else panic("the run has no steps") { race.take_step(step) }
+
+    // The two differ only in the last tick, when the descent goes on to its next level.
+    expect race.levels[..run.ticks - 1] == descent.levels[..run.ticks - 1]
+    expect race.game.last_run == run
+  }
+}
+
+test "at a race's checkpoint she doesn't shrink, the clock stops, and no ending follows" {
+  var game = racing(8, none)
+  reach_checkpoint(edit game)
+  wait(edit game, 40.0)
+  expect game.scene == :finished and game.journey.depth() == 8 and game.runner_scale() == 1.0
+  expect game.last_run?.ticks == game.journey.level.clock
+}
+
+test "a best of five minutes has a ghost, and one of a tick more has none" {
+  expect racing(0, idle_run(0, 30_000)).ghost is not none
+  expect racing(0, idle_run(0, 30_001)).ghost is none
 }

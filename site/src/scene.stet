@@ -2,7 +2,7 @@
 import ./picture/geometry { Vector, eased, share }
 
 // While she shrinks, `runner_from` and `drill_from` are where the two were, in the new arena's
-// tiles.
+// tiles. A race ends in `finished`, which shows its result.
 pub type Scene =
   | title
   | diving
@@ -10,6 +10,7 @@ pub type Scene =
   | shrinking(runner_from: Vector, drill_from: Vector)
   | revealing
   | revealed
+  | finished
 
 pub const shrink_seconds = 1.4
 
@@ -22,7 +23,7 @@ pub fn Scene.duration(self, depth: Size) -> F64? {
     :diving => min(1.5 + 0.35 * F64(depth), 6.0)
     :shrinking(_, _) => shrink_seconds
     :revealing => reveal_rest_seconds + min(3.0 + 1.2 * F64(depth), 30.0)
-    :title | :playing | :revealed => none
+    :title | :playing | :revealed | :finished => none
   }
 }
 
@@ -33,6 +34,6 @@ pub fn Scene.pull_back(self, seconds: F64, depth: Size) -> F64 {
     :title | :revealed => 1.0
     :diving => 1.0 - eased(share(seconds, 0.0, duration))
     :revealing => eased(share(seconds, reveal_rest_seconds, duration))
-    :playing | :shrinking(_, _) => 0.0
+    :playing | :shrinking(_, _) | :finished => 0.0
   }
 }
