@@ -60,6 +60,31 @@ kbd.shortcut { padding: 0; border: none; background: none }
 .pause { display: grid; gap: 1.1rem; width: 32rem; background: #17142e }
 .pause > * { margin: 0 }
 
+/* Only the rows scroll, so the search and Close are always at hand. */
+.levels {
+  display: flex;
+  flex-direction: column;
+  gap: 0.5rem;
+  width: 38rem;
+  max-width: calc(100vw - 1rem);
+  max-height: min(100dvh - 1rem, 44rem);
+  padding: clamp(0.5rem, 3vmin, 1.5rem);
+  background: #17142e;
+}
+
+.levels:has(input) { height: 100dvh }
+.levels > *, .levels h2 { margin: 0 }
+.levels header { display: flex; flex-wrap: nowrap; align-items: center; justify-content: space-between; gap: 0.6rem }
+.levels header :is(input, :has(input)) { min-width: 0 }
+.levels .rows { --row-background: #17142e; min-height: 0; margin: 0; padding: 0; font-size: clamp(0.8rem, 3.6vw, 1rem); font-variant-numeric: tabular-nums }
+.levels table { width: 100%; min-width: 0 !important; table-layout: fixed }
+.levels :is(th, td) { padding: 0.3em 0.4em; background: var(--row-background); font-size: inherit; white-space: normal }
+.levels th { height: auto; color: var(--dim) }
+.levels td { height: 2.75rem }
+.levels th:nth-child(1) { width: 3.4em }
+.levels th:nth-child(3) { width: max(5.6em, min(24vw, 9em)) }
+.levels th:nth-child(4) { width: 6.6em }
+
 /* glass.stet says when it's see-through. The shadows then keep its words and icons easy to read. */
 .glass {
   background: var(--glass);

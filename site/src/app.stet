@@ -1,6 +1,7 @@
 import widgets/dialog
 import ./controls
 import ./hud { Hud }
+import ./levels { LevelList }
 import ./pause { PauseMenu, run_shortcut }
 import ./screens { Ending, Title }
 import ./session
@@ -20,6 +21,7 @@ view Page() {
       }
     }
     if session.is_paused { <PauseMenu/> }
+    if session.is_list_open { <LevelList/> }
     <dialog.ConfirmDialog/>
   </main>
 }

@@ -109,9 +109,9 @@ test "a title that's open in another tab offers the ending just while it's owed"
   early = open_at(0)
   store_progress(early, Progress { hideout: hideout_at(9), owes_ending: true })
   late = open_tab("/")
-  expect early.texts(css("button")) == ["See the ending", "Start over"]
+  expect early.texts(css("button")) == ["See the ending", "Levels", "Start over"]
   early.click("See the ending")
   early.click("Skip")
   expect early.texts(css("h2")) == ["Her hiding place is 343 µm wide"]
-  expect late.texts(css("button")) == ["Continue at 82 µm", "Start over"]
+  expect late.texts(css("button")) == ["Continue at 82 µm", "Levels", "Start over"]
 }

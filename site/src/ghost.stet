@@ -13,7 +13,8 @@ pub fn Ghost.of(run: Run, hideout: Hideout) -> Ghost? {
   Ghost { journey: start, pose: Pose(start.level.runner), steps: Frozen.of(steps) }
 }
 
-// Like her, it's out of sight while it's caught. It vanishes at the checkpoint, where its steps end.
+// Like her, it's out of sight while it's caught. It vanishes at the checkpoint, where its steps
+// end.
 pub fn Ghost.is_in_sight(self) -> Bool {
   @journey.level.clock < @steps.size and @journey.level.state == :running
 }

@@ -5,8 +5,9 @@ import ./picture/geometry { Rect, Vector }
 import ./rules/arena { Block }
 import ./rules/bot
 import ./rules/journey { Hideout, Journey, Tally, hideout_at }
-import ./rules/runner { Input }
 import ./rules/progress { Progress }
+import ./rules/recording { Recording, Run }
+import ./rules/runner { Input }
 
 // The windows that the picture is checked in, and how many pixels wide a tile is in each.
 pub table Display | width: Int | height: Int | pixel_ratio: F64 | tile: F64 {
@@ -134,4 +135,74 @@ pub fn rects(tab: BrowserTab, selector: Str) -> List<Rect> {
   tab.bounding_boxes(css(selector)).map(box => {
     Rect { left: box.x, top: box.y, right: box.x + box.width, bottom: box.y + box.height }
   })
+}
+
+// A way through the first level: she runs right for `strides` moves, stands there, and then the bot
+// takes over.
+pub data Route { strides: Size, rest_ticks: Size, moves: List<Input> }
+
+fn Route.inputs(self) -> List<Input> {
+  List.filled(@strides * bot.move_ticks, Input { steer: 1 })
+    + List.filled(@rest_ticks, Input {})
+    + @moves.flat_map(bot.inputs)
+}
+
+fn after(depth: Size, inputs: [Input]) -> (Journey, Run) {
+  var journey = Journey(hideout_at(depth), Tally {}), steps = Recording()
+  for input in inputs {
+    if journey.level.state == :escaped { break }
+    steps.add(input)
+    _ = journey.tick(input)
+  }
+
+  (journey, steps.finish(depth))
+}
+
+pub fn Route.run(self) -> Run { after(0, @inputs()).1 }
+
+// The route that takes exactly this many ticks.
+pub fn route_of(ticks: Size, strides: Size) -> Route {
+  var rest_ticks = ticks - 300
+  for _ in 0..10 {
+    opening = Route { strides, rest_ticks, moves: [] }
+    moves = bot.solve(after(0, opening.inputs()).0.level) else panic("the bot found no way through")
+    route = Route { ..opening, moves }
+    if route.run().ticks == ticks { return route }
+    rest_ticks += ticks - route.run().ticks
+  }
+
+  panic("no route takes just that long")
+}
+
+// The odd ticks go by in frames of one tick each.
+pub fn wait_ticks(tab: BrowserTab, ticks: Size) {
+  wait(100ms * (ticks / 10))
+  if ticks % 10 == 0 { return }
+  tab.set_frame_rate(100)
+  wait(10ms * (ticks % 10))
+  tab.set_frame_rate(10)
+}
+
+// Call this with the level's clock at zero. It calls `meanwhile` as she begins her rest.
+pub fn follow(tab: BrowserTab, route: Route, meanwhile: fn()) {
+  play(tab, List.filled(route.strides, Input { steer: 1 }), () => {})
+  meanwhile()
+  wait_ticks(tab, route.rest_ticks)
+  play(tab, route.moves, () => {})
+}
+
+// The bot's run through the level at this depth.
+pub fn bot_run(depth: Size) -> Run { after(depth, moves_at(depth).flat_map(bot.inputs)).1 }
+
+// Saves a run as another tab would.
+pub fn store_run(tab: BrowserTab, run: Run) {
+  tab.store_file("runs/0 {run.depth} {run.ticks}", json.encode(run))
+}
+
+// Opens the list, reads the rows that are drawn, and closes it.
+pub fn listed(tab: BrowserTab) -> List<Text> {
+  tab.click("Levels")
+  rows = tab.texts(css("tbody tr:has(td + td)"))
+  tab.click("Close")
+  rows
 }

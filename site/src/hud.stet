@@ -46,11 +46,10 @@ view Corner() {
 }
 
 view Place() {
-  live title = session.game.journey.hideout.chapter()?.title else "Deeper Still"
   live last_level = (session.depth / levels_per_descent + 1) * levels_per_descent
 
   <header class="glass plate place">
-    <h1>{@title}</h1>
+    <h1>{journey.title_at(session.depth)}</h1>
     <p>
       "Level {session.depth + 1} of {@last_level} · {measure.runner_height(session.depth)} tall"
     </p>

@@ -79,3 +79,10 @@ pub fn clock(ticks: Size) -> Text {
   seconds = ticks / ticks_per_second
   "{seconds / 60}:{(seconds % 60).zero_pad(2)}"
 }
+
+// The same, to the tick, which is a hundredth of a second.
+pub fn exact_clock(ticks: Size) -> Text {
+  "{clock(ticks)}.{(ticks % ticks_per_second).zero_pad(2)}"
+}
+
+pub fn best_time(ticks: Size?) -> Text { ticks.map(exact_clock) else "No time yet" }

@@ -36,3 +36,8 @@ test "every size that has a unit is the exact one, rounded half up" {
     }
   }
 }
+
+test "a level's time reads to the hundredth of a second" {
+  expect [0, 650, 5_999, 30_001, 720_005].map(ticks => exact_clock(ticks))
+    == ["0:00.00", "0:06.50", "0:59.99", "5:00.01", "120:00.05"]
+}

@@ -1,6 +1,7 @@
 // The shortcuts, and the dialog that's shown while the game is paused.
 import widgets/dialog
 import widgets/shortcuts { Command }
+import ./levels { LevelsButton }
 import ./screens { MoveKeys, StartOver }
 import ./session
 import ./sound
@@ -54,6 +55,7 @@ pub view PauseMenu() {
     <div class="row">
       <button class="primary" autofocus on.click={session.resume()}>"Resume"</button>
       <button on.click={session.retry()}>"Back to the level’s start"</button>
+      <LevelsButton/>
       <StartOver/>
     </div>
   </dialog.Dialog>

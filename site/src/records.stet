@@ -6,6 +6,7 @@ import ./rules/recording { Run }
 
 live runs = storage.records<Run>("runs")
 
+pub live is_loading = @runs.is_loading
 pub live times = bests.best_times(@runs.all)
 
 // The new run and the removal of those that it beats are stored together, or not at all.

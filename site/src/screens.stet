@@ -1,6 +1,7 @@
 // The words that go with the whole sponge: the title before a descent, and the ending after one.
 import icons { Icon }
 import widgets/dialog
+import ./levels { LevelsButton }
 import ./measure
 import ./session
 
@@ -26,6 +27,7 @@ pub view Title() {
           "Continue at {measure.runner_height(session.depth)}"
         }
       </button>
+      <LevelsButton/>
       if session.owes_ending or session.depth > 0 { <StartOver/> }
     </div>
     <MoveKeys/>
@@ -50,6 +52,7 @@ pub view Ending() {
       <button class="primary" autofocus on.click={session.dive()}>
         <Icon name={icons.arrow_down}/>"Keep going down"
       </button>
+      <LevelsButton/>
       <StartOver/>
     </div>
   </section>

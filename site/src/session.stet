@@ -4,6 +4,7 @@ import ./controls { Button, Controls }
 import ./game { Game }
 import ./notes
 import ./records
+import ./rules/bests
 import ./rules/hazards { beat_ticks }
 import ./rules/journey { Journey, Tally, first_hideout }
 import ./rules/progress { Progress }
@@ -13,9 +14,11 @@ live saved = storage.slot("progress", Progress {})
 
 pub var game = Game(Journey(@saved.value.hideout, @saved.value.tally))
 pub var is_paused = false
+pub var is_list_open = false
 var controls = Controls()
 
 pub live owes_ending = @saved.value.owes_ending
+pub live listed_depths = bests.listed(records.times, @saved.value.hideout.depth())
 
 // The game changes in every frame, so the views read these, which seldom do.
 pub live scene = @game.scene
@@ -79,6 +82,10 @@ pub fn pause() {
 }
 
 pub fn resume() { @is_paused = false }
+
+// The list opens over the title, the closing screen or the pause menu, which stay as they are.
+pub fn open_list() { @is_list_open = true }
+pub fn close_list() { @is_list_open = false }
 
 pub fn retry() {
   @game.retry()

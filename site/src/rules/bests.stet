@@ -77,3 +77,13 @@ pub fn best_times(runs: Runs) -> Map<Size, Size> {
 
   times
 }
+
+// The depths of the levels that can be raced, by a player who has passed `reached` checkpoints.
+pub fn listed(times: Map<Size, Size>, reached: Size) -> List<Size> {
+  claim every depth: Size { result.has(depth) == (depth < reached or times.has(depth)) }
+  claim every i in 1..result.size { result[i - 1] < result[i] }
+
+  var depths = times.keys().filter(depth => depth >= reached)
+  for depth in 0..reached { depths.push(depth) }
+  depths.sorted()
+}

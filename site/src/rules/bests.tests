@@ -53,3 +53,10 @@ test "a new best takes the place of its own level's runs, and an equal time isn'
   expect beaten_by(idle_run(0, 650), runs) is none
   expect beaten_by(idle_run(2, 5_000), runs) == []
 }
+
+test "the list has each level that's before the checkpoint or has a time, once and in order" {
+  var times = Map<Size, Size>()
+  for depth in [12, 1, 3, 5] { times[depth] = 700 }
+  expect listed(times, 3) == [0, 1, 2, 3, 5, 12]
+  expect listed(Map(), 0) == []
+}

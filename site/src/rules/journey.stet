@@ -24,6 +24,8 @@ pub fn Hideout.address(self) -> List<Ninth> { @path + @room.center().address()[.
 pub fn Hideout.chapter(self) -> Chapter? { Chapter.all.get(@depth()) }
 pub fn Hideout.ends_a_descent(self) -> Bool { @depth() > 0 and @depth() % levels_per_descent == 0 }
 
+pub fn title_at(depth: Size) -> Str { Chapter.all.get(depth)?.title else "Deeper Still" }
+
 fn Hideout.course(self) -> Course { @chapter()?.course() else endless.course_at(@depth(), @room) }
 
 // The ninth of the arena that holds the pocket becomes the next arena, and the pocket one of its

@@ -1,0 +1,58 @@
+// The list of the levels that can be raced.
+import fields
+import extra/data_table
+import widgets/dialog
+import ./measure
+import ./records
+import ./rules/journey
+import ./session
+
+// A list that's no longer than the story needs no search.
+const most_without_search = 9
+
+data Row { depth: Size, level: Text, name: Text, height: Text, best: Text }
+Row is fields.Fields
+
+fn row_at(depth: Size, best: Size?) -> Row {
+  Row {
+    depth,
+    level: "{depth + 1}",
+    name: journey.title_at(depth),
+    height: measure.runner_height(depth),
+    best: measure.best_time(best),
+  }
+}
+
+const columns: List<data_table.Column> = [
+  data_table.column("level", "Level", sortable: false),
+  data_table.column("name", "Name", sortable: false),
+  data_table.column("height", "Height", sortable: false, searchable: false),
+  data_table.column("best", "Best time", sortable: false, searchable: false),
+]
+
+pub view LevelsButton() {
+  if not session.listed_depths.is_empty() {
+    <button on.click={session.open_list()}>"Levels"</button>
+  }
+}
+
+pub view LevelList() {
+  live rows: List<Row>? = if records.is_loading {
+    none
+  } else {
+    session.listed_depths.map(depth => row_at(depth, records.times.get(depth)))
+  }
+
+  live table = data_table.table(@rows, row => row.level, columns, is_paged: false)
+
+  <dialog.Dialog class="levels" aria-label="Levels" on.close={session.close_list()}>
+    <header>
+      <h2>"Levels"</h2>
+      if session.listed_depths.size > most_without_search {
+        <data_table.Search table={@table}/>
+      }
+      <button on.click={session.close_list()}>"Close"</button>
+    </header>
+    <data_table.Table table={@table} label="Levels to race" cards={false} class="rows"/>
+  </dialog.Dialog>
+}

@@ -1,0 +1,82 @@
+import test_tabs { css, open_tab, role, wait }
+import ./helpers {
+  bot_run, follow, listed, open_at, owed_at, playing_at, route_of, start_level, store_run,
+}
+import ./rules/recording { idle_run }
+
+with test_tabs
+
+test "a finish is listed at once, with a time that leaves out a pause" {
+  set_time_limit(120s)
+  tab = open_tab("/")
+  tab.set_frame_rate(10)
+  tab.resize(800, 600)
+  expect tab.texts(css("button")) == ["Start"]
+  start_level(tab)
+  follow(tab, route_of(650, 1), () => {
+    tab.press("escape")
+    expect not tab.is_visible("Levels")
+    wait(10s)
+    tab.click("Resume")
+  })
+
+  expect tab.is_visible("Now she’s as tall as a goose")
+  tab.reload()
+  expect listed(tab) == ["1 The First Cut 1.6 m 0:06.50"]
+}
+
+test "the list has the levels before the checkpoint and those with a time, in order" {
+  tab = open_at(2)
+  for (depth, ticks) in [(9, 30_001), (1, 775), (4, 5), (1, 900)] {
+    store_run(tab, idle_run(depth, ticks))
+  }
+
+  expect listed(tab) == [
+    "1 The First Cut 1.6 m No time yet",
+    "2 Something Is Following 54 cm 0:07.75",
+    "5 A Maze of Teeth 2 cm 0:00.05",
+    "10 Deeper Still 82 µm 5:00.01",
+  ]
+}
+
+test "closing the list goes back to the title, the pause menu or the closing screen" {
+  set_time_limit(120s)
+  tab = owed_at(9)
+  for clicks in [[], ["See the ending", "Skip"], ["Keep going down", "Pause"]] {
+    for label in clicks { tab.click(label) }
+    before = tab.screen()
+    expect listed(tab).size == 9 and tab.screen() == before
+
+    tab.press_in("Levels", "space")
+    expect tab.is_visible("Close")
+    tab.key_down("escape")
+    tab.key_repeat("escape")
+    tab.key_up("escape")
+    expect tab.screen() == before and tab.is_focused("Levels")
+  }
+}
+
+test "nothing moves behind the list, and R does nothing there" {
+  tab = playing_at(1)
+  tab.click("Pause")
+  tab.click("Levels")
+  tab.press("r")
+  wait(1s)
+  tab.click("Close")
+  expect tab.is_visible(role(:dialog, "Paused"))
+  expect tab.attribute(css("progress"), "value") == "220"
+}
+
+test "a damaged record costs neither the progress nor the other records" {
+  set_time_limit(120s)
+  tab = open_at(1)
+  for depth in 0..3 { store_run(tab, bot_run(depth)) }
+  key = "runs/0 1 783"
+  saved = tab.stored_file(key)?.text() else panic("it wasn't saved")
+  for damaged in ["", "nonsense", saved[..40], saved.replace(`"ticks":783`, `"ticks":183`)] {
+    tab.store_file(key, damaged)
+    tab.reload()
+    expect tab.is_visible("Continue at 54 cm")
+    expect listed(tab) == ["1 The First Cut 1.6 m 0:03.02", "3 The Long Drop 18 cm 0:07.07"]
+  }
+}
