@@ -47,6 +47,11 @@ pub fn Controls.hold(edit self, source: Str, buttons: [Button]) {
 
 pub fn Controls.release(edit self, source: Str) { @hold(source, []) }
 
+// A fresh race inherits no waiting press, and no finger, which may have lifted unheard.
+pub fn Controls.keep_only_held_keys(edit self) {
+  self = Controls { holds: @holds.filter(hold => not buttons_for_key(hold.source).is_empty()) }
+}
+
 fn Controls.is_held(self, button: Button) -> Bool { @holds.any(hold => hold.button == button) }
 
 // If left and right are both held, the later one wins.

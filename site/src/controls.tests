@@ -55,3 +55,12 @@ test "a dash with no arrow goes off unaimed, once" {
   inputs = List.filled_by(20, _ => controls.next_input())
   expect inputs.filter(input => input.presses_dash) == [Input { presses_dash: true }]
 }
+
+test "a fresh race keeps the keys that are held, but no finger and no waiting press" {
+  var controls = Controls()
+  controls.hold("ArrowRight", [:arrow(:right)])
+  controls.hold("KeyX", [:dash])
+  controls.hold("finger 2", [:arrow(:left), :jump])
+  controls.keep_only_held_keys()
+  expect controls.next_input() == Input { steer: 1 }
+}

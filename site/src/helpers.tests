@@ -206,3 +206,18 @@ pub fn listed(tab: BrowserTab) -> List<Text> {
   tab.click("Close")
   rows
 }
+
+// Chooses a row of the list, and returns when the race's clock is at zero.
+pub fn start_race(tab: BrowserTab, level: Int) {
+  tab.click("Levels")
+  if level > 9 {
+    tab.type("Search", "{level}")
+    wait(1s)
+  }
+
+  tab.click(css("button[aria-label^='Race level {level},']"))
+  while tab.count(css("progress")) == 0 { wait(100ms) }
+}
+
+// A race's running time, and the best.
+pub fn race_times(tab: BrowserTab) -> List<Text> { tab.texts(css(".times > *")) }

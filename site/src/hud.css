@@ -23,6 +23,8 @@
 .corner :global(button) { flex: none; width: 2.4rem; height: 2.4rem; border: none; border-radius: 12px; pointer-events: auto }
 
 .score { display: flex; align-items: center; gap: 0.75em; font-weight: 600; font-variant-numeric: tabular-nums }
+.times { display: grid; justify-items: end }
+.best { color: var(--dim); font-size: 0.9em; font-weight: 400 }
 .drops { display: flex; color: #6c6794 }
 .drops :global(svg) { width: 1.3em; height: 1.3em }
 .drops :global(.gathered) { color: var(--dew); fill: var(--dew) }
@@ -57,6 +59,7 @@
   .place h1 { font-size: 1em }
   .place p { font-size: 0.9em }
   .score { flex-direction: column; gap: 0.1em }
+  .times { justify-items: center }
   .drops :global(svg) { width: 1.15em; height: 1.15em }
   .banner progress { margin-block: 0.2em 0.1em }
   .advice { margin: 0 }

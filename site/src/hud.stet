@@ -2,6 +2,7 @@
 import icons { Icon }
 import ./lessons
 import ./measure
+import ./records
 import ./rules/hazards { fuse_ticks }
 import ./rules/journey { levels_per_descent }
 import ./session
@@ -18,7 +19,7 @@ pub view Hud() {
     }
     if session.scene == :playing {
       <Countdown/>
-      <Advice/>
+      if not session.is_race { <Advice/> }
     } else if session.scene is :shrinking(_, _) {
       <p class="glass plate banner" role="status">"Now she’s {measure.likeness(session.depth)}"</p>
     }
@@ -29,7 +30,7 @@ view Corner() {
   <div class="corner">
     <div class="glass plate score">
       <Drops/>
-      <Time/>
+      if session.is_race { <RaceTimes/> } else { <Time/> }
     </div>
     <TapButton
       class="glass icon"
@@ -71,6 +72,18 @@ view Time() {
   live time = measure.clock(session.game.journey.tally.ticks)
 
   <span role="timer">{@time}</span>
+}
+
+view RaceTimes() {
+  live time = measure.exact_clock(session.game.journey.level.clock)
+  live best = records.times.get(session.depth)
+
+  <div class="times">
+    <span role="timer">{@time}</span>
+    <span class="best">
+      if @best is not none { "Best " } {measure.best_time(@best)}
+    </span>
+  </div>
 }
 
 view Countdown() {

@@ -53,6 +53,20 @@ pub view LevelList() {
       }
       <button on.click={session.close_list()}>"Close"</button>
     </header>
-    <data_table.Table table={@table} label="Levels to race" cards={false} class="rows"/>
+    <data_table.Table table={@table} label="Levels to race" cards={false} class="rows">
+      view cell(row, field) {
+        if field == "name" {
+          <button
+            class="plain row-link"
+            aria-label="Race level {row.level}, {row.name}"
+            on.click={session.race(row.depth)}
+          >
+            {row.name}
+          </button>
+        } else {
+          "{@table.cell_text(row, field)}"
+        }
+      }
+    </data_table.Table>
   </dialog.Dialog>
 }

@@ -8,9 +8,15 @@ import ./sound
 
 type Shortcut = pause | retry | mute
 
-const commands: List<Command<Shortcut>> = [
+live retry_label = if session.is_race {
+  "Begin the race afresh"
+} else {
+  "Go back to the level’s start"
+}
+
+live commands: List<Command<Shortcut>> = [
   Command { id: :pause, label: "Pause or resume", keys: "escape" },
-  Command { id: :retry, label: "Go back to the level’s start", keys: "r" },
+  Command { id: :retry, label: @retry_label, keys: "r" },
   Command { id: :mute, label: "Turn the sound off or on", keys: "m" },
 ]
 
@@ -18,7 +24,7 @@ var listener = shortcuts.Listener()
 
 pub fn run_shortcut(key: KeyEvent) {
   if not session.has_controls { return }
-  shortcut = @listener.press(key, commands) else return
+  shortcut = @listener.press(key, @commands) else return
 
   // A repeat is kept from the browser too, which would close the dialog at an Escape.
   key.prevent_default()
@@ -51,12 +57,18 @@ pub view PauseMenu() {
       "Jump at a wall to climb it, and dash through the walls that have arrows."
     </p>
     <MoveKeys/>
-    <shortcuts.Sheet class="keys" commands={commands}/>
+    <shortcuts.Sheet class="keys" commands={@commands}/>
     <div class="row">
       <button class="primary" autofocus on.click={session.resume()}>"Resume"</button>
-      <button on.click={session.retry()}>"Back to the level’s start"</button>
+      <button on.click={session.retry()}>
+        if session.is_race { "Restart the race" } else { "Back to the level’s start" }
+      </button>
       <LevelsButton/>
-      <StartOver/>
+      if session.is_race {
+        <button on.click={session.leave_race()}>"Leave the race"</button>
+      } else {
+        <StartOver/>
+      }
     </div>
   </dialog.Dialog>
 }

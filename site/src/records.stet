@@ -9,6 +9,8 @@ live runs = storage.records<Run>("runs")
 pub live is_loading = @runs.is_loading
 pub live times = bests.best_times(@runs.all)
 
+pub fn best_at(depth: Size) -> Run? { bests.best_at(@runs.all, depth) }
+
 // The new run and the removal of those that it beats are stored together, or not at all.
 pub fn keep_if_best(run: Run) {
   beaten = bests.beaten_by(run, @runs.all) else return

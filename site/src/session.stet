@@ -6,13 +6,13 @@ import ./notes
 import ./records
 import ./rules/bests
 import ./rules/hazards { beat_ticks }
-import ./rules/journey { Journey, Tally, first_hideout }
+import ./rules/journey { Hideout, Journey, Tally, first_hideout }
 import ./rules/progress { Progress }
 import ./sound
 
 live saved = storage.slot("progress", Progress {})
 
-pub var game = Game(Journey(@saved.value.hideout, @saved.value.tally))
+pub var game = saved_game()
 pub var is_paused = false
 pub var is_list_open = false
 var controls = Controls()
@@ -23,7 +23,10 @@ pub live listed_depths = bests.listed(records.times, @saved.value.hideout.depth(
 // The game changes in every frame, so the views read these, which seldom do.
 pub live scene = @game.scene
 pub live depth = @game.journey.depth()
+pub live is_race = @game.is_race
 pub live has_controls = @scene is :diving | :playing | :shrinking(_, _)
+
+fn saved_game() -> Game { Game(Journey(@saved.value.hideout, @saved.value.tally)) }
 
 pub fn advance(frame_ms: F64) {
   if @is_paused { return }
@@ -44,7 +47,7 @@ fn tune_step() -> Size { @game.journey.level.clock / (beat_ticks / 2) }
 fn finish_level() {
   run = @game.last_run else panic("a checkpoint always ends a run")
   records.keep_if_best(run)
-  save()
+  if not @game.is_race { save() }
 }
 
 fn save() {
@@ -59,7 +62,7 @@ fn settle_ending() {
 
 // The ending may have been earned in another tab, since this one opened.
 pub fn see_ending() {
-  @game = Game(Journey(@saved.value.hideout, @saved.value.tally))
+  @game = saved_game()
   @game.reveal()
 }
 
@@ -88,8 +91,25 @@ pub fn open_list() { @is_list_open = true }
 pub fn close_list() { @is_list_open = false }
 
 pub fn retry() {
-  @game.retry()
+  if @is_race { restart_race() } else { @game.retry() }
   resume()
+}
+
+pub fn race(level_depth: Size) {
+  sound.wake()
+  (@controls, @is_paused, @is_list_open) = (Controls(), false, false)
+  @game = Game.race(Hideout.at(level_depth), records.best_at(level_depth))
+}
+
+fn restart_race() {
+  @controls.keep_only_held_keys()
+  @game = Game.race(@game.journey.hideout, records.best_at(@depth))
+  @game.finish_scene()
+}
+
+pub fn leave_race() {
+  @is_paused = false
+  @game = saved_game()
 }
 
 pub fn start_over() {

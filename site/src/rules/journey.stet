@@ -41,6 +41,15 @@ pub fn Hideout.shrunk_into(self, pocket: Pocket) -> Hideout {
   Hideout { path: (copy @path) + [ninth], room: Block { x: tile.x % 27, y: tile.y % 27 } }
 }
 
+// Each level has one checkpoint, so every descent comes to the same hideout at this depth.
+pub fn Hideout.at(depth: Size) -> Hideout {
+  claim result.depth() == depth
+
+  var hideout = first_hideout
+  for _ in 0..depth { hideout = hideout.shrunk_into(hideout.course().checkpoint) }
+  hideout
+}
+
 // A saved tally may hold any count, so each stops at its limit.
 pub data Tally { ticks: Size = 0, catches: Size = 0 }
 

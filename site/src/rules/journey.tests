@@ -57,3 +57,8 @@ test "a jump is the same two hundred sizes down" {
   expect arc_at(200) == arc_at(1)
   expect arc_at(1).max() == 30_000 - 7_200
 }
+
+test "a race begins in the hideout that the descent came to" {
+  depth = each(0, 1, 8, 9, 10, 200)
+  expect Hideout.at(depth) == hideout_at(depth)
+}
