@@ -3,6 +3,7 @@ import ./controls
 import ./hud { Hud }
 import ./levels { LevelList }
 import ./pause { PauseMenu, run_shortcut }
+import ./result { RaceResult }
 import ./screens { Ending, Title }
 import ./session
 import ./stage { Stage }
@@ -15,7 +16,8 @@ view Page() {
       :title => <Title/>
       :revealed => <Ending/>
       :revealing => <button class="skip" on.click={session.skip_zoom()}>"Skip"</button>
-      :diving | :playing | :shrinking(_, _) | :finished => {
+      :finished => <RaceResult/>
+      :diving | :playing | :shrinking(_, _) => {
         <Hud/>
         <TouchControls/>
       }
@@ -39,9 +41,10 @@ fn release(key: KeyEvent) {
 }
 
 fn is_for_runner(key: KeyEvent) -> Bool {
-  if not session.has_controls or session.is_paused or key.ctrl or key.meta or key.alt {
-    return false
-  }
+  if session.is_paused or session.is_list_open or key.ctrl or key.meta or key.alt { return false }
+  if controls.buttons_for_key(key.code).is_empty() { return false }
+  if session.scene != :finished { return session.has_controls }
 
-  not controls.buttons_for_key(key.code).is_empty()
+  // A result's buttons need only Space, so an arrow can be held ready for the next race.
+  key.code != "Space" or session.is_late_jump(key.code)
 }

@@ -52,6 +52,8 @@ pub fn Controls.keep_only_held_keys(edit self) {
   self = Controls { holds: @holds.filter(hold => not buttons_for_key(hold.source).is_empty()) }
 }
 
+pub fn Controls.is_down(self, source: Str) -> Bool { @holds.any(hold => hold.source == source) }
+
 fn Controls.is_held(self, button: Button) -> Bool { @holds.any(hold => hold.button == button) }
 
 // If left and right are both held, the later one wins.

@@ -86,3 +86,12 @@ pub fn exact_clock(ticks: Size) -> Text {
 }
 
 pub fn best_time(ticks: Size?) -> Text { ticks.map(exact_clock) else "No time yet" }
+
+// How a race's time compares with the best before it.
+pub fn verdict(ticks: Size, best_before: Size?) -> Text {
+  best = best_before else return "New best!"
+  gap = (ticks - best).abs()
+  seconds = "{gap / ticks_per_second}.{(gap % ticks_per_second).zero_pad(2)} s"
+  if ticks < best { return "New best! {seconds} faster" }
+  if ticks > best { "{seconds} slower" } else { "Equal to your best" }
+}

@@ -41,3 +41,10 @@ test "a level's time reads to the hundredth of a second" {
   expect [0, 650, 5_999, 30_001, 720_005].map(ticks => exact_clock(ticks))
     == ["0:00.00", "0:06.50", "0:59.99", "5:00.01", "120:00.05"]
 }
+
+test "a result says how far it is from the best" {
+  expect verdict(775, 650) == "1.25 s slower" and verdict(650, 650) == "Equal to your best"
+  expect verdict(600, 650) == "New best! 0.50 s faster" and verdict(600, none) == "New best!"
+  expect verdict(30_000, 30_001) == "New best! 0.01 s faster"
+  expect verdict(30_000, 650) == "293.50 s slower"
+}

@@ -23,7 +23,7 @@ live commands: List<Command<Shortcut>> = [
 var listener = shortcuts.Listener()
 
 pub fn run_shortcut(key: KeyEvent) {
-  if not session.has_controls { return }
+  if not session.has_controls and not session.is_race { return }
   shortcut = @listener.press(key, @commands) else return
 
   // A repeat is kept from the browser too, which would close the dialog at an Escape.

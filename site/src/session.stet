@@ -10,12 +10,18 @@ import ./rules/journey { Hideout, Journey, Tally, first_hideout }
 import ./rules/progress { Progress }
 import ./sound
 
+// It takes a player about this long to see that she has finished, and stop jumping.
+const reaction_seconds = 0.8
+
 live saved = storage.slot("progress", Progress {})
 
 pub var game = saved_game()
 pub var is_paused = false
 pub var is_list_open = false
 var controls = Controls()
+
+// The level's best time, just before her latest finish.
+pub var best_before: Size? = none
 
 pub live owes_ending = @saved.value.owes_ending
 pub live listed_depths = bests.listed(records.times, @saved.value.hideout.depth())
@@ -46,6 +52,7 @@ fn tune_step() -> Size { @game.journey.level.clock / (beat_ticks / 2) }
 
 fn finish_level() {
   run = @game.last_run else panic("a checkpoint always ends a run")
+  @best_before = records.times.get(run.depth)
   records.keep_if_best(run)
   if not @game.is_race { save() }
 }
@@ -86,8 +93,8 @@ pub fn pause() {
 
 pub fn resume() { @is_paused = false }
 
-// The list opens over the title, the closing screen or the pause menu, which stay as they are.
-pub fn open_list() { @is_list_open = true }
+// The list opens over the title, a closing screen, a result or the pause menu, which stays as it is.
+pub fn open_list() { (@controls, @is_list_open) = (Controls(), true) }
 pub fn close_list() { @is_list_open = false }
 
 pub fn retry() {
@@ -116,6 +123,11 @@ pub fn start_over() {
   @is_paused = false
   @saved.set(Progress {})
   @game = Game(Journey(first_hideout, Tally {}))
+}
+
+// Whether this key went down before a race's result was shown, or only just after.
+pub fn is_late_jump(source: Str) -> Bool {
+  @game.scene_seconds < reaction_seconds or @controls.is_down(source)
 }
 
 pub fn hold(source: Str, buttons: [Button]) { @controls.hold(source, buttons) }
