@@ -82,7 +82,12 @@ fn Game.tick(edit self, input: Input) -> List<Event> {
   claim if old @scene != :playing { @scene != :playing and identical(@journey, old @journey) }
 
   events = if @scene == :playing { @play(input) } else { List<Event>() }
-  @pose.tick(@journey.level.runner, @seconds)
+  if @scene == :finished {
+    @pose.settle(@journey.level.runner, @seconds)
+  } else {
+    @pose.tick(@journey.level.runner, @seconds)
+  }
+
   if @journey.level.runner.motion is not :free and @journey.level.state == :running {
     @effects.leave_trail(@pose.at)
   }

@@ -1,5 +1,6 @@
 import ./picture/camera
 import ./picture/geometry { Rect }
+import ./rules/arena { Tile }
 import ./rules/bot
 import ./rules/journey { hideout_at }
 import ./rules/level { Level }
@@ -151,6 +152,10 @@ fn ghost_place(game: Game) -> Vector? {
   if ghost.is_in_sight() { ghost.pose.at } else { none }
 }
 
+fn tile_of(at: Vector) -> Tile {
+  Tile { x: at.x.floor().to_int_clamped(), y: at.y.floor().to_int_clamped() }
+}
+
 // She's caught in the second level, gathers a drop, goes back to the start, and then finishes.
 fn eventful_run() -> Watched {
   var first = Watched { game: playing_at(1) }
@@ -170,10 +175,16 @@ test "the ghost makes a whole run with its catch and its retry, and touches noth
   expect run.ticks == first.places.size and first.places.count(it => it is none) == 70 + 1
 
   var race = racing(1, run), alone = playing_at(1)
-  for place in first.places + List.filled(50, none) {
+  checkpoint = race.journey.level.course.checkpoint.center()
+  for clock in 1..run.ticks + 50 {
     expect race.tick(Input {}) == alone.tick(Input {})
-    expect ghost_place(race) == place
     expect race.journey == alone.journey and race.effects.sparks == alone.effects.sparks
+    expect (race.ghost?.journey.level.runner.at.tile() == checkpoint) == (clock >= run.ticks)
+    if clock < run.ticks { expect ghost_place(race) == first.places[clock - 1] }
+
+    // It's drawn passing through the last wall, like any other, for a tenth of a second.
+    if clock == run.ticks + 9 { expect ghost_place(race).map(tile_of) == checkpoint }
+    if clock >= run.ticks + 10 { expect ghost_place(race) is none }
   }
 
   expect race.journey.level.gathered() == 0
@@ -217,6 +228,7 @@ test "at a race's checkpoint she doesn't shrink, the clock stops, and no ending 
   wait(edit game, 40.0)
   expect game.scene == :finished and game.journey.depth() == 8 and game.runner_scale() == 1.0
   expect game.last_run?.ticks == game.journey.level.clock
+  expect tile_of(game.runner_at()) == game.journey.level.course.checkpoint.center()
 }
 
 test "a best of five minutes has a ghost, and one of a tick more has none" {

@@ -3,8 +3,14 @@
 import ./picture/pose { Pose }
 import ./rules/journey { Hideout, Journey, Tally }
 import ./rules/recording { Run, Step }
+import ./rules/runner { emerging_ticks }
 
-pub type Ghost { pub readonly journey: Journey, pub readonly pose: Pose, steps: Frozen<List<Step>> }
+pub type Ghost {
+  pub readonly journey: Journey,
+  pub readonly pose: Pose,
+  steps: Frozen<List<Step>>,
+  ticks_since_finish: Size = 0,
+}
 
 // This is none if the run was too long to keep its steps.
 pub fn Ghost.of(run: Run, hideout: Hideout) -> Ghost? {
@@ -13,14 +19,18 @@ pub fn Ghost.of(run: Run, hideout: Hideout) -> Ghost? {
   Ghost { journey: start, pose: Pose(start.level.runner), steps: Frozen.of(steps) }
 }
 
-// Like her, it's out of sight while it's caught. It vanishes at the checkpoint, where its steps
-// end.
+// Like her, it's out of sight while it's caught. It vanishes once it's through the checkpoint's
+// wall.
 pub fn Ghost.is_in_sight(self) -> Bool {
-  @journey.level.clock < @steps.size and @journey.level.state == :running
+  @journey.level.state is not :caught(_) and @ticks_since_finish < emerging_ticks
 }
 
 pub fn Ghost.tick(edit self, seconds: F64) {
-  step = @steps.get(@journey.level.clock) else return
+  step = @steps.get(@journey.level.clock) else {
+    @ticks_since_finish += 1
+    return @pose.settle(@journey.level.runner, seconds)
+  }
+
   if step.retries {
     @journey.retry()
     @pose = Pose(@journey.level.runner)

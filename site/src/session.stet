@@ -93,7 +93,8 @@ pub fn pause() {
 
 pub fn resume() { @is_paused = false }
 
-// The list opens over the title, a closing screen, a result or the pause menu, which stays as it is.
+// The list opens over the title, a closing screen, a result or the pause menu, which stays as it
+// is.
 pub fn open_list() { (@controls, @is_list_open) = (Controls(), true) }
 pub fn close_list() { @is_list_open = false }
 

@@ -15,6 +15,7 @@ pub fn draw(pen: Pen, game: Game, arena: Rect, screen: Rect, colors: Palette) {
   tile = arena.width() / 81.0
   if tile < 0.5 { return }
   placed(pen, arena.corner(), tile, () => {
+    if ghost_of(game) is some(ghost) { ghost.draw(pen) }
     if not game.is_at_end() { draw_course(pen, game, view_of(arena, screen)) }
     if game.scene is :shrinking(_, drill_from) {
       Auger.outgrown(drill_from, game.pose.at, game.scene_seconds).draw(pen, game.seconds)
@@ -36,6 +37,14 @@ pub fn figure_of(game: Game) -> Figure {
   level = game.journey.level
   (at, scale) = (game.runner_at(), game.runner_scale())
   Figure { runner: level.runner, walls: level.walls(), pose: game.pose, at, scale }
+}
+
+// Once she has finished, the ghost's clock has stopped too.
+fn ghost_of(game: Game) -> Figure? {
+  ghost = try game.ghost
+  if not ghost.is_in_sight() or game.scene == :finished { return none }
+  (level, at) = (ghost.journey.level, game.place_of(ghost.pose))
+  Figure { runner: level.runner, walls: level.walls(), pose: ghost.pose, at, look: :ghostly }
 }
 
 // The marks go over the drill and the checkpoint, so that neither ever hides one.

@@ -7,22 +7,30 @@ import ./palette { night }
 import ./strokes { Pen, add_line, draw_glow, fill, fill_circle, placed, stroke, stroke_line }
 import ./pose { Pose }
 
-const coat = "#fffaf0"
-const skin = "#ffd9b8"
-const hair = "#ff7a45"
-
-// Her scarf is bright when she has a dash, and gray when it's spent.
-const ready_scarf = "#4de8ff"
-const spent_scarf = "#77738f"
+// Her scarf is bright when she has a dash, and gray when it's spent. The ghost has none of her
+// colors, and no glow.
+pub table Look | coat: Str | skin: Str | hair: Str | ready_scarf: Str | spent_scarf: Str
+    | outline: Str | opacity: F64 {
+  living  | "#fffaf0" | "#ffd9b8" | "#ff7a45" | "#4de8ff" | "#77738f" | night     | 1.0
+  ghostly | "#d9d4ff" | "#f1efff" | "#c4bdf7" | "#d9d4ff" | "#d9d4ff" | "#6f68a8" | 0.65
+}
 
 // `at` is where she's shown in this frame, which is usually between two ticks.
-pub data Figure { runner: Runner, walls: Walls, pose: Pose, at: Vector, scale: F64 = 1.0 }
+pub data Figure {
+  runner: Runner,
+  walls: Walls,
+  pose: Pose,
+  at: Vector,
+  scale: F64 = 1.0,
+  look: Look = :living,
+}
 
 pub fn Figure.draw(self, pen: Pen) {
   placed(pen, @at, @scale, () => {
     pen.line_cap = :round
     pen.line_join = :round
-    draw_glow(pen, 1.6, "190 240 255", 0.3)
+    pen.global_alpha *= @look.opacity
+    if @look == :living { draw_glow(pen, 1.6, "190 240 255", 0.3) }
     @draw_scarf(pen)
 
     // She stretches from her feet, and leans into a run.
@@ -31,8 +39,8 @@ pub fn Figure.draw(self, pen: Pen) {
     pen.rotate(@lean())
     pen.translate(0, -0.36)
     @draw_legs(pen)
-    draw_coat(pen)
-    draw_head(pen)
+    @draw_coat(pen)
+    @draw_head(pen)
   })
 }
 
@@ -46,8 +54,9 @@ fn Figure.lean(self) -> F64 {
 
 fn Figure.draw_scarf(self, pen: Pen) {
   points = @pose.scarf.map(link => link - @pose.at)
-  stroke_line(pen, points, night, 0.17)
-  stroke_line(pen, points, if @runner.has_dash { ready_scarf } else { spent_scarf }, 0.11)
+  stroke_line(pen, points, @look.outline, 0.17)
+  color = if @runner.has_dash { @look.ready_scarf } else { @look.spent_scarf }
+  stroke_line(pen, points, color, 0.11)
 }
 
 // Her stride follows the ground that she covers, so her feet don't slip.
@@ -63,11 +72,11 @@ fn Figure.draw_legs(self, pen: Pen) {
   hip = Vector { x: 0.0, y: 0.14 }
   straight_down = 1.57
   legs = [hip + polar(straight_down + swing, 0.19), hip, hip + polar(straight_down - swing, 0.19)]
-  stroke_line(pen, legs, night, 0.14)
-  stroke_line(pen, legs, coat, 0.08)
+  stroke_line(pen, legs, @look.outline, 0.14)
+  stroke_line(pen, legs, @look.coat, 0.08)
 }
 
-fn draw_coat(pen: Pen) {
+fn Figure.draw_coat(self, pen: Pen) {
   pen.begin_path()
   add_line(pen, [
     Vector { x: -0.09, y: -0.1 },
@@ -76,17 +85,17 @@ fn draw_coat(pen: Pen) {
     Vector { x: -0.19, y: 0.19 },
   ])
   pen.close_path()
-  stroke(pen, night, 0.06)
-  fill(pen, coat)
+  stroke(pen, @look.outline, 0.06)
+  fill(pen, @look.coat)
 }
 
-fn draw_head(pen: Pen) {
+fn Figure.draw_head(self, pen: Pen) {
   head = Vector { x: 0.0, y: -0.21 }
   bun = Vector { x: -0.17, y: -0.3 }
-  fill_circle(pen, head, 0.19, night)
-  fill_circle(pen, bun, 0.11, night)
-  fill_circle(pen, bun, 0.08, hair)
-  fill_circle(pen, head, 0.16, hair)
-  fill_circle(pen, head + Vector { x: 0.045, y: 0.03 }, 0.115, skin)
-  fill_circle(pen, head + Vector { x: 0.085, y: 0.015 }, 0.028, night)
+  fill_circle(pen, head, 0.19, @look.outline)
+  fill_circle(pen, bun, 0.11, @look.outline)
+  fill_circle(pen, bun, 0.08, @look.hair)
+  fill_circle(pen, head, 0.16, @look.hair)
+  fill_circle(pen, head + Vector { x: 0.045, y: 0.03 }, 0.115, @look.skin)
+  fill_circle(pen, head + Vector { x: 0.085, y: 0.015 }, 0.028, @look.outline)
 }

@@ -31,8 +31,17 @@ fn shown_at(runner: Runner) -> Vector {
 }
 
 pub fn Pose.tick(edit self, runner: Runner, seconds: F64) {
+  @move_to(shown_at(runner), runner, seconds)
+}
+
+// The rules stop her as she enters the checkpoint, and the picture finishes her way through its wall.
+pub fn Pose.settle(edit self, runner: Runner, seconds: F64) {
+  @move_to(@at.toward(in_tiles(runner.at), 0.3), runner, seconds)
+}
+
+fn Pose.move_to(edit self, at: Vector, runner: Runner, seconds: F64) {
   @previous = @at
-  @at = shown_at(runner)
+  @at = at
   @stretch *= 0.9
 
   var ahead = @at + neck
