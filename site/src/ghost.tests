@@ -1,20 +1,11 @@
 // The ghost on the screen. game.tests checks its place at every tick.
-import test_tabs { BrowserTab, TestColor, wait }
+import test_tabs { wait }
 import ./helpers {
-  color, follow, open_at, playing_at, route_of, start_level, start_race, store_run,
+  color, follow, ghost_strides, is_pale, open_at, playing_at, route_of, start_level, start_race, store_run,
 }
 import ./rules/recording { idle_run }
 
 with test_tabs
-
-fn is_pale(color: TestColor) -> Bool { 110 < color.r < 215 and color.b > color.r + 15 }
-
-// How many strides to her right the ghost is resting, a second into a race of the first level in
-// which she stands still. A stride is 0.2 seconds of running, which is 1.4 tiles.
-fn ghost_strides(tab: BrowserTab) -> List<Int> {
-  wait(1s)
-  [1, 2, 3].filter(strides => is_pale(color(tab, F64(strides) * 1.4 - 0.06, 0.08)))
-}
 
 test "an equal time leaves the first ghost, and a better one brings its own" {
   set_time_limit(240s)

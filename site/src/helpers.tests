@@ -221,3 +221,21 @@ pub fn start_race(tab: BrowserTab, level: Int) {
 
 // A race's running time, and the best.
 pub fn race_times(tab: BrowserTab) -> List<Text> { tab.texts(css(".times > *")) }
+
+// A result's time, and how it compares.
+pub fn outcome(tab: BrowserTab) -> List<Text> { tab.texts(css(".outcome > *")) }
+
+pub fn dash_down(tab: BrowserTab) {
+  tab.key_down("down")
+  tab.press("x")
+  tab.key_up("down")
+}
+
+pub fn is_pale(color: TestColor) -> Bool { 110 < color.r < 215 and color.b > color.r + 15 }
+
+// How many strides to her right the ghost is resting, a second into a race of the first level in
+// which she stands still. A stride is 0.2 seconds of running, which is 1.4 tiles.
+pub fn ghost_strides(tab: BrowserTab) -> List<Int> {
+  wait(1s)
+  [1, 2, 3].filter(strides => is_pale(color(tab, F64(strides) * 1.4 - 0.06, 0.08)))
+}

@@ -1,7 +1,7 @@
 // The end of a race.
 import test_tabs { BrowserTab, css, role, wait }
 import ./helpers {
-  bot_run, follow, listed, moves_at, open_at, play, race_times, route_of, start_level, start_race,
+  bot_run, dash_down, follow, listed, moves_at, open_at, outcome, play, race_times, route_of, start_level, start_race,
   store_progress, store_run,
 }
 import ./rules/bot
@@ -11,8 +11,6 @@ import ./rules/runner { Input }
 
 with test_tabs
 
-fn outcome(tab: BrowserTab) -> List<Text> { tab.texts(css(".outcome > *")) }
-
 // Races the first level, and returns when its last dash has been pressed, a frame before the
 // finish.
 fn nearly_finished() -> BrowserTab {
@@ -20,9 +18,7 @@ fn nearly_finished() -> BrowserTab {
   start_race(tab, 1)
   moves = moves_at(0)
   play(tab, moves[..moves.size - 1], () => {})
-  tab.key_down("down")
-  tab.press("x")
-  tab.key_up("down")
+  dash_down(tab)
   expect tab.count(css(".result")) == 0
   tab
 }
