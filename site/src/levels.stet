@@ -2,6 +2,7 @@
 import fields
 import extra/data_table
 import widgets/dialog
+import widgets/list_keys
 import ./measure
 import ./records
 import ./rules/journey
@@ -45,6 +46,22 @@ pub view LevelList() {
 
   live table = data_table.table(@rows, row => row.level, columns, is_paged: false)
 
+  // If the search had the focus, a phone's keyboard would cover the rows.
+  task focus_first_row {
+    run while not records.is_loading
+
+    if session.listed_depths.first() is some(depth) { Window.focus("race-{depth + 1}") }
+  }
+
+  fn move_focus(key: KeyEvent, from: Row) {
+    move = list_keys.move_for(key.key, :column) else return
+    key.prevent_default()
+    shown = @table.matching_rows()
+    to = list_keys.item_after(move, shown.find(from), shown.size, :stop, _ => true) else return
+    Window.reveal_row("level-rows", shown[to].level)
+    Window.focus("race-{shown[to].level}")
+  }
+
   <dialog.Dialog class="levels" aria-label="Levels" on.close={session.close_list()}>
     <header>
       <h2>"Levels"</h2>
@@ -53,13 +70,21 @@ pub view LevelList() {
       }
       <button on.click={session.close_list()}>"Close"</button>
     </header>
-    <data_table.Table table={@table} label="Levels to race" cards={false} class="rows">
+    <data_table.Table
+      table={@table}
+      label="Levels to race"
+      cards={false}
+      id="level-rows"
+      class="rows"
+    >
       view cell(row, field) {
         if field == "name" {
           <button
+            id="race-{row.level}"
             class="plain row-link"
             aria-label="Race level {row.level}, {row.name}"
             on.click={session.race(row.depth)}
+            on.keydown={move_focus(event, row)}
           >
             {row.name}
           </button>

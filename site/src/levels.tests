@@ -80,3 +80,36 @@ test "a damaged record costs neither the progress nor the other records" {
     expect listed(tab) == ["1 The First Cut 1.6 m 0:03.02", "3 The Long Drop 18 cm 0:07.07"]
   }
 }
+
+test "with a thousand levels, few rows are drawn, and the keys alone reach any of them" {
+  set_time_limit(120s)
+  tab = open_at(1_000)
+  tab.press("tab")
+  tab.press("enter")
+  expect tab.is_focused("Race level 1, The First Cut") and tab.count(css("tbody tr")) < 50
+  for (key, level) in [("end", 1_000), ("up", 999), ("pageup", 989), ("down", 990), ("home", 1)] {
+    tab.press(key)
+    wait(100ms)
+    expect tab.is_focused(css("#race-{level}")) and tab.count(css("tbody tr")) < 50
+    row = tab.bounding_box(css("#race-{level}"))
+    expect row.overlaps(tab.bounding_box(css(".rows")))
+    expect not row.overlaps(tab.bounding_box(css("th", text: "Name")))
+  }
+
+  tab.type("Search", "512")
+  wait(1s)
+  expect tab.texts(css("tbody tr:has(td + td)")) == ["512 Deeper Still 2.5 × 10⁻²⁴⁴ m No time yet"]
+  while not tab.is_focused(css("#race-512")) { tab.press("tab") }
+  tab.press("space")
+  expect tab.count(role(:dialog)) == 0 and tab.has_text(css(".place"), "Level 512 of")
+}
+
+test "any part of a row can be clicked" {
+  tab = open_at(3)
+  tab.click("Levels")
+  row = css("tbody tr", showing: "54 cm")
+  tab.point_at(row, each(6.0, tab.bounding_box(row).width - 6.0), 6.0)
+  tab.pointer_down()
+  tab.pointer_up()
+  expect tab.is_visible("Level 2 of 9 · 54 cm tall")
+}
