@@ -57,7 +57,17 @@ pub fn playing_at(depth: Size, display: Display = :small) -> BrowserTab {
   tab
 }
 
-// Starts a level on a touch screen, or in a plain window, of this size.
+// Opens the title on a touch screen, or in a plain window, of this size.
+pub fn title_in(width: Int, height: Int, progress: Progress, is_touch: Bool = true) -> BrowserTab {
+  tab = open_blank_tab()
+  if is_touch { tab.add_touch_screen() }
+  tab.set_frame_rate(10)
+  tab.resize(width, height)
+  store_progress(tab, progress)
+  tab.visit("/")
+  tab
+}
+
 pub fn playing_in(
   width: Int,
   height: Int,
@@ -65,12 +75,7 @@ pub fn playing_in(
   is_touch: Bool = true,
   tally: Tally = Tally {},
 ) -> BrowserTab {
-  tab = open_blank_tab()
-  if is_touch { tab.add_touch_screen() }
-  tab.set_frame_rate(10)
-  tab.resize(width, height)
-  store_progress(tab, Progress { hideout: hideout_at(depth), tally })
-  tab.visit("/")
+  tab = title_in(width, height, Progress { hideout: hideout_at(depth), tally }, is_touch: is_touch)
   start_level(tab)
   tab
 }

@@ -1,9 +1,14 @@
 // Where the words and buttons go, over a level.
-import test_tabs { BrowserTab, becomes_true, css, wait }
-import ./helpers { moves_at, overlays, play, playing_in, rects }
+import test_tabs { BrowserTab, TestColor, becomes_true, css, wait }
+import ./helpers {
+  dash_down, moves_at, outcome, overlays, play, playing_in, race_times, rects, start_race,
+  store_run, title_in,
+}
 import ./picture/camera
 import ./picture/geometry { Rect, Vector, square_around }
-import ./rules/journey { Tally }
+import ./rules/journey { Tally, hideout_at }
+import ./rules/progress { Progress }
+import ./rules/recording { idle_run }
 
 with test_tabs
 
@@ -96,5 +101,103 @@ test "nothing overlaps a thousand levels down, with the longest time that can be
   for (width, height) in [(568, 320), (320, 568), (800, 600)] {
     tab.resize(width, height)
     expect_all_whole(tab, width, height)
+  }
+}
+
+test "in any window, a race's time and the best are whole, and nothing overlaps" {
+  set_time_limit(240s)
+  (is_touch, level) = (each(true, false), each(2, 9))
+  tab = title_in(568, 320, Progress { hideout: hideout_at(9) }, is_touch: is_touch)
+  store_run(tab, idle_run(8, 360_000))
+  start_race(tab, level)
+  expect race_times(tab) == ["0:00.00", if level == 9 { "Best 60:00.00" } else { "No time yet" }]
+  expect_good_layout_in_every_window(tab)
+}
+
+// Each pixel of a coarse grid over the canvas.
+fn picture(tab: BrowserTab, width: Int, height: Int) -> List<TestColor> {
+  List.filled_by(12 * 12, i => {
+    (x, y) = (F64(i % 12 * width) / 12.0, F64(i / 12 * height) / 12.0)
+    tab.color_at(css("canvas"), x + 5.0, y + 5.0)
+  })
+}
+
+test "a thousand levels down on a phone, a race is found by touch and looks as its descent did" {
+  set_time_limit(240s)
+  (width, height) = each((568, 320), (320, 568))
+  (level, row) = each((10, "10 Deeper Still 82 µm"), (1_000, "1000 Deeper Still 3.7 × 10⁻⁴⁷⁷ m"))
+  descent = playing_in(width, height, level - 1)
+  wait(1s)
+  expected = picture(descent, width, height)
+  descent.close()
+
+  tab = title_in(width, height, Progress { hideout: hideout_at(1_000) })
+  store_run(tab, idle_run(level - 1, 30_001))
+  tab.tap("Levels")
+  tab.scroll_by(css(".rows"), 0.0, if level == 10 { 300.0 } else { 100_000.0 })
+  wait(200ms)
+  expect tab.texts(css("tbody tr")).has("{row} 5:00.01")
+  expect not tab.overflows_horizontally(css(".rows, .rows td"))
+  tab.tap(css("#race-{level}"))
+  while tab.count(css("progress")) == 0 { wait(100ms) }
+  wait(1s)
+  expect race_times(tab) == ["0:01.00", "Best 5:00.01"] and rects(tab, overlays).size == 8
+  expect_all_whole(tab, width, height)
+
+  // Only what bobs or spins can differ, since that goes by how long the page has been open.
+  found = picture(tab, width, height)
+  expect List.filled_by(found.size, i => found[i] == expected[i]).count(is_same => not is_same) <= 2
+}
+
+// A tap or a click fails the test if its button is covered, or can't be scrolled to.
+test "on the smallest screens, every button of every screen can be reached" {
+  set_time_limit(240s)
+  ((width, height), is_touch) = (each((568, 320), (320, 568)), each(true, false))
+  progress = Progress { hideout: hideout_at(9), owes_ending: true }
+  tab = title_in(width, height, progress, is_touch: is_touch)
+  for label in [
+    "Levels", "Close", "Start over", "Cancel", "See the ending", "Skip", "Levels", "Close",
+    "Start over", "Cancel", "Keep going down", "Pause", "Resume", "Pause",
+    "Back to the level’s start", "Pause", "Start over", "Cancel", "Levels",
+    "Race level 9, The Last Hiding Place", "Pause", "Restart the race", "Pause", "Levels", "Close",
+    "Leave the race", "Start over", "Forget my progress",
+  ] {
+    if is_touch { tab.tap(label) } else { tab.click(label) }
+    expect not tab.overflows_horizontally(css("html, .screen, dialog"))
+  }
+
+  expect tab.texts(css("button")) == ["Start"]
+}
+
+test "a result is whole and clear of the thumbs, and its buttons work while one is down" {
+  set_time_limit(240s)
+  tab = title_in(568, 320, Progress { hideout: hideout_at(1) })
+  store_run(tab, idle_run(0, 360_000))
+  start_race(tab, 1)
+  thumbs = windows.map(((width, height)) => {
+    tab.resize(width, height)
+    rects(tab, ".pad, .thumb")
+  })
+
+  tab.resize(568, 320)
+  moves = moves_at(0)
+  play(tab, moves[..moves.size - 1], () => {})
+  dash_down(tab)
+  tab.finger_down(css(".pad"), 70.0, 125.0, finger: 2)
+  wait(100ms)
+  expect outcome(tab) == ["0:03.02", "New best! 3596.98 s faster"]
+  tab.tap("Race again")
+  expect race_times(tab) == ["0:00.00", "Best 0:03.02"]
+  tab.finger_up(finger: 2)
+
+  store_run(tab, idle_run(0, 1))
+  play(tab, moves, () => {})
+  for i, (width, height) in windows {
+    tab.resize(width, height)
+    screen = Rect { left: 0.0, top: 0.0, right: F64(width), bottom: F64(height) }
+    result = rects(tab, ".result")[0]
+    expect screen.has(result.corner()) and screen.has(Vector { x: result.right, y: result.bottom })
+    expect (width, height, thumbs[i].filter(it => it.overlaps(result))) == (width, height, [])
+    expect not tab.overflows_horizontally(css(".result"))
   }
 }

@@ -24,6 +24,7 @@ test "a journey goes through the story and on below it, with one round for each 
   var journey = Journey(first_hideout, Tally {})
   for depth in 0..12 {
     expect journey.depth() == depth and journey.round() == depth + 3
+    expect journey.hideout == Hideout.at(depth)
     finish_level(edit journey)
   }
 
@@ -59,6 +60,6 @@ test "a jump is the same two hundred sizes down" {
 }
 
 test "a race begins in the hideout that the descent came to" {
-  depth = each(0, 1, 8, 9, 10, 200)
+  depth = each(0, 1, 8, 9, 10, 999)
   expect Hideout.at(depth) == hideout_at(depth)
 }
