@@ -107,6 +107,15 @@ kbd.shortcut { padding: 0; border: none; background: none }
   .lead { font-size: clamp(0.95rem, 2.6vw, 1.3rem) }
 }
 
+/* On the smallest screens the words are packed tighter, so that no button has to be scrolled to. */
+@media (max-height: 400px) or ((orientation: portrait) and (max-height: 640px)) {
+  .screen { gap: 0.45rem; padding-block: 0.4rem }
+  .screen button { min-height: 2.5rem; padding-inline: 0.8rem; font-size: 0.95rem }
+  .lead { font-size: 0.85rem; line-height: 1.3 }
+  .tally { gap: 0.4rem 0.9rem; line-height: 1.2 }
+  .tally dt { margin: 0 }
+}
+
 @media (pointer: coarse) {
   .keys { display: none !important }
 }

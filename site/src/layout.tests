@@ -201,3 +201,15 @@ test "a result is whole and clear of the thumbs, and its buttons work while one 
     expect not tab.overflows_horizontally(css(".result"))
   }
 }
+
+test "on the smallest phones, the title's and the closing screen's buttons show without scrolling" {
+  set_time_limit(120s)
+  (width, height) = each((568, 320), (320, 568))
+  tab = title_in(width, height, Progress { hideout: hideout_at(9), owes_ending: true })
+  for clicks in [[], ["See the ending", "Skip"]] {
+    for label in clicks { tab.tap(label) }
+    (screen, shown) = (rects(tab, ".screen")[0], rects(tab, ".screen :is(h1, h2, button)"))
+    expect shown.size == 4
+    expect shown.filter(it => it.top < screen.top or it.bottom > screen.bottom) == []
+  }
+}
