@@ -6,6 +6,7 @@ import ./picture/geometry { Vector, eased, share }
 import ./picture/pose { Pose, in_tiles }
 import ./rules/journey { Hideout, Journey, Tally }
 import ./rules/level { Event }
+import ./rules/promises { ticked }
 import ./rules/recording { Recording, Run }
 import ./rules/runner { Input, ticks_per_second }
 import ./scene { Scene, shrink_seconds }
@@ -49,6 +50,9 @@ pub fn Game.new(journey: Journey) -> Game {
   Game { journey, pose, camera: pose.at }
 }
 
+// The prover needs to be shown that a Game can exist, before it will reason about the page's.
+pub spec fn example() -> Game { Game(Journey(journey.first_hideout, Tally {})) }
+
 // Begins to zoom in on one level, for a race against its best run.
 pub fn Game.race(hideout: Hideout, best: Run?) -> Game {
   claim result.is_race and result.journey.hideout == hideout and result.journey.level.clock == 0
@@ -81,6 +85,12 @@ pub fn Game.advance(edit self, frame_ms: F64, edit controls: Controls) -> List<E
 fn Game.tick(edit self, input: Input) -> List<Event> {
   claim if old @scene != :playing { @scene != :playing and identical(@journey, old @journey) }
 
+  // A tick goes by the journey and the buttons alone, race or descent, and ghost or no ghost. The
+  // one difference is that a descent goes on to its next level.
+  claim if old @scene == :playing and (@is_race or @scene == :playing) {
+    ticked(old @journey, input) == some(@journey)
+  }
+
   events = if @scene == :playing { @play(input) } else { List<Event>() }
   if @scene == :finished {
     @pose.settle(@journey.level.runner, @seconds)
@@ -92,7 +102,11 @@ fn Game.tick(edit self, input: Input) -> List<Event> {
     @effects.leave_trail(@pose.at)
   }
 
+  spec played = @journey
   for event in events {
+    invariant @is_race == old @is_race
+    invariant if @is_race or @scene == :playing { identical(@journey, played) }
+
     match event {
       :moved(feat) => @pose.react(feat)
       :returned => @pose = Pose(@journey.level.runner)
@@ -107,6 +121,9 @@ fn Game.tick(edit self, input: Input) -> List<Event> {
 }
 
 fn Game.play(edit self, input: Input) -> List<Event> {
+  claim ticked(old @journey, input) == some(@journey)
+  claim identical(@scene, old @scene) and @is_race == old @is_race
+
   @recording.add(input)
   if edit @ghost is some(ghost) { ghost.tick(@seconds) }
   @journey.tick(input)
@@ -117,7 +134,11 @@ fn Game.finish_level(edit self) {
   if @is_race { @show(:finished) } else { @shrink() }
 }
 
-fn Game.show(edit self, scene: Scene) { (@scene, @scene_seconds) = (scene, 0.0) }
+fn Game.show(edit self, scene: Scene) {
+  proved require if @is_race { scene is :diving | :playing | :finished }
+
+  (@scene, @scene_seconds) = (scene, 0.0)
+}
 
 // Zooms in on her from the whole sponge.
 pub fn Game.dive(edit self) {
@@ -158,6 +179,9 @@ pub fn Game.is_at_end(self) -> Bool {
 // The rules shrink her at once. The camera starts from the same view in the new arena's tiles, and
 // then zooms in.
 fn Game.shrink(edit self) {
+  require @journey.level.state == :escaped
+  proved require not @is_race
+
   checkpoint = @journey.level.course.checkpoint
   corner = Vector { x: F64(checkpoint.x / 9), y: F64(checkpoint.y / 9) } * 27.0
   drill = in_tiles(@journey.level.drill.at)

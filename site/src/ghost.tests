@@ -1,7 +1,8 @@
 // The ghost on the screen. game.tests checks its place at every tick.
 import test_tabs { wait }
 import ./helpers {
-  color, follow, ghost_strides, is_pale, open_at, playing_at, route_of, start_level, start_race, store_run,
+  color, follow, ghost_strides, is_pale, open_at, playing_at, route_of, start_level, start_race,
+  store_run,
 }
 import ./rules/recording { idle_run }
 

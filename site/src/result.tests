@@ -1,8 +1,8 @@
 // The end of a race.
 import test_tabs { BrowserTab, css, role, wait }
 import ./helpers {
-  bot_run, dash_down, follow, listed, moves_at, open_at, outcome, play, race_times, route_of, start_level, start_race,
-  store_progress, store_run,
+  bot_run, dash_down, follow, listed, moves_at, open_at, outcome, play, race_times, route_of,
+  start_level, start_race, store_progress, store_run,
 }
 import ./rules/bot
 import ./rules/journey { Journey, Tally, hideout_at }

@@ -39,7 +39,7 @@ pub fn advance(frame_ms: F64) {
   (last_step, last_scene) = (tune_step(), @scene)
   events = @game.advance(frame_ms, edit @controls)
   if events.has(:reached_checkpoint) { finish_level() }
-  if @scene == :revealed and last_scene != :revealed { settle_ending() }
+  if @game.scene == :revealed and last_scene != :revealed { settle_ending() }
   for event in events {
     sound.play(notes.for_event(event, @game.journey.level.gathered()))
   }
@@ -57,12 +57,17 @@ fn finish_level() {
   if not @game.is_race { save() }
 }
 
+// Apart from starting over, only these two change the saved descent, and no race can call them.
 fn save() {
+  proved require not @game.is_race
+
   (hideout, tally) = (@game.journey.hideout, @game.journey.tally)
   @saved.change(it => it.reach_checkpoint(hideout, tally))
 }
 
 fn settle_ending() {
+  proved require not @game.is_race
+
   (hideout, tally) = (@game.journey.hideout, @game.journey.tally)
   @saved.change(it => it.settle_ending(hideout, tally))
 }
@@ -83,7 +88,7 @@ pub fn dive() {
 
 pub fn skip_zoom() {
   @game.finish_scene()
-  if @scene == :revealed { settle_ending() }
+  if @game.scene == :revealed { settle_ending() }
 }
 
 pub fn pause() {

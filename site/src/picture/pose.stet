@@ -34,7 +34,8 @@ pub fn Pose.tick(edit self, runner: Runner, seconds: F64) {
   @move_to(shown_at(runner), runner, seconds)
 }
 
-// The rules stop her as she enters the checkpoint, and the picture finishes her way through its wall.
+// The rules stop her as she enters the checkpoint, and the picture finishes her way through its
+// wall.
 pub fn Pose.settle(edit self, runner: Runner, seconds: F64) {
   @move_to(@at.toward(in_tiles(runner.at), 0.3), runner, seconds)
 }

@@ -135,7 +135,7 @@ spec fn is_run(moments: [Journey], inputs: [Input]) -> Bool {
 }
 
 // This is never none. The prover needs an optional, to stand for a call that doesn't return.
-fn ticked(take journey: Journey, input: Input) -> Journey? {
+pub fn ticked(take journey: Journey, input: Input) -> Journey? {
   _ = journey.tick(input)
   journey
 }
