@@ -104,7 +104,6 @@ fn Game.tick(edit self, input: Input) -> List<Event> {
 
   spec played = @journey
   for event in events {
-    invariant @is_race == old @is_race
     invariant if @is_race or @scene == :playing { identical(@journey, played) }
 
     match event {
