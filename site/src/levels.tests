@@ -1,6 +1,7 @@
 import test_tabs { css, open_tab, role, wait }
 import ./helpers {
-  bot_run, follow, listed, open_at, owed_at, playing_at, route_of, start_level, store_run,
+  bot_run, follow, ghost_strides, listed, open_at, owed_at, playing_at, route_of, start_level,
+  start_race, store_run,
 }
 import ./rules/recording { idle_run }
 
@@ -70,15 +71,18 @@ test "nothing moves behind the list, and R does nothing there" {
 test "a damaged record costs neither the progress nor the other records" {
   set_time_limit(120s)
   tab = open_at(1)
-  for depth in 0..3 { store_run(tab, bot_run(depth)) }
+  for run in [route_of(650, 1).run(), bot_run(1), bot_run(2)] { store_run(tab, run) }
   key = "runs/0 1 783"
   saved = tab.stored_file(key)?.text() else panic("it wasn't saved")
   for damaged in ["", "nonsense", saved[..40], saved.replace(`"ticks":783`, `"ticks":183`)] {
     tab.store_file(key, damaged)
     tab.reload()
     expect tab.is_visible("Continue at 54 cm")
-    expect listed(tab) == ["1 The First Cut 1.6 m 0:03.02", "3 The Long Drop 18 cm 0:07.07"]
+    expect listed(tab) == ["1 The First Cut 1.6 m 0:06.50", "3 The Long Drop 18 cm 0:07.07"]
   }
+
+  start_race(tab, 1)
+  expect ghost_strides(tab) == [1]
 }
 
 test "with a thousand levels, few rows are drawn, and the keys alone reach any of them" {
@@ -112,4 +116,31 @@ test "any part of a row can be clicked" {
   tab.pointer_down()
   tab.pointer_up()
   expect tab.is_visible("Level 2 of 9 · 54 cm tall")
+}
+
+test "after the focused row has been scrolled away, the keys still belong to the list" {
+  set_time_limit(120s)
+  tab = playing_at(200)
+  tab.click("Pause")
+  tab.click("Levels")
+  tab.scroll_by(css(".rows"), 0.0, 5_000.0)
+  wait(500ms)
+  expect tab.count(css("#race-2")) == 0
+  tab.press("r")
+  tab.press("escape")
+  expect tab.count(css(".levels")) == 0 and tab.is_visible(role(:dialog, "Paused"))
+}
+
+test "Enter that's held on a button doesn't go on to press the next screen's" {
+  set_time_limit(120s)
+  tab = open_at(2)
+  start_race(tab, 1)
+  tab.click("Pause")
+  tab.focus(each("Levels", "Leave the race"))
+  tab.key_down("enter")
+  shown = tab.screen()
+  for _ in 0..2 {
+    tab.key_repeat("enter")
+    expect tab.screen() == shown
+  }
 }
