@@ -1,13 +1,13 @@
 # Down Through the Sponge
 
-A platform game on a 2D canvas. The sponge is a square whose middle ninth is drilled away, and then the middle ninth of each piece that's left, and so on. You run and wall-jump inside its holes, and dash through the thin walls that each round of drilling leaves. Gather a level's dewdrops, get into the green checkpoint, and the runner shrinks to a third of her size. After nine levels the camera pulls back to show how small her hiding place is. You can then keep going down, through levels that are worked out from their depth.
+A platform game on a 2D canvas. The sponge is a square whose middle ninth is drilled away, and then the middle ninth of each piece that's left, and so on. You run and wall-jump inside its holes, and dash through the thin walls that each round of drilling leaves. Gather a level's dewdrops, get into the green checkpoint, and the runner shrinks to a third of her size. After nine levels the camera pulls back to show how small her hiding place is. You can then keep going down, through levels that are worked out from their depth, or race a finished level against the ghost of your best run.
 
 | To | Press |
 |-|-|
 | Run | ← → or A D |
 | Jump, or kick off a wall | Space, ↑ or W. Hold it to go higher |
 | Dash | X or K, with an arrow to aim it |
-| Pause, go back to the level's start, or mute | Esc, R, M |
+| Pause, go back to the level's start (or restart a race), or mute | Esc, R, M |
 
 A phone gets controls for two thumbs. Pause and Mute act as the finger that pressed them lifts, whatever other fingers are down, unless it has slid off first. Progress is saved in the browser at each checkpoint.
 
@@ -36,11 +36,11 @@ It's written in Stet, whose pages are experimental, and has been tried only in C
 
 - A level's time runs from the start of its countdown until she reaches the checkpoint. Being caught counts, but pauses and zooms don't.
 - Every finish, in the descent or a race, is compared with the level's best, and only a lower time replaces it. It's saved at that moment, for all tabs, and starting over keeps it. A damaged record is ignored, and costs nothing else.
-- "Levels", on the title, the closing screen and the pause menu, lists each level that has a best time or comes before the saved checkpoint. With none, there's no button. Closing the list goes back to where it was opened.
+- "Levels", on the title, the closing screen and the pause menu, lists each level that has a best time or comes before the saved checkpoint. With none, there's no button. Closing the list goes back to where it was opened. The arrows, Home, End and the page keys move among its rows, and with more than nine it has a search.
 - Choosing a row zooms in on that level, just as it was in the descent, and races it. A descent's level that's left for a race starts afresh next time.
-- A race shows its own time and the best, and no advice. R, "Restart the race" and "Race again" begin it afresh with no zoom. "Leave the race" and a reload go to the title.
-- At the checkpoint she doesn't shrink. The result compares her time with the best at that moment, which another tab may have set since the race began. A jump or a dash that's pressed as she finishes doesn't dismiss it.
-- The ghost repeats the run that was the best as the race began, with its catches and returns, and vanishes at the checkpoint. It's silent, touches nothing, and is drawn behind her and every warning. A best of over five minutes has no ghost.
+- A race shows its own time and the best, and no advice, not even when she's caught. Its pause menu has "Leave the race" in place of "Start over". R, "Restart the race" and "Race again" begin it afresh with no zoom. "Leave the race" and a reload go to the title.
+- At the checkpoint she doesn't shrink. The result compares her time with the best at that moment, which another tab may have set since the race began. A jump or a dash that's pressed as she finishes doesn't dismiss it: Space presses its buttons only if it goes down 0.8 seconds or more after the finish, and it's placed clear of the thumbs' controls.
+- The ghost repeats the run that was the best as the race began, with its catches and returns, and vanishes at the checkpoint, after the tenth of a second in which it's drawn passing through the last wall. It's hidden once she has finished. It's silent, touches nothing, and is drawn behind her and every warning. A best of over five minutes has no ghost.
 
 These must always hold:
 - A level's best time never gets worse, whatever the tabs do, and its ghost is the very run that set it.
@@ -49,7 +49,7 @@ These must always hold:
 
 ## The rules that it keeps
 
-The proofs are about the code in site/src/rules, and one rule in game.stet. Nothing that's drawn is proved, and nor is the way from the keys to her input. The tests of the picture read pixels back from Chromium, mostly in a window of 800 by 600. The holes and their marks are also read in a large window and on a phone.
+The proofs are about the code in site/src/rules, and a few rules in game.stet and session.stet. Nothing that's drawn is proved, and nor is the way from the keys to her input. The tests of the picture read pixels back from Chromium, mostly in a window of 800 by 600. The holes and their marks are also read in a large window and on a phone.
 
 **What's solid follows from the address and the round, at any depth.**
 - Proved: the test for solid agrees with the brief's definition, for every address and round. The walls in her square are exactly those that their full addresses give, and no part of her is ever in one. Shrinking leaves the round as it was, and her new room is the same square of the sponge as the checkpoint.
@@ -79,6 +79,18 @@ The proofs are about the code in site/src/rules, and one rule in game.stet. Noth
 **Words never hide each other, or a warning that's near her.**
 - Only tested: in windows of 22 shapes from 568 by 320 and 320 by 568 up, with and without a touch screen, nothing that's shown over a level is cut off or overlaps. Every piece of advice and each banner keeps six tiles from the middle, where she is at rest.
 - Only tested: in each frame of a bot's play through levels 2, 3 and 7 on those two smallest screens, and level 4 on the sideways one, whatever is over something near her is see-through. test/glass.js reads the screen itself, and checks that more than half of a red square then shows. Whether the words are still easy to read was judged by eye.
+- Only tested: advice is see-through over such things at any distance, in each frame of levels 1, 2 and 4, each in one window.
+
+**A best time never gets worse, and its ghost is the run that set it.**
+- Proved: a level's best is a saved run of that level with the least time. A finish is a new best just when it's faster than every run of its level that its tab knows of. However out of date that tab is, adding the finish under a new key and removing the runs that it beats leaves every level a time that's at least as good.
+- Proved: a run's time is its level's clock, and for a run of up to five minutes, the steps that are read back are the ones that were recorded. A longer one has none. The list has just the levels that have a time or come before the checkpoint, once each and in order.
+- Only tested: that the page saves each finish in that way, that the earlier of two equal runs stays the best, and that the ghost, given those steps, is where she was at every tick. So are two tabs that finish in the same frame, full storage, the result's words, and the ghost's look.
+- Checked at run time: a run's level, time and steps are one record with a checksum, and a record that fails it is ignored.
+
+**Racing never changes the descent, and plays just as it does.**
+- Proved: a race never comes to a shrink or an ending, and the descent has no ghost. The page never saves a checkpoint or settles an ending during a race. That nothing else but "Start over" writes the saved progress is only tested.
+- Proved: in a race or a descent, with or without a ghost, a tick of play changes the journey just as the rules do with that tick's buttons, up to the descent's shrink.
+- Only tested: a race begins in the hideout that the descent came to, and a restart begins it afresh. Nothing over a race overlaps in the 22 windows, and every button can be reached on the two smallest screens.
 
 **The rest.**
 - Proved: a drop is gathered only when she's within 0.9 of a tile of it, and never comes back. The checkpoint counts just when she's in it with no drops left, and isn't caught there. Being caught sends her back to the start, with her drops and the drilling kept. It's only tested that the page shrinks her at a checkpoint, and saves.
@@ -88,8 +100,9 @@ The proofs are about the code in site/src/rules, and one rule in game.stet. Noth
 
 ## The code
 
-- site/src/rules has the sponge, the runner, the hazards and the levels, in whole numbers. Begin with sponge.stet. promises.stet states the main rules about a whole journey, progress.stet says what's saved, and story.stet has the maps.
+- site/src/rules has the sponge, the runner, the hazards and the levels, in whole numbers. Begin with sponge.stet. promises.stet states the main rules about a whole journey, progress.stet says what's saved of the descent, and story.stet has the maps. recording.stet and bests.stet have the saved runs.
 - site/src/picture draws a frame. survey.stet finds the holes that are on the screen.
 - In site/src, game.stet adds time, scenes and a camera to the rules, session.stet has the page's state, and app.stet is the page. glass.stet makes words see-through, over the places that picture/sights.stet lists.
+- records.stet keeps the runs, in IndexedDB. ghost.stet replays one, levels.stet is the list, and result.stet ends a race. A run is saved as its buttons, so a change to how she moves, or to a level, sends the saved ghosts astray.
 
-The page uses Stet's look, icons, dialog and shortcuts. The keys that are held to move her don't go through widgets/shortcuts, which reports a press but not a release.
+The page uses Stet's look, icons, dialog, shortcuts, data table and list keys. The keys that are held to move her don't go through widgets/shortcuts, which reports a press but not a release.
