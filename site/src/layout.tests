@@ -162,6 +162,8 @@ test "on the smallest screens, every button of every screen can be reached" {
     "Race level 9, The Last Hiding Place", "Pause", "Restart the race", "Pause", "Levels", "Close",
     "Leave the race", "Start over", "Forget my progress",
   ] {
+    // The page takes a press that's in the same place and instant as the last for a double press.
+    wait(600ms)
     if is_touch { tab.tap(label) } else { tab.click(label) }
     expect not tab.overflows_horizontally(css("html, .screen, dialog"))
   }
