@@ -24,11 +24,22 @@ It's written in Stet, whose pages are experimental, and has been tried only in C
 - A level is played in one square of the sponge, 81 tiles across, and has one round of drilling, 2.2 seconds in. She can't dash out of that square, and the sponge beyond it is dimmed.
 - A wall is thin if it's one or two tiles thick. A wall at the rim of her square stops a dash, however thin it is. She has one dash in the air, which comes back when she lands, passes through a wall or gathers a drop.
 - A round only opens holes, so it can't hurt her. The danger is the drill that follows her from the second level on, and the bits that are left turning in holes. Neither changes what's solid.
-- Being caught sends her back to the level's start. She keeps her drops, and the drilling isn't undone.
 - A reload starts the level afresh, from its countdown and with all of its drops to gather, since levels are short.
 - From the moment she reaches a ninth checkpoint she's owed its ending, until the closing screen has been shown, whether the zoom ran out or was skipped. While it's owed, the title's main button reads "See the ending" in every tab, and plays the whole zoom. Starting over forgets it, and so does a deeper checkpoint in another tab. If two tabs reach the same ninth checkpoint, the later one's ending is owed, with its time and catches.
 - In a large window the countdown is at the top and the advice at the bottom. In a smaller or very wide one they're at the two sides, or both at the top if it's upright.
 - Words and controls lose their dark back while a warning, a bit, a drop or the checkpoint that's within six tiles of her is behind them. They do the same for the badge that points to a goal off the screen. Advice does it for any of these, however far from her.
+
+## After a catch
+
+- She comes back after 0.7 seconds, at the drop that she gathered most recently in this level, in the descent and in races alike. She's centered on where it was, at rest and with her dash, and falls if there's no floor under her. The drill starts again nine tiles to the left of that drop and four above it.
+- A drop in a bit's own square is gathered as usual, but leaves the earlier place standing. A drop that's gathered in the very tick of a catch counts.
+- With no such drop, she comes back at the level's start. A new level, a reload and a restarted race each begin with none.
+- R in the descent takes her to the start, and so does every catch after it, until she gathers another drop that counts. If it's pressed while she's caught, she waits out the 0.7 seconds and then comes back at the start.
+- The catch is counted, the clock runs, and the drilling isn't undone.
+
+These must always hold:
+- She never comes back inside a wall, or at a drop in a bit's square.
+- Coming back never costs her a dewdrop, and never gives her one.
 
 ## Best times and races
 
@@ -41,6 +52,7 @@ It's written in Stet, whose pages are experimental, and has been tried only in C
 - A race shows its own time and the best, and no advice, not even when she's caught. Its pause menu has "Leave the race" in place of "Start over". R, "Restart the race" and "Race again" begin it afresh with no zoom. "Leave the race" and a reload go to the title.
 - At the checkpoint she doesn't shrink. The result compares her time with the best at that moment, which another tab may have set since the race began. A jump or a dash that's pressed as she finishes doesn't dismiss it: Space presses its buttons only if it goes down 0.8 seconds or more after the finish, and it's placed clear of the thumbs' controls.
 - The ghost repeats the run that was the best as the race began, with its catches and returns, and vanishes at the checkpoint, after the tenth of a second in which it's drawn passing through the last wall. It's hidden once she has finished. It's silent, touches nothing, and is drawn behind her and every warning. A best of over five minutes has no ghost.
+- A best that was set when every catch sent her to the start still stands, and its ghost goes back to the start, as she did.
 
 These must always hold:
 - A level's best time never gets worse, whatever the tabs do, and its ghost is the very run that set it.
