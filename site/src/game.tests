@@ -1,6 +1,8 @@
+import json
 import ./picture/camera
 import ./picture/geometry { Rect }
 import ./rules/arena { Tile }
+import ./rules/body { Point }
 import ./rules/bot
 import ./rules/journey { hideout_at }
 import ./rules/level { Level }
@@ -188,6 +190,27 @@ test "the ghost makes a whole run with its catch and its retry, and touches noth
   }
 
   expect race.journey.level.gathered() == 0
+}
+
+// The page saved this when every catch sent her to the start. In the second level she gathers a
+// drop, waits in the big hole to be caught, and then goes from her first room to the checkpoint.
+const older_best = `{"depth":1,"ticks":1683,"checksum":1569314413,"packed":"`
+  + "ABSnAaETEBSnAaETECinAaETEBQgFAAoIBTUAdAT1AHQExD/EP8Q/xCv1AHQEzQBMBM0ATAT1AHQEzQBMBPUAdATNAEw"
+  + "EzQBMBM0ATATpwGhEzQBMBM0ATATABQ0ATATACgTARETARQTARETARQDAQEnpwGhE4QBgAI="
+  + `"}`
+
+test "an older best's ghost goes back to the start as she did, and finishes in its time" {
+  run = json.try_decode<Run>(older_best) else panic("the saved run wasn't read")
+  var race = racing(1, run)
+  ghost_at = List.filled_by(run.ticks, _ => {
+    _ = race.tick(Input {})
+    race.ghost?.journey.level else panic("there's no ghost")
+  })
+
+  expect ghost_at[1_141].state == :caught(70) and ghost_at[1_141].gathered() == 1
+  expect ghost_at[1_211].runner.at == Point { x: 675_000, y: 596_400 }
+  expect ghost_at[1_647].runner.at == Point { x: 373_925, y: 653_418 }
+  expect ghost_at.find_where(level => level.state == :escaped) == 1_682
 }
 
 test "whatever is pressed, the ghost is where she was at every tick" (stretches: List<(Step, u8)>) {
