@@ -158,7 +158,12 @@ fn tile_of(at: Vector) -> Tile {
   Tile { x: at.x.floor().to_int_clamped(), y: at.y.floor().to_int_clamped() }
 }
 
-// She's caught in the second level, gathers a drop, goes back to the start, and then finishes.
+fn Watched.wait_for_a_catch(edit self) {
+  while @game.journey.level.state == :running { @take_step(Step { input: Input {} }) }
+}
+
+// In the second level she's caught at the start, gathers a drop, and is caught again. She comes
+// back at the drop, goes back to the start, and then finishes.
 fn eventful_run() -> Watched {
   var first = Watched { game: playing_at(1) }
   first.make_moves(List.filled(40, Input {}))
@@ -167,14 +172,16 @@ fn eventful_run() -> Watched {
     if first.game.journey.level.gathered() == 0 { first.make_moves([move]) }
   }
 
+  first.wait_for_a_catch()
   first.retry_and_finish()
+  expect first.places.has(Vector { x: 67.5, y: 67.5 })
   first
 }
 
-test "the ghost makes a whole run with its catch and its retry, and touches nothing of hers" {
+test "the ghost makes a whole run with its catches and its retry, and touches nothing of hers" {
   first = eventful_run()
   run = first.game.last_run else panic("no run was kept")
-  expect run.ticks == first.places.size and first.places.count(it => it is none) == 70 + 1
+  expect run.ticks == first.places.size and first.places.count(it => it is none) == 2 * 70 + 1
 
   var race = racing(1, run), alone = playing_at(1)
   checkpoint = race.journey.level.course.checkpoint.center()

@@ -9,6 +9,7 @@ pub type Ghost {
   pub readonly journey: Journey,
   pub readonly pose: Pose,
   steps: Frozen<List<Step>>,
+  returns_to_drops: Bool,
   ticks_since_finish: Size = 0,
 }
 
@@ -16,7 +17,12 @@ pub type Ghost {
 pub fn Ghost.of(run: Run, hideout: Hideout) -> Ghost? {
   steps = try run.steps()
   start = Journey(hideout, Tally {})
-  Ghost { journey: start, pose: Pose(start.level.runner), steps: Frozen.of(steps) }
+  Ghost {
+    journey: start,
+    pose: Pose(start.level.runner),
+    steps: Frozen.of(steps),
+    returns_to_drops: run.returns_to_drops(),
+  }
 }
 
 // Like her, it's out of sight while it's caught. It vanishes once it's through the checkpoint's
@@ -42,4 +48,7 @@ pub fn Ghost.tick(edit self, seconds: F64) {
     if event is :moved(feat) { @pose.react(feat) }
     if event == :returned { @pose = Pose(@journey.level.runner) }
   }
+
+  // In an older run, each catch ended as one does now if R is pressed during it.
+  if not @returns_to_drops and events.has(:was_caught) { @journey.retry() }
 }

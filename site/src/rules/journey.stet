@@ -113,11 +113,12 @@ pub fn Journey.shrink(edit self) {
 pub fn Journey.retry(edit self) {
   claim @round() == old @round()
   claim @hideout == old @hideout and @tally == old @tally
+  claim @level.return_drop is none
   claim if old @level.state == :running {
     @level.runner == runner.Runner.standing_in(@hideout.room)
   } else {
-    identical(self, old self)
+    identical(@level, (old @level).without_return_drop())
   }
 
-  if @level.state == :running { @level.return_to_start() }
+  @level.return_to_start()
 }

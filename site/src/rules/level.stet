@@ -29,6 +29,8 @@ pub type Level {
   pub readonly runner: Runner,
   pub readonly drill: Drill,
   pub readonly drops_left: List<Block>,
+  // The drop that a catch brings her back to. With none, she comes back at the start.
+  pub readonly return_drop: Block? = none,
 }
   claim fits(walls_at(@clock), @runner.at)
   claim if @state == :escaped {
@@ -45,9 +47,12 @@ pub type Level {
     (every drop in old @drops_left { @drops_left.has(drop) or can_gather(@runner.at, drop) })
       and (every drop in @drops_left { (old @drops_left).has(drop) })
   }
-  // She gets to another hole only by a dash through a thin wall, or by going back to the start.
+  // She gets to another hole only by a dash through a thin wall, by going back to the start, or by
+  // coming back at her drop after a catch.
   claim every pub method {
-    (old @runner).may_reach(@walls(), @runner.at) or @runner == Runner.standing_in(@start)
+    (old @runner).may_reach(@walls(), @runner.at)
+      or @runner == Runner.standing_in(@start)
+      or (old @state is :caught(_) and old @return_drop is some(drop) and @is_back_at(drop))
   }
 
 // What can happen to the dangers from one moment of a level to the next. No tick is skipped, a
@@ -79,6 +84,14 @@ pub spec fn can_gather(at: Point, drop: Block) -> Bool {
   across * across + down * down <= 9_000 * 9_000
 }
 
+// She's centered on the drop, at rest and with her dash. The drill is nine tiles to the left of it
+// and four above, and has marked nothing.
+spec fn Level.is_back_at(self, drop: Block) -> Bool {
+  (x, y) = (drop.x * 30_000 + 15_000, drop.y * 30_000 + 15_000)
+  @runner == Runner { at: Point { x, y }, speed_x: 0, speed_y: 0, has_dash: true }
+    and @drill == Drill { at: Point { x: x - 90_000, y: y - 40_000 }, strike: none }
+}
+
 pub fn Level.new(course: Course, start: Room) -> Level {
   claim result.course == course and result.start == start and result.drops_left == course.drops
   claim result.clock == 0 and result.state == :running
@@ -88,8 +101,8 @@ pub fn Level.new(course: Course, start: Room) -> Level {
   Level { course, start, runner, drill, drops_left: course.drops }
 }
 
-fn waiting_drill(start: Block) -> Drill {
-  center = body.center_of(start.center())
+fn waiting_drill(block: Block) -> Drill {
+  center = body.center_of(block.center())
   Drill { at: Point { x: center.x - 9 * tile_size, y: center.y - 4 * tile_size } }
 }
 
@@ -148,13 +161,16 @@ pub fn Level.tick(edit self, input: Input) -> List<Event> {
     @runner.at.tile() != @course.checkpoint.center()
   }
 
-  // Being caught ends with her back at the start.
+  // Being caught ends with her back at her drop, or at the start if she has none.
   claim if old @state is :caught(ticks_left) {
     @drops_left == old @drops_left
       and if ticks_left > 1 {
         @state == :caught(ticks_left - 1)
       } else {
-        @state == :running and @runner == Runner.standing_in(@start)
+        @state == :running and match old @return_drop {
+          some(drop) => @is_back_at(drop)
+          none => @runner == Runner.standing_in(@start)
+        }
       }
   }
 
@@ -165,7 +181,7 @@ pub fn Level.tick(edit self, input: Input) -> List<Event> {
     :running => @play(input, edit events)
     :caught(ticks_left) if ticks_left > 1 => @state = :caught(ticks_left - 1)
     :caught(_) => {
-      @return_to_start()
+      @come_back()
       events.push(:returned)
     }
     :escaped => {}
@@ -239,16 +255,34 @@ fn Level.gather(edit self, edit events: List<Event>) {
   at = @runner.at
   index = @drops_left.find_where(drop => at.is_within(drop_reach, body.center_of(drop.center())))
     else return
-  events.push(:gathered(@drops_left.remove(index)))
+  gathered = @drops_left.remove(index)
+  events.push(:gathered(gathered))
   @runner.has_dash = true
+  if not @course.bits.any(bit => bit.block == gathered) { @return_drop = gathered }
 }
 
 // She keeps the drops that she has, and the drilling isn't undone.
-pub fn Level.return_to_start(edit self) {
-  claim @drops_left == old @drops_left and @clock == old @clock
-  claim @state == :running and @runner == Runner.standing_in(@start) and @drill.strike is none
-
+fn Level.come_back(edit self) {
   @state = :running
-  @runner = Runner.standing_in(@start)
-  @drill = waiting_drill(@start)
+  @runner = match @return_drop {
+    some(drop) => Runner { at: body.center_of(drop.center()) }
+    none => Runner.standing_in(@start)
+  }
+
+  @drill = waiting_drill(@return_drop else @start)
 }
+
+// If she's caught, she still waits that out, and then comes back at the start.
+pub fn Level.return_to_start(edit self) {
+  claim @drops_left == old @drops_left and @clock == old @clock and @return_drop is none
+  claim if old @state == :running {
+    @state == :running and @runner == Runner.standing_in(@start) and @drill.strike is none
+  } else {
+    identical(self, (old self).without_return_drop())
+  }
+
+  @return_drop = none
+  if @state == :running { @come_back() }
+}
+
+pub spec fn Level.without_return_drop(self) -> Level { Level { ..self, return_drop: none } }

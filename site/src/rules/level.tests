@@ -39,14 +39,26 @@ test "the checkpoint does nothing until every drop is gathered" {
   expect level.state == :escaped and wait(edit level, 100) == []
 }
 
-test "a jammed bit sends her back to the start, with her drops and the drilling kept" {
+test "a jammed bit sends her back to her last drop, with her drops and the drilling kept" {
   var level = level_of("C S *\n. *\n. x")
   _ = wait(edit level, fuse_ticks)
   _ = dash(edit level, :down)
   expect dash(edit level, :down).has(:was_caught)
-  expect wait(edit level, 70).has(:returned)
-  expect level.runner.at == Point { x: 45_000, y: 56_400 }
+  :caught(ticks_left) = level.state else panic("she isn't caught")
+  expect wait(edit level, ticks_left) == [:returned]
+  expect level.runner == Runner { at: Point { x: 45_000, y: 75_000 } }
+  expect level.drill == Drill { at: Point { x: -45_000, y: 35_000 } }
   expect level.drops_left == [Block { x: 2, y: 1 }] and level.walls() == :drilled
+}
+
+test "with no drop yet, or only one in a bit's square, she comes back at the start" {
+  (map, gathered) = each(("C S *\n. .\n. x", 0), ("C S *\n. c\n. x", 1))
+  var level = level_of(map)
+  _ = wait(edit level, fuse_ticks + 40)
+  expect not dash(edit level, :down).has(:was_caught)
+  expect dash(edit level, :down).has(:was_caught)
+  expect wait(edit level, 70).has(:returned)
+  expect level.runner.at == Point { x: 45_000, y: 56_400 } and level.gathered() == gathered
 }
 
 test "a pulsing bit is safe while it's only marking its block" {

@@ -81,11 +81,20 @@ fn checksum_of(depth: Size, ticks: Size, packed: [u8]) -> u32 {
   crc.crc32(crc.crc32(0, "{depth} {ticks} "), packed)
 }
 
-pub fn Recording.finish(self, depth: Size) -> Run {
-  claim result.depth == depth and result.ticks == @ticks and result.packed == @packed
+// Every catch used to send her to the start. A run that's made since then ends with this pair,
+// which repeats a step no times, as no older one does. So the checksum covers it, and a tab that
+// still has the older page can read the run's time.
+const returns_to_drops_mark: List<u8> = [0, 0]
 
-  Run { depth, ticks: @ticks, packed: @packed, checksum: checksum_of(depth, @ticks, @packed) }
+pub fn Recording.finish(self, depth: Size) -> Run {
+  claim result.depth == depth and result.ticks == @ticks and result.returns_to_drops()
+  claim unpacked(result.packed) == unpacked(@packed)
+
+  packed = @packed + returns_to_drops_mark
+  Run { depth, ticks: @ticks, packed, checksum: checksum_of(depth, @ticks, packed) }
 }
+
+pub fn Run.returns_to_drops(self) -> Bool { @packed.ends_with(returns_to_drops_mark) }
 
 pub fn Run.steps(self) -> List<Step>? {
   claim if result is some(steps) { steps == unpacked(@packed) }

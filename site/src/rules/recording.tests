@@ -26,10 +26,10 @@ test "a run of five minutes has its steps, and one of a tick more has only its t
 }
 
 // If this fails, the ghosts that players have saved would go astray.
-test "the steps are saved in the same code as ever" {
+test "the steps are saved in the same code as ever, and then the mark of the newer catches" {
   dash = Step { input: Input { steer: -1, aim: :up, presses_dash: true }, retries: true }
   jump = Step { input: Input { steer: 1, holds_jump: true, presses_jump: true } }
-  expect recorded([dash] + List.filled(256, jump)).packed == [156, 1, 35, 255, 35, 1]
+  expect recorded([dash] + List.filled(256, jump)).packed == [156, 1, 35, 255, 35, 1, 0, 0]
 }
 
 test "a record with any character changed or lost isn't read as another run" {
