@@ -80,3 +80,23 @@ test "she escapes the drill by leaving the block that it marked" {
   events = wait(edit level, 70) + dash(edit level, :down) + wait(edit level, 30)
   expect events.has(:struck(Block { x: 1, y: 1 })) and not events.has(:was_caught)
 }
+
+test "a drop that she gathers in the very tick of a catch counts" {
+  // The drop is in her own room, a jump above her. She tries each tick for that jump.
+  var level = level_of("C *", drill_speed: 300)
+  var ties = 0
+  while level.state == :running {
+    var jumper = copy level
+    var events = jumper.tick(Input { presses_jump: true })
+    while jumper.state == :running and jumper.gathered() == 0 { events = jumper.tick(Input {}) }
+    if events.has(:gathered(level.start)) and events.has(:was_caught) {
+      ties += 1
+      expect wait(edit jumper, 70) == [:returned]
+      expect jumper.runner.at == Point { x: 45_000, y: 45_000 } and jumper.gathered() == 1
+    }
+
+    _ = wait(edit level, 1)
+  }
+
+  expect ties == 1
+}
