@@ -114,6 +114,7 @@ kbd.shortcut { padding: 0; border: none; background: none }
   .lead { font-size: 0.85rem; line-height: 1.3 }
   .tally { gap: 0.4rem 0.9rem; line-height: 1.2 }
   .tally dt { margin: 0 }
+  .pause { gap: 0.7rem; padding-block: 1rem }
 }
 
 @media (pointer: coarse) {

@@ -215,3 +215,20 @@ test "on the smallest phones, the title's and the closing screen's buttons show 
     expect shown.filter(it => it.top < screen.top or it.bottom > screen.bottom) == []
   }
 }
+
+test "on the smallest phones, the pause menu says where a catch puts her, and needs no scrolling" {
+  set_time_limit(120s)
+  ((width, height), is_race) = (each((568, 320), (320, 568)), each(false, true))
+  tab = playing_in(width, height, 1)
+  tab.tap("Pause")
+  if is_race {
+    start_race(tab, 1)
+    tab.tap("Pause")
+  }
+
+  wait(1s)
+  expect tab.has_text(css(".pause p"), "A catch puts her back at her last dewdrop")
+  (menu, shown) = (rects(tab, ".pause")[0], rects(tab, ".pause :is(h2, p, button)"))
+  expect shown.size == 6 and menu.top >= 0.0 and menu.bottom <= F64(height)
+  expect shown.filter(it => it.top < menu.top + 12.0 or it.bottom > menu.bottom - 12.0) == []
+}

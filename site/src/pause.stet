@@ -54,7 +54,9 @@ pub view PauseMenu() {
     <h2>"Paused"</h2>
     <p class="muted">
       "Gather every dewdrop, and then get into the green checkpoint. "
-      "Jump at a wall to climb it, and dash through the walls that have arrows."
+      "Jump at a wall to climb it, and dash through the walls that have arrows. "
+      "A catch puts her back at her last dewdrop that wasn’t in a bit’s square, "
+      "or else at the start."
     </p>
     <MoveKeys/>
     <shortcuts.Sheet class="keys" commands={@commands}/>
