@@ -252,6 +252,37 @@ test "with the same buttons, a race plays just as the descent did, ghost or no g
   }
 }
 
+test "in a race she comes back at her drop just as in the descent, even beside an older ghost" {
+  moves = bot.solve(playing_at(1).journey.level) else panic("the bot found no way through")
+  levels = [playing_at(1), racing(1, none), racing(1, json.try_decode<Run>(older_best))].map(
+    game => {
+      var watched = Watched { game }
+      watched.make_moves(moves[..15] + List.filled(50, Input {}))
+      watched.levels
+    }
+  )
+
+  expect levels[0][1_210].state == :caught(1)
+  expect levels[0][1_211].runner.at == Point { x: 675_000, y: 675_000 }
+  expect levels[1] == levels[0] and levels[2] == levels[0]
+}
+
+test "the ghost of a run with R pressed during a catch comes back at the start, as she did" {
+  var first = Watched { game: playing_at(1) }
+  moves = bot.solve(first.game.journey.level) else panic("the bot found no way through")
+  first.make_moves(moves[..15])
+  first.wait_for_a_catch()
+  first.take_step(Step { input: Input {}, retries: true })
+  first.make_moves(List.filled(4, Input {}))
+  expect first.places[1_211] == Vector { x: 67.5, y: 59.64 }
+
+  var race = racing(1, first.game.recording.finish(1))
+  for place in first.places {
+    _ = race.tick(Input {})
+    expect ghost_place(race) == place
+  }
+}
+
 test "at a race's checkpoint she doesn't shrink, the clock stops, and no ending follows" {
   var game = racing(8, none)
   reach_checkpoint(edit game)
