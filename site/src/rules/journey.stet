@@ -67,7 +67,7 @@ pub type Journey {
   }
 
 pub fn Journey.new(hideout: Hideout, tally: Tally) -> Journey {
-  claim result.hideout == hideout and result.level.clock == 0
+  claim result.hideout == hideout and result.level.clock == 0 and result.level.return_drop is none
 
   Journey { hideout, level: Level(hideout.course(), hideout.room), tally }
 }
@@ -92,7 +92,7 @@ pub fn Journey.tick(edit self, input: Input) -> List<Event> {
 // Does nothing unless she has reached the checkpoint.
 pub fn Journey.shrink(edit self) {
   claim if old @level.state == :escaped {
-    @depth() == old @depth() + 1 and @level.clock == 0
+    @depth() == old @depth() + 1 and @level.clock == 0 and @level.return_drop is none
   } else {
     identical(self, old self)
   }

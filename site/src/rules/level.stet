@@ -39,6 +39,12 @@ pub type Level {
       and @runner.at.tile() == @course.checkpoint.center()
   }
   claim @drops_left.size <= @course.drops.size
+  claim every drop in @drops_left { @course.drops.has(drop) }
+  // She never comes back at a drop in a bit's square, nor before the round has opened its pocket.
+  claim if @return_drop is some(drop) {
+    @course.drops.has(drop) and every bit in @course.bits { bit.block != drop }
+  }
+  claim if @state is :caught(_) { @clock >= fuse_ticks }
   claim @drill.is_sound()
   claim if @drill.strike is not none { @clock >= fuse_ticks }
   claim every pub method { (old self).may_lead_to(self) }
@@ -84,6 +90,20 @@ pub spec fn can_gather(at: Point, drop: Block) -> Bool {
   across * across + down * down <= 9_000 * 9_000
 }
 
+proof fn she_gathers_only_in_her_own_block(at: Point, drop: Block) {
+  require at.tile().is_inside() and can_gather(at, drop)
+  claim drop == at.tile().block()
+
+  (across, down) = (at.x - (drop.x * 30_000 + 15_000), at.y - (drop.y * 30_000 + 15_000))
+  each_side_is_within_reach(across, down)
+  each_side_is_within_reach(down, across)
+}
+
+proof fn each_side_is_within_reach(side: Int, other: Int) {
+  require side * side + other * other <= 9_000 * 9_000
+  claim -9_000 <= side <= 9_000
+}
+
 // She's centered on the drop, at rest and with her dash. The drill is nine tiles to the left of it
 // and four above, and has marked nothing.
 spec fn Level.is_back_at(self, drop: Block) -> Bool {
@@ -95,7 +115,7 @@ spec fn Level.is_back_at(self, drop: Block) -> Bool {
 pub fn Level.new(course: Course, start: Room) -> Level {
   claim result.course == course and result.start == start and result.drops_left == course.drops
   claim result.clock == 0 and result.state == :running
-  claim result.runner == Runner.standing_in(start)
+  claim result.runner == Runner.standing_in(start) and result.return_drop is none
 
   (runner, drill) = (Runner.standing_in(start), waiting_drill(start))
   Level { course, start, runner, drill, drops_left: course.drops }
@@ -161,7 +181,11 @@ pub fn Level.tick(edit self, input: Input) -> List<Event> {
     @runner.at.tile() != @course.checkpoint.center()
   }
 
-  // Being caught ends with her back at her drop, or at the start if she has none.
+  // This holds even if she's caught in the tick that she gathers a drop.
+  claim has_noted_her_drop(old self, self)
+
+  // A catch lasts 0.7 seconds, and ends with her back at her drop, or at the start if she has none.
+  claim if old @state == :running and @state is :caught(ticks_left) { ticks_left == 70 }
   claim if old @state is :caught(ticks_left) {
     @drops_left == old @drops_left
       and if ticks_left > 1 {
@@ -201,6 +225,19 @@ spec fn has_moved_on(before: Level, after: Level, input: Input) -> Bool {
   after.runner == Runner { ..moved, has_dash: moved.has_dash or has_gathered }
 }
 
+// A drop that she gathers becomes her place to come back to, unless it's in a bit's square. Nothing
+// else changes that place.
+spec fn has_noted_her_drop(before: Level, after: Level) -> Bool {
+  if after.drops_left.size == before.drops_left.size {
+    return after.return_drop == before.return_drop
+  }
+
+  here = after.runner.at.tile().block()
+  is_with_a_bit = any bit in after.course.bits { bit.block == here }
+  before.drops_left.has(here)
+    and after.return_drop == if is_with_a_bit { before.return_drop } else { some(here) }
+}
+
 // Only the claims call this. It isn't a spec function, since the proofs are then much slower.
 fn stepped(take runner: Runner, walls: Walls, input: Input) -> Runner {
   proved require fits(walls, runner.at)
@@ -222,6 +259,11 @@ pub spec fn is_under_a_bite(bits: [hazards.Bit], drill: Drill, clock: Size, at: 
 fn Level.play(edit self, input: Input, edit events: List<Event>) {
   require @state == :running
   claim has_moved_on(old self, self, input)
+  claim has_noted_her_drop(old self, self)
+  claim (@state is :caught(_)) == is_under_a_bite(@course.bits, @drill, @clock, @runner.at)
+  claim if any drop in old @drops_left { can_gather(@runner.at, drop) } {
+    @drops_left.size == old @drops_left.size - 1
+  }
 
   walls = @walls()
   if @runner.step(walls, input) is some(feat) { events.push(:moved(feat)) }
@@ -252,10 +294,13 @@ fn Level.move_drill(edit self, edit events: List<Event>) {
 
 // A drop also gives her dash back.
 fn Level.gather(edit self, edit events: List<Event>) {
+  claim has_noted_her_drop(old self, self)
+
   at = @runner.at
   index = @drops_left.find_where(drop => at.is_within(drop_reach, body.center_of(drop.center())))
     else return
   gathered = @drops_left.remove(index)
+  proof she_gathers_only_in_her_own_block(at, gathered)
   events.push(:gathered(gathered))
   @runner.has_dash = true
   if not @course.bits.any(bit => bit.block == gathered) { @return_drop = gathered }
@@ -263,6 +308,8 @@ fn Level.gather(edit self, edit events: List<Event>) {
 
 // She keeps the drops that she has, and the drilling isn't undone.
 fn Level.come_back(edit self) {
+  proved require @return_drop is none or @walls() == :drilled
+
   @state = :running
   @runner = match @return_drop {
     some(drop) => Runner { at: body.center_of(drop.center()) }
