@@ -36,6 +36,7 @@ It's written in Stet, whose pages are experimental, and has been tried only in C
 - With no such drop, she comes back at the level's start. A new level, a reload and a restarted race each begin with none.
 - R in the descent takes her to the start, and so does every catch after it, until she gathers another drop that counts. If it's pressed while she's caught, she waits out the 0.7 seconds and then comes back at the start.
 - The catch is counted, the clock runs, and the drilling isn't undone.
+- Nothing shields her as she comes back. A few drops in levels 6 to 9 hang above a bit, which she has to steer or dash away from.
 
 These must always hold:
 - She never comes back inside a wall, or at a drop in a bit's square.
@@ -74,7 +75,7 @@ The proofs are about the code in site/src/rules, and a few rules in game.stet an
 - Only tested: the marks are drawn on just the doomed squares, both the large ones in a countdown and the small ones after it, and in each round that the title replays. A round doesn't change the dim sponge in the distance, which has no marks. A bit's warning and the drill's are drawn in red for the whole 0.8 seconds, even over the checkpoint. Which beat a bit bites on is only tested too. Marks of less than about a pixel fade out, as holes do.
 
 **She gets through thin walls alone, and only by a dash.**
-- Proved: unless she's sent back to the start, she leaves a hole only during a dash, and only through a wall of one or two tiles that's next to her. A dash needs a press of its button, and uses that press up. If she's ready to dash, a press starts one in the direction that she aims. It keeps to that direction and runs out, and if it comes up against a thin wall straight ahead, it goes through. Only starting a dash spends her one dash, which comes back just when she stands on the ground, passes through a wall, gathers a drop or is sent back.
+- Proved: unless she comes back from a catch or goes back to the start, she leaves a hole only during a dash, and only through a wall of one or two tiles that's next to her. A dash needs a press of its button, and uses that press up. If she's ready to dash, a press starts one in the direction that she aims. It keeps to that direction and runs out, and if it comes up against a thin wall straight ahead, it goes through. Only starting a dash spends her one dash, which comes back just when she stands on the ground, passes through a wall, gathers a drop or is sent back.
 - Only tested: that she's soon ready for another dash, and how nearly in line with a thin wall she has to be.
 
 **Jumps feel the same at every size.**
@@ -104,8 +105,14 @@ The proofs are about the code in site/src/rules, and a few rules in game.stet an
 - Proved: in a race or a descent, with or without a ghost, a tick of play changes the journey just as the rules do with that tick's buttons, up to the descent's shrink.
 - Only tested: a race begins in the hideout that the descent came to, and a restart begins it afresh. Nothing over a race overlaps in the 22 windows, and every button can be reached on the two smallest screens.
 
+**A catch brings her back at her last dewdrop.**
+- Proved: a drop that she gathers becomes her place to come back to, even in the tick of a catch, unless it's in a bit's square. R clears that place, nothing else in a level changes it, and each level begins with none. It's always one of the level's drops, and never in a bit's square.
+- Proved: 0.7 seconds after a catch she's centered on that place, at rest and with her dash, and the drill is nine tiles to its left and four above. With no such place she's standing at the start. Either way no part of her is in a wall, she has just the drops that she had, and the drilling is kept.
+- Only tested: that a catch is counted, where the drill starts again when she's at the start, and that the page follows these rules in a race, after a reload and for R. After a catch at any drop of levels 2 to 12, the bot can finish without another.
+- Only tested: that an older best's ghost goes back to the start, with one run that the older page saved.
+
 **The rest.**
-- Proved: a drop is gathered only when she's within 0.9 of a tile of it, and never comes back. The checkpoint counts just when she's in it with no drops left, and isn't caught there. Being caught sends her back to the start, with her drops and the drilling kept. It's only tested that the page shrinks her at a checkpoint, and saves.
+- Proved: a drop is gathered only when she's within 0.9 of a tile of it, and never comes back. The checkpoint counts just when she's in it with no drops left, and isn't caught there. It's only tested that the page shrinks her at a checkpoint, and saves.
 - Only tested: Pause and Mute act once for a finger, a click or a key, whatever other fingers are down. The touches are Chromium's simulated ones.
 - Proved: a tick of the rules always ends, and whatever was saved, it never panics until the level's clock runs out, after twenty million years. The other proofs say nothing of a call that panics, and it's only tested that reading a map, working out an endless level and drawing don't.
 - Only tested: a bot that changes its buttons five times a second finishes all nine levels without being caught, and a sample of those below. No person has tried how hard they are, and the sounds haven't been listened to.
@@ -115,6 +122,6 @@ The proofs are about the code in site/src/rules, and a few rules in game.stet an
 - site/src/rules has the sponge, the runner, the hazards and the levels, in whole numbers. Begin with sponge.stet. promises.stet states the main rules about a whole journey, progress.stet says what's saved of the descent, and story.stet has the maps. recording.stet and bests.stet have the saved runs.
 - site/src/picture draws a frame. survey.stet finds the holes that are on the screen.
 - In site/src, game.stet adds time, scenes and a camera to the rules, session.stet has the page's state, and app.stet is the page. glass.stet makes words see-through, over the places that picture/sights.stet lists.
-- records.stet keeps the runs, in IndexedDB. ghost.stet replays one, levels.stet is the list, and result.stet ends a race. A run is saved as its buttons, so a change to how she moves, or to a level, sends the saved ghosts astray.
+- records.stet keeps the runs, in IndexedDB. ghost.stet replays one, levels.stet is the list, and result.stet ends a race. A run is saved as its buttons, so a change to how she moves, or to a level, sends the saved ghosts astray unless the ghost keeps to the older rule. For catches it does, and a mark at the end of a run's steps says which rule the run was made under.
 
 The page uses Stet's look, icons, dialog, shortcuts, data table and list keys. The keys that are held to move her don't go through widgets/shortcuts, which reports a press but not a release.
