@@ -62,7 +62,9 @@ These must always hold:
 
 ## The rules that it keeps
 
-The proofs are about the code in site/src/rules, and a few rules in game.stet and session.stet. Nothing that's drawn is proved, and nor is the way from the keys to her input. The tests of the picture read pixels back from Chromium, mostly in a window of 800 by 600. The holes and their marks are also read in a large window and on a phone.
+The proofs are about the game's rules: the code in site/src/rules, and a little of game.stet and session.stet. Except where it says so below, it's only tested that the page follows those rules, in how it reads keys and touches, in all that it draws or says, and in what it saves. REVIEWS.md lists the known bugs.
+
+A tick is a hundredth of a second. A bit or the drill bites one block of three tiles by three, which is its square. The tests of the picture read pixels back from Chromium, mostly in a window of 800 by 600. The holes and their marks are also read in a large window and on a phone.
 
 **What's solid follows from the address and the round, at any depth.**
 - Proved: the test for solid agrees with the brief's definition, for every address and round. The walls in her square are exactly those that their full addresses give, and no part of her is ever in one. Shrinking leaves the round as it was, and her new room is the same square of the sponge as the checkpoint.
@@ -71,50 +73,55 @@ The proofs are about the code in site/src/rules, and a few rules in game.stet an
 
 **Doomed squares are marked before they go.**
 - Proved: a place stops being solid only if it was doomed, and only as a level's countdown ends. Each level begins with its whole countdown, and that doesn't run during a zoom.
-- Proved: she's caught exactly when she's in a block that's being bitten. That block was on the level's list of dangers, as marked or as already biting, in every tick of the 0.8 seconds before. A mark counts up from nothing, and turns into a bite just as it's full. The picture draws from that list.
+- Proved: she's caught exactly when her middle is in a block that's being bitten. That block was marked, or already being bitten, for all of the 0.8 seconds before. A mark counts up from nothing, and turns into a bite just as it's full. She may get less warning than that herself, since she can come back from a catch just above a bit that's biting.
 - Only tested: the marks are drawn on just the doomed squares, both the large ones in a countdown and the small ones after it, and in each round that the title replays. A round doesn't change the dim sponge in the distance, which has no marks. A bit's warning and the drill's are drawn in red for the whole 0.8 seconds, even over the checkpoint. Which beat a bit bites on is only tested too. Marks of less than about a pixel fade out, as holes do.
 
 **She gets through thin walls alone, and only by a dash.**
-- Proved: unless she comes back from a catch or goes back to the start, she leaves a hole only during a dash, and only through a wall of one or two tiles that's next to her. A dash needs a press of its button, and uses that press up. If she's ready to dash, a press starts one in the direction that she aims. It keeps to that direction and runs out, and if it comes up against a thin wall straight ahead, it goes through. Only starting a dash spends her one dash, which comes back just when she stands on the ground, passes through a wall, gathers a drop or is sent back.
-- Only tested: that she's soon ready for another dash, and how nearly in line with a thin wall she has to be.
+- Proved: unless she comes back from a catch or goes back to the start, she leaves a hole only during a dash, and only through a wall of one or two tiles that's next to her.
+- Proved: each dash needs a press of its own. If she's ready to dash, a press starts one in the direction that she aims. It keeps to that direction and runs out. If she's already touching a thin wall straight ahead, it goes through.
+- Proved: she has one dash, and only dashing spends it. It comes back just when she stands on the ground, passes through a wall, gathers a drop or is sent back.
+- Only tested: that a dash goes through a thin wall that she meets on the way, how nearly in line with the wall she has to be, and that she's soon ready for another dash.
 
 **Jumps feel the same at every size.**
-- Proved: take two runners of any sizes, who are in the same state and place in their squares, with the same time left until their rounds. Given the same buttons, they have the same place, speed and all the rest of their state after every tick, until one is caught or reaches her checkpoint. The one exception is a drop, which gives a dash back, so the proof of a whole jump is for runners who gather drops in the same ticks or not at all.
+- Proved: two runners of any sizes move just alike, tick for tick, if they start alike and are given the same buttons. They have to start in the same place in their squares, with the same time left until their rounds. It holds until one is caught, reaches her checkpoint, or gathers a drop when the other doesn't, since a drop gives a dash back.
 - Only tested: how high she jumps and how fast she runs, that this doesn't depend on the frame rate, and that it looks the same on the screen.
 
 **A final zoom outward shows how tiny the last hiding place was.**
 - Only tested: the zoom follows every ninth checkpoint. It outlines each square that she has been through, labels them one at a time with their true sizes, and ends with a lens on her in her room. Each label is worked out to come onto the screen clear of the others, in windows of 64 shapes. In one window, the words of the ten labels after level 9 are read back from the canvas.
 
 **An ending that she has earned isn't lost before she has seen it.**
-- Proved: saving a ninth checkpoint leaves its ending owed, with her time and catches, unless deeper progress is saved. No checkpoint makes the saved progress shallower, and only a deeper one takes an owed ending away. A closing screen settles only the ending that has its own place, time and catches.
-- Only tested: that the page saves at the checkpoint, and settles the ending just as the closing screen is shown. The title's offer, starting over, and opening older saves are only tested too.
+- Proved: saving a ninth checkpoint leaves its ending owed, with her time and catches, unless deeper progress is saved. No checkpoint makes the saved progress shallower, and only a deeper one takes an owed ending away. A closing screen counts as seeing only the ending that has its own place, time and catches.
+- Only tested: that the page saves at the checkpoint, and counts the ending as seen just as the closing screen is shown. The title's offer, starting over, and opening older saves are only tested too.
+- Known bug: a browser that crashes or is killed can lose the last minute's checkpoints, and the ending with them.
 
 **Words never hide each other, or a warning that's near her.**
 - Only tested: in windows of 22 shapes from 568 by 320 and 320 by 568 up, with and without a touch screen, nothing that's shown over a level is cut off or overlaps. Every piece of advice and each banner keeps six tiles from the middle, where she is at rest.
 - Only tested: in each frame of a bot's play through levels 2, 3 and 7 on those two smallest screens, and level 4 on the sideways one, whatever is over something near her is see-through. test/glass.js reads the screen itself, and checks that more than half of a red square then shows. Whether the words are still easy to read was judged by eye.
 - Only tested: advice is see-through over such things at any distance, in each frame of levels 1, 2 and 4, each in one window.
+- Known bug: these tests leave out the notice of a failed save, which covers Dash and the down arrow on a phone.
 
 **A best time never gets worse, and its ghost is the run that set it.**
-- Proved: a level's best is a saved run of that level with the least time. A finish is a new best just when it's faster than every run of its level that its tab knows of. However out of date that tab is, adding the finish under a new key and removing the runs that it beats leaves every level a time that's at least as good.
-- Proved: a run's time is its level's clock, and for a run of up to five minutes, the steps that are read back are the ones that were recorded. A longer one has none. The list has just the levels that have a time or come before the checkpoint, once each and in order.
-- Only tested: that the page saves each finish in that way, that the earlier of two equal runs stays the best, and that the ghost, given those steps, is where she was at every tick. So are two tabs that finish in the same frame, full storage, the result's words, and the ghost's look.
-- Checked at run time: a run's level, time and steps are one record with a checksum, and a record that fails it is ignored.
+- Proved: a level's best is a saved run of that level with the least time. A finish is a new best just when it's faster than every run of its level that its tab knows of. However out of date that tab is, adding its run and removing the ones that it beats makes no level's best time worse.
+- Proved: the recording of a run counts the same time as its level's clock. If the run took up to five minutes, the buttons that are read back from it are the ones that were put in. A longer one keeps only its time.
+- Proved: the list has just the levels that have a time or come before the checkpoint, once each and in order.
+- Only tested: that the buttons which are recorded are the ones she was given, that each finish is saved for the right level, and that the ghost is where she was at every tick. So are the earlier of two equal runs staying the best, two tabs that finish in the same frame, full storage, the result's words, and the ghost's look.
+- Checked at run time: a run's level, time and buttons are one record with a checksum, and a record that fails it is ignored.
 
 **Racing never changes the descent, and plays just as it does.**
-- Proved: a race never comes to a shrink or an ending, and the descent has no ghost. The page never saves a checkpoint or settles an ending during a race. That nothing else but "Start over" writes the saved progress is only tested.
-- Proved: in a race or a descent, with or without a ghost, a tick of play changes the journey just as the rules do with that tick's buttons, up to the descent's shrink.
+- Proved: a race never comes to a shrink or an ending, and the descent has no ghost. The page never saves a checkpoint or counts an ending as seen during a race. That nothing else but "Start over" writes the saved progress is only tested.
+- Proved: up to the checkpoint, the same running, jumping and dashing have the same effect in a race as in the descent, ghost or no ghost. R differs, since it begins a race afresh.
 - Only tested: a race begins in the hideout that the descent came to, and a restart begins it afresh. Nothing over a race overlaps in the 22 windows, and every button can be reached on the two smallest screens.
 
 **A catch brings her back at her last dewdrop.**
-- Proved: a drop that she gathers becomes her place to come back to, even in the tick of a catch, unless it's in a bit's square. R clears that place, nothing else in a level changes it, and each level begins with none. It's always one of the level's drops, and never in a bit's square.
+- Proved: a drop that she gathers becomes her place to come back to, even in the tick of a catch, unless it's in a bit's square. Going back to the start clears that place, nothing else in a level's own rules changes it, and each level begins with none. It's always one of the level's drops, and never in a bit's square.
 - Proved: 0.7 seconds after a catch she's centered on that place, at rest and with her dash, and the drill is nine tiles to its left and four above. With no such place she's standing at the start. Either way no part of her is in a wall, she has just the drops that she had, and the drilling is kept.
-- Only tested: that a catch is counted, where the drill starts again when she's at the start, and that the page follows these rules in a race, after a reload and for R. After a catch at any drop of levels 2 to 12, the bot can finish without another.
-- Only tested: that an older best's ghost goes back to the start, with one run that the older page saved.
+- Only tested: that a catch is counted, where the drill starts again when she's at the start, and that the descent, a race, a reload and R all keep to these rules. After a catch at any drop of levels 2 to 12, the bot can finish without another.
+- Only tested: the ghost of a best from before this rule goes back to the start, as she did. The test has one such run.
 
 **The rest.**
-- Proved: a drop is gathered only when she's within 0.9 of a tile of it, and never comes back. The checkpoint counts just when she's in it with no drops left, and isn't caught there. It's only tested that the page shrinks her at a checkpoint, and saves.
+- Proved: a drop is gathered only when she's within 0.9 of a tile of it, and never comes back. The checkpoint counts just when she's in it with no drops left, unless she's caught in that same tick. It's only tested that the page shrinks her at a checkpoint, and saves.
 - Only tested: Pause and Mute act once for a finger, a click or a key, whatever other fingers are down. The touches are Chromium's simulated ones.
-- Proved: a tick of the rules always ends, and whatever was saved, it never panics until the level's clock runs out, after twenty million years. The other proofs say nothing of a call that panics, and it's only tested that reading a map, working out an endless level and drawing don't.
+- Proved: a tick of the rules never hangs or crashes, whatever was saved, until the level's clock runs out after twenty million years. The other proofs say nothing of code that crashes. It's only tested that the rest doesn't, such as reading a map, working out an endless level and drawing.
 - Only tested: a bot that changes its buttons five times a second finishes all nine levels without being caught, and a sample of those below. No person has tried how hard they are, and the sounds haven't been listened to.
 
 ## The code
