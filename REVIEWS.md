@@ -28,3 +28,32 @@ I built the site and drove it in Chromium, by keys, mouse and simulated touches.
 - **Should an older tab follow the saved progress?** A title that was opened with nothing saved still read "Start" after another tab had reached level 3. "Start over" in one tab was undone at the next checkpoint of another, which saved level 4 with its old time.
 - **Should the countdown let a far drop through, as advice does?** At 568 by 320, level 4's countdown covers the only drop that's on the screen, twelve tiles from her.
 - **Should R go by its place on the keyboard, as the keys that move her do?** On a Russian layout it doesn't restart a race, and nor does Colemak's R, which is in the place of S. The pause menu has a button for it.
+
+## 2027-01-09, of commit 9bf0263
+
+The code is the same as in the review above, so I looked elsewhere. I drove the built site in Chromium, by keys, mouse and simulated touches, and tried:
+- fingers that miss the controls, and then rest, slide, swipe or pinch
+- the browser's Back and Forward, also while another tab went deeper. No progress or best time was lost.
+- a save that's cut short, the list's search, a race of level 1,000, and M with Shift or Caps Lock
+- large text, forced colors, and windows that are smaller than README.md's smallest
+- the cost of a frame 1,000 levels down, which is about that of level 2, and ten minutes on level 9's clock, in which memory stayed level
+- on the rules alone, levels 101 to 1,000. The bot finished each without a catch, though level 547 only after a wait of 0.1 seconds.
+
+### Bugs
+
+**1. A thumb that misses a control and slides a little turns off the pad, Dash and Pause, while the drill comes on.**
+- Input: on a touch screen of 844 by 390, 390 by 844 or 568 by 320, wait out level 2's countdown. With no other finger down, put the right thumb on the sponge just above Jump, and slide it 20 pixels down. Put the left thumb on the down arrow and keep it there. Lift the right thumb, and tap Dash a few times, and then Pause.
+- Right answer: she dashes down to the first drop, and the game pauses. That's what happens if the thumb slides only 10 pixels, or if the left thumb lands first. README.md says that Pause acts "whatever other fingers are down".
+- What it did: the arrow, Dash and Pause did nothing, although the stray thumb had lifted. In real time at 844 by 390, she stood through over twenty taps of Dash and was caught, with 0 of 4 drops. The controls worked again once every finger had left the screen.
+
+**2. After the browser's Back and Forward, she runs with no key held.**
+- Input: come to the game from another page, and start level 1. Hold →, press the mouse's Back button, and let go of →. Go Forward, and press R.
+- Right answer: she stands at the start, since no key is down. The game should also come back paused, as it does from another tab.
+- What it did: the level was running as soon as the page was back, and after R she ran to the far wall by herself. That lasted until → was pressed and let go again. Level 2 came back unpaused too, with its clock running.
+
+### For the owner to decide
+
+- **Should a swipe or a pinch on the sponge reach the browser during a level?** A swipe of 300 pixels to the right, from just above the pad, left the game for the page before it, though style.css has `overscroll-behavior: none`. At 844 by 390, two thumbs that missed the controls and each slid 40 pixels outward doubled the page's size. That put Dash, Jump and Pause off the screen, and didn't pause the game.
+- **Should Resume work while a thumb rests on the pad, as Pause does?** A second finger pauses the game, but its tap on Resume does nothing.
+- **Should an arrow that's held as she resumes move her?** Pause, hold →, and press Esc: she stands still. An arrow that's held through a race's R does run her.
+- **Should the layout allow for large text, and for a sideways phone's browser bars?** With the browser's text at 24 pixels, over a third of Jump is off a screen of 390 by 844. At 568 by 232, the pad lies over level 2's countdown, and Jump over its advice.
