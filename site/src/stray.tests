@@ -1,6 +1,9 @@
 // Fingers that land outside the controls.
 import test_tabs { BrowserTab, css, wait }
-import ./helpers { playing_in }
+import ./helpers { moves_at, play, playing_in, rects, start_level, start_race, title_in }
+import ./picture/geometry { Vector }
+import ./rules/journey { hideout_at }
+import ./rules/progress { Progress }
 
 with test_tabs
 
@@ -32,4 +35,89 @@ test "after a thumb has missed Jump and slid, the pad, Dash and Pause still work
   expect tab.name_of(css(".drops")) == "1 of 4 dewdrops"
   tap_beside_others(tab, "Pause")
   expect tab.is_visible("Paused")
+}
+
+// The parts of a level or a race.
+type Part = dive | descent | shrink | race | result
+
+fn during(part: Part, width: Int, height: Int) -> BrowserTab {
+  tab = title_in(width, height, Progress {
+    hideout: hideout_at(if part == :shrink { 0 } else { 1 }),
+  })
+
+  match part {
+    :dive => tab.click(css("button.primary"))
+    :descent | :shrink => start_level(tab)
+    :race | :result => start_race(tab, 1)
+  }
+
+  if part is :shrink | :result {
+    play(tab, moves_at(0), () => {})
+  }
+
+  tab
+}
+
+// The middle of each piece of words, and a grid over the screen, less what's in or by a control.
+fn places_to_miss(tab: BrowserTab, width: Int, height: Int) -> List<Vector> {
+  controls = rects(tab, ".pad, button")
+  grid = List.filled_by(5 * 5, i => {
+    Vector { x: 2.0 + F64(i % 5 * (width - 4)) / 4.0, y: 2.0 + F64(i / 5 * (height - 4)) / 4.0 }
+  })
+
+  places = rects(tab, ".plate, .result :is(p, h2)").map(it => it.center()) + grid
+  places.filter(place => not controls.any(it => it.grown(20.0).has(place)))
+}
+
+const slides: List<Vector> = [
+  Vector { y: 20.0 },
+  Vector { x: 150.0 },
+  Vector { y: -60.0 },
+  Vector { x: -40.0, y: 40.0 },
+]
+
+test "a finger that lands anywhere but on a control does nothing, and the others work as usual" {
+  set_time_limit(240s)
+  ((width, height), part) = (each((568, 320), (390, 844)), each(Part.all))
+  tab = during(part, width, height)
+  for i, place in places_to_miss(tab, width, height) {
+    shown = tab.screen()
+    to = place + slides[i % slides.size]
+    tab.finger_down(css("main"), place.x, place.y)
+    tab.finger_move(css("main"), to.x, to.y)
+    expect tab.screen() == shown
+    if part == :result {
+      tap_beside_others(tab, "Levels")
+      expect (place, tab.count(css("dialog"))) == (place, 1)
+      tab.press("escape")
+    } else {
+      hold_down_arrow(tab)
+      expect (place, tab.count(css(".held"))) == (place, 1)
+      tab.finger_up(finger: 2)
+    }
+
+    tab.finger_up()
+  }
+}
+
+fn is_scrolled_by_a_finger(tab: BrowserTab, box: Str) -> Bool {
+  (before, outline) = (rects(tab, "{box} button"), tab.bounding_box(css(box)))
+  tab.finger_down(css(box), outline.width / 2.0, outline.height * 0.7)
+  tab.finger_move(css(box), outline.width / 2.0, outline.height * 0.7 - 80.0)
+  tab.finger_up()
+  wait(600ms)
+  rects(tab, "{box} button") != before
+}
+
+test "a finger scrolls the title, the pause menu and the list, in a window that's too short" {
+  set_time_limit(120s)
+  tab = title_in(568, 180, Progress { hideout: hideout_at(9) })
+  expect is_scrolled_by_a_finger(tab, ".screen")
+  start_level(tab)
+  tab.tap("Pause")
+  wait(600ms)
+  expect is_scrolled_by_a_finger(tab, ".pause")
+  tab.tap("Levels")
+  wait(600ms)
+  expect is_scrolled_by_a_finger(tab, ".rows")
 }
