@@ -9,7 +9,7 @@ A platform game on a 2D canvas. The sponge is a square whose middle ninth is dri
 | Dash | X or K, with an arrow to aim it |
 | Pause, go back to the level's start (or restart a race), or mute | Esc, R, M |
 
-A phone gets controls for two thumbs. Pause and Mute act as the finger that pressed them lifts, whatever other fingers are down, unless it has slid off first. Progress is saved in the browser at each checkpoint.
+A phone gets controls for two thumbs. Pause and Mute act as the finger that pressed them lifts, whatever other fingers are down, unless it has slid off first. During a level or a race, a finger that lands outside the controls does nothing, however it moves, and the browser opens no context menu. Menus and the list scroll and zoom as any page does, and a zoom is undone as play goes on. Progress is saved in the browser at each checkpoint.
 
 It's written in Stet, whose pages are experimental, and has been tried only in Chromium.
 

@@ -15,6 +15,10 @@
 
 body { margin: 0; background: var(--night); overscroll-behavior: none }
 main { position: fixed; inset: 0; margin: 0; padding: 0; color: #fffaf0; outline: none }
+
+/* A browser that takes one finger for a scroll, a zoom or a selection keeps the others too. */
+.in-play { touch-action: none; -webkit-user-select: none; user-select: none }
+
 canvas { position: absolute; inset: 0; width: 100%; height: 100% }
 
 kbd {

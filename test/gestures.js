@@ -3,7 +3,7 @@
 // checks on the built site that fingers which miss the controls get nothing from the browser.
 const assert = require("node:assert/strict");
 const { runScript, startBrowser } = require("./support/browser.js");
-const { openAt, sleep, startLevel, texts } = require("./support/player.js");
+const { openAt, sleep, startLevel, texts, waitFor } = require("./support/player.js");
 
 // Each finger is [x, y, how far it slides to the right].
 async function slide(tab, fingers) {
@@ -17,23 +17,38 @@ async function slide(tab, fingers) {
   await tab.send("Input.dispatchTouchEvent", { type: "touchEnd", touchPoints: [] });
 }
 
-const gestures = {
-  "a swipe from above the pad": tab => slide(tab, [[80, 200, 300]]),
-  "a pinch": tab => slide(tab, [[397, 195, -150], [447, 195, 150]]),
-};
+const pinch = tab => slide(tab, [[397, 195, -150], [447, 195, 150]]);
+
+async function expectGameRunning(tab) {
+  await sleep(1_000);
+  assert.deepEqual(await tab.run(() => [location.pathname, visualViewport.scale]), ["/", 1]);
+  const [time] = await texts(tab, "[role=timer]");
+  while ((await texts(tab, "[role=timer]"))[0] === time) await sleep(100);
+}
 
 runScript(async () => {
-  const browser = startBrowser();
-  for (const [name, gesture] of Object.entries(gestures)) {
-    const tab = await browser.openTab({ width: 844, height: 390, isTouch: true });
-    await openAt(tab, 2);
-    await startLevel(tab);
-    await gesture(tab);
-    await sleep(1_000);
-    assert.deepEqual([name, await tab.run(() => [location.pathname, visualViewport.scale])], [name, ["/", 1]]);
+  const tab = await startBrowser().openTab({ width: 844, height: 390, isTouch: true });
+  await openAt(tab, 2);
+  await startLevel(tab);
+  await slide(tab, [[80, 200, 300]]);
+  await expectGameRunning(tab);
+  await pinch(tab);
+  await expectGameRunning(tab);
 
-    const time = await texts(tab, "[role=timer]");
-    while ((await texts(tab, "[role=timer]"))[0] === time[0]) await sleep(100);
-    await tab.close();
+  // A phone asks for a menu at a long press. This Chromium does that only for a right click.
+  await tab.run(() => addEventListener("contextmenu", event => window.hasMenu = !event.defaultPrevented));
+  for (const type of ["mousePressed", "mouseReleased"]) {
+    await tab.send("Input.dispatchMouseEvent", { type, x: 60, y: 15, button: "right" });
   }
+
+  assert.equal(await tab.run(() => window.hasMenu), false);
+
+  // The title can still be zoomed, and the level that follows is at its own size.
+  await tab.visit("/");
+  await waitFor(tab, "button.primary");
+  await sleep(500);
+  await pinch(tab);
+  assert.ok(await tab.run(() => visualViewport.scale) > 1.5);
+  await startLevel(tab);
+  await expectGameRunning(tab);
 });

@@ -10,7 +10,13 @@ import ./stage { Stage }
 import ./touch { TouchControls }
 
 view Page() {
-  <main class="dark" on.keydown={press(event)} on.keyup={release(event)}>
+  <main
+    class="dark"
+    class.in-play={session.is_in_play}
+    on.keydown={press(event)}
+    on.keyup={release(event)}
+    on.contextmenu={if session.is_in_play { event.prevent_default() }}
+  >
     <Stage/>
     match session.scene {
       :title => <Title/>

@@ -32,6 +32,9 @@ pub live depth = @game.journey.depth()
 pub live is_race = @game.is_race
 pub live has_controls = @scene is :diving | :playing | :shrinking(_, _)
 
+// Whether a level or a race has the screen, with no menu over it.
+pub live is_in_play = (@has_controls or @is_race) and not @is_paused and not @is_list_open
+
 fn saved_game() -> Game { Game(Journey(@saved.value.hideout, @saved.value.tally)) }
 
 pub fn advance(frame_ms: F64) {

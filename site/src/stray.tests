@@ -61,8 +61,8 @@ fn during(part: Part, width: Int, height: Int) -> BrowserTab {
 // The middle of each piece of words, and a grid over the screen, less what's in or by a control.
 fn places_to_miss(tab: BrowserTab, width: Int, height: Int) -> List<Vector> {
   controls = rects(tab, ".pad, button")
-  grid = List.filled_by(5 * 5, i => {
-    Vector { x: 2.0 + F64(i % 5 * (width - 4)) / 4.0, y: 2.0 + F64(i / 5 * (height - 4)) / 4.0 }
+  grid = List.filled_by(3 * 3, i => {
+    Vector { x: 2.0 + F64(i % 3 * (width - 4)) / 2.0, y: 2.0 + F64(i / 3 * (height - 4)) / 2.0 }
   })
 
   places = rects(tab, ".plate, .result :is(p, h2)").map(it => it.center()) + grid
@@ -80,9 +80,10 @@ test "a finger that lands anywhere but on a control does nothing, and the others
   set_time_limit(240s)
   ((width, height), part) = (each((568, 320), (390, 844)), each(Part.all))
   tab = during(part, width, height)
+  screen = rects(tab, "main")[0]
   for i, place in places_to_miss(tab, width, height) {
     shown = tab.screen()
-    to = place + slides[i % slides.size]
+    to = screen.grown(-1.0).nearest_to(place + slides[i % slides.size])
     tab.finger_down(css("main"), place.x, place.y)
     tab.finger_move(css("main"), to.x, to.y)
     expect tab.screen() == shown

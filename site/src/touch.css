@@ -4,8 +4,6 @@
   display: none;
   align-items: end;
   gap: 0.6rem;
-  -webkit-user-select: none;
-  user-select: none;
 }
 
 .pad, .thumb {
@@ -13,7 +11,6 @@
   border: 2px solid rgb(255 255 255 / 0.45);
   border-radius: 50%;
   --glass: rgb(13 11 28 / 0.6);
-  touch-action: none;
 }
 
 .pad { position: relative; width: 8.75rem; height: 8.75rem; margin-right: auto }

@@ -1,4 +1,5 @@
 // Controls for two thumbs. They show only where a finger is the main pointer.
+import browser
 import icons { Icon }
 import ./controls { Button }
 import ./picture/geometry { Vector }
@@ -18,6 +19,15 @@ pub view TouchControls() {
     <ThumbButton label="Dash" button={:dash}/>
     <ThumbButton label="Jump" button={:jump}/>
   </div>
+}
+
+// No pinch works during play, so one that was made in a menu has to be undone for her.
+task keep_own_size_in_play {
+  restart on session.is_in_play
+
+  viewport = document.query_selector("meta[name=viewport]")?.as<HTMLMetaElement>() else return
+  limit = if session.is_in_play { ", maximum-scale=1" } else { "" }
+  viewport.content = "width=device-width, initial-scale=1{limit}"
 }
 
 // Each finger holds its own buttons, so that lifting one doesn't let go of another's.
@@ -72,7 +82,6 @@ view ThumbButton(label: Str, button: Button) {
     on.pointermove={}
     on.pointerup={session.release(finger_of(event))}
     on.pointercancel={session.release(finger_of(event))}
-    on.contextmenu.prevent={}
   >
     {label}
   </button>
@@ -100,7 +109,6 @@ pub view TapButton(children: view(), on.press, ...button) {
 
   <button
     ...
-    style.touch-action="none"
     on.pointerdown={if is_finger(event) { @fingers[event.id] = place_of(event) }}
     on.pointermove={follow(event)}
     on.pointerup={lift(event)}
