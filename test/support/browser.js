@@ -58,6 +58,11 @@ function startBrowser(profile = newProfile()) {
 
   const browser = {
     openTab: screen => openTab(call, screen),
+    async close() {
+      call("Browser.close");
+      await closed;
+      browsers.delete(browser);
+    },
     async kill() {
       browsers.delete(browser);
       process.kill(-chromium.pid, "SIGKILL");
@@ -84,6 +89,7 @@ async function openTab(call, { width = 800, height = 600, isTouch = false, densi
     return reply.result.value;
   };
 
+  await send("Page.enable");
   await send("Emulation.setDeviceMetricsOverride", { width, height, deviceScaleFactor: density, mobile: isTouch });
   await send("Emulation.setTouchEmulationEnabled", { enabled: isTouch });
   await send("Emulation.setFocusEmulationEnabled", { enabled: true });
