@@ -39,16 +39,58 @@ async function playerAt(level, { owesEnding, bot = [] }) {
   return player;
 }
 
-async function checkpoint() {
-  const player = await playerAt(7, { bot: [7] });
-  await click(player.tab, "Continue at 2.2 mm");
-  await waitFor(player.tab, ".place", "Level 8");
-  await player.expectAfterCrash("Continue at 741 µm");
-  await click(player.tab, "Continue at 741 µm");
-  await waitFor(player.tab, ".place", "Level 8");
-  await player.leave();
-}
+// There's a check for each way in which the saved descent can change.
+const checks = {
+  async "a checkpoint, an owed ending and a seen ending"() {
+    const player = await playerAt(7, { bot: [7] });
+    await click(player.tab, "Continue at 2.2 mm");
+    await waitFor(player.tab, ".place", "Level 8");
+    await player.expectAfterCrash("Continue at 741 µm", { bot: [8, 9] });
+    await click(player.tab, "Continue at 741 µm");
+    await waitFor(player.tab, ".skip");
+
+    // The frames stop, so that the crash comes before the zoom has run out.
+    await player.tab.run(() => void (window.requestAnimationFrame = () => 0));
+    await player.expectAfterCrash("See the ending");
+
+    await click(player.tab, "See the ending");
+    await waitFor(player.tab, ".tally");
+    assert.deepEqual(await texts(player.tab, ".tally dd"), ["5:33", "7 times", "12"]);
+    await player.expectAfterCrash("Continue at 82 µm");
+    await player.leave();
+  },
+
+  async "a skipped ending"() {
+    const player = await playerAt(10, { owesEnding: true });
+    await click(player.tab, "See the ending");
+    await click(player.tab, "Skip");
+    await player.expectAfterCrash("Continue at 82 µm");
+    await player.leave();
+  },
+
+  async "starting over"() {
+    const player = await playerAt(7, { bot: [7] });
+    await click(player.tab, "Continue at 2.2 mm");
+    await waitFor(player.tab, ".place", "Level 8");
+    await player.tab.visit("/");
+    await click(player.tab, "Start over");
+    await click(player.tab, "Forget my progress");
+    await player.expectAfterCrash("Start");
+
+    // A second crash finds nothing of the older save either.
+    await player.expectAfterCrash("Start");
+    await click(player.tab, "Levels");
+    await waitFor(player.tab, "tbody", "Clockwork");
+    assert.match((await texts(player.tab, "tbody"))[0], /^7Clockwork2.2 mm0:11.\d\d$/);
+    await player.leave();
+  },
+};
 
 runScript(async () => {
-  await checkpoint();
+  const failures = [];
+  for (const [name, check] of Object.entries(checks)) {
+    await check().catch(error => failures.push(`${name}: ${error.message}`));
+  }
+
+  if (failures.length > 0) throw new Error(failures.join("\n"));
 });
