@@ -9,7 +9,7 @@ A platform game on a 2D canvas. The sponge is a square whose middle ninth is dri
 | Dash | X or K, with an arrow to aim it |
 | Pause, go back to the level's start (or restart a race), or mute | Esc, R, M |
 
-A phone gets controls for two thumbs. Pause and Mute act as the finger that pressed them lifts, whatever other fingers are down, unless it has slid off first. During a level or a race, a finger that lands outside the controls does nothing, however it moves, and the browser opens no context menu. Menus and the list scroll and zoom as any page does, and a zoom is undone as play goes on. Progress is saved in the browser at each checkpoint.
+A phone gets controls for two thumbs. Pause and Mute act as the finger that pressed them lifts, whatever other fingers are down, unless it has slid off first. During a level or a race, a finger that lands outside the controls does nothing, however it moves, and the browser opens no context menu. Menus and the list scroll and zoom as any page does, and a zoom is undone as play goes on.
 
 It's written in Stet, whose pages are experimental, and has been tried only in Chromium.
 
@@ -41,6 +41,15 @@ It's written in Stet, whose pages are experimental, and has been tried only in C
 These must always hold:
 - She never comes back inside a wall, or at a drop in a bit's square.
 - Coming back never costs her a dewdrop, and never gives her one.
+
+## What's saved
+
+- Progress is saved in the browser at each checkpoint. A checkpoint, an owed ending, a seen ending and "Start over" each outlast a crash that comes two seconds or more afterwards, and the title is right within a second of opening.
+- The title follows the saved progress, whether a crash gave it back or another tab saved it. So does a dive during the title's first second, which could have begun from an older save.
+- A save from an earlier version opens, and stands until this version first saves.
+
+This must always hold:
+- A checkpoint or an ending that has been saved for two seconds isn't lost, however the browser stops.
 
 ## Best times and races
 
@@ -92,7 +101,7 @@ A tick is a hundredth of a second. A bit or the drill bites one block of three t
 **An ending that she has earned isn't lost before she has seen it.**
 - Proved: saving a ninth checkpoint leaves its ending owed, with her time and catches, unless deeper progress is saved. No checkpoint makes the saved progress shallower, and only a deeper one takes an owed ending away. A closing screen counts as seeing only the ending that has its own place, time and catches.
 - Only tested: that the page saves at the checkpoint, and counts the ending as seen just as the closing screen is shown. The title's offer, starting over, and opening older saves are only tested too.
-- Known bug: a browser that crashes or is killed can lose the last minute's checkpoints, and the ending with them.
+- Only tested: test/crash.js kills Chromium two seconds after a checkpoint, a ninth checkpoint, a closing screen and "Start over", and finds each one kept. A power cut hasn't been tried.
 
 **Words never hide each other, or a warning that's near her.**
 - Only tested: in windows of 22 shapes from 568 by 320 and 320 by 568 up, with and without a touch screen, nothing that's shown over a level is cut off or overlaps. Every piece of advice and each banner keeps six tiles from the middle, where she is at rest.

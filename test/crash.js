@@ -55,7 +55,9 @@ const checks = {
 
     await click(player.tab, "See the ending");
     await waitFor(player.tab, ".tally");
-    assert.deepEqual(await texts(player.tab, ".tally dd"), ["5:33", "7 times", "12"]);
+
+    // The three levels take 158 moves, less part of the last move of each.
+    assert.deepEqual(await texts(player.tab, ".tally dd"), ["5:31", "7 times", "12"]);
     await player.expectAfterCrash("Continue at 82 µm");
     await player.leave();
   },

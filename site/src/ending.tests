@@ -71,7 +71,7 @@ test "the eighth checkpoint owes no ending" {
 }
 
 test "progress that was saved before endings were kept opens, and owes none" {
-  tab = open_at(0)
+  tab = open_tab("/")
   hideout = json.encode(Progress { hideout: hideout_at(9) }).cut_text(`,"tally"`).0
   tab.store(:local, "progress", hideout + `,"tally":{"ticks":30000,"catches":7}}`)
   expect offer_after_reload(tab) == "Continue at 82 µm"

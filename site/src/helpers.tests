@@ -34,7 +34,7 @@ pub fn open_in(hideout: Hideout, tally: Tally = Tally {}, display: Display = :sm
 }
 
 pub fn store_progress(tab: BrowserTab, progress: Progress) {
-  tab.store(:local, "progress", json.encode(progress))
+  tab.store(:unsent, "progress", json.encode(progress))
 }
 
 // Opens the title for a player who has passed this many checkpoints, and is owed the ending.
@@ -63,8 +63,9 @@ pub fn title_in(width: Int, height: Int, progress: Progress, is_touch: Bool = tr
   if is_touch { tab.add_touch_screen() }
   tab.set_frame_rate(10)
   tab.resize(width, height)
-  store_progress(tab, progress)
   tab.visit("/")
+  store_progress(tab, progress)
+  tab.reload()
   tab
 }
 

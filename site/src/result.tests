@@ -26,7 +26,7 @@ fn nearly_finished() -> BrowserTab {
 test "each result is compared with the best before it, and the descent is left as it was" {
   set_time_limit(240s)
   tab = open_at(1, tally: Tally { ticks: 650 })
-  progress = tab.stored(:local, "progress")
+  progress = tab.stored(:unsent, "progress")
   store_run(tab, route_of(650, 1).run())
   start_race(tab, 1)
   for (ticks, best, time, verdict) in [
@@ -46,7 +46,7 @@ test "each result is compared with the best before it, and the descent is left a
   expect tab.stored_file("runs/0 0 650") is none
   expect listed(tab) == ["1 The First Cut 1.6 m 0:06.00"] and outcome(tab).size == 2
   tab.click("Leave the race")
-  expect tab.stored(:local, "progress") == progress
+  expect tab.stored(:unsent, "progress") == progress
   expect tab.name_of(css("button.primary")) == "Continue at 54 cm"
   start_level(tab)
   expect tab.texts(role(:timer)) == ["0:06"]

@@ -1,5 +1,8 @@
-import test_tabs { css, open_tab }
-import ./helpers { open_at }
+import json
+import test_tabs { TabStorageArea, css, open_tab, wait }
+import ./helpers { open_at, store_progress }
+import ./rules/journey { hideout_at }
+import ./rules/progress { Progress }
 
 with test_tabs
 
@@ -26,12 +29,49 @@ test "a returning player can start over, but only after saying yes" {
 
 test "saved progress that makes no sense is ignored" {
   tab = open_at(3)
-  saved = tab.stored(:local, "progress") else panic("nothing was saved")
+  saved = tab.stored(:unsent, "progress") else panic("nothing was saved")
   inside_a_hole = saved.replace(`"column":0,"row":0`, `"column":1,"row":1`)
   inside_a_wall = saved.replace(`"x":7`, `"x":8`)
+  tab.store(:unsent, "progress", none)
+  area: TabStorageArea = each(:unsent, :local)
   for text in [inside_a_hole, inside_a_wall, "nonsense"] {
-    tab.store(:local, "progress", text)
+    tab.store(area, "progress", text)
     tab.reload()
     expect tab.is_visible("Start")
   }
+}
+
+test "an earlier version's save opens, and stays forgotten after starting over" {
+  (depth, owes_ending, offer) = each((6, false, "Continue at 2.2 mm"), (9, true, "See the ending"))
+  tab = open_tab("/")
+  tab.store(:local, "progress", json.encode(Progress { hideout: hideout_at(depth), owes_ending }))
+  tab.reload()
+  expect tab.name_of(css("button.primary")) == offer and tab.stored(:unsent, "progress") is none
+  tab.click("Start over")
+  tab.click("Forget my progress")
+  tab.reload()
+  expect tab.texts(css("button")) == ["Start"]
+}
+
+// The page hears of what a crash took just as it does of another tab's save.
+test "a save that comes back after the page has opened is the one that she goes on from" {
+  set_time_limit(120s)
+  (depth, place) = each((7, "Level 8 of 9 · 741 µm tall"), (0, "Level 1 of 9 · 1.6 m tall"))
+  (tab, is_hasty) = (open_at(6), each(false, true))
+  if is_hasty { tab.click("Continue at 2.2 mm") }
+  store_progress(tab, Progress { hideout: hideout_at(depth) })
+  if not is_hasty {
+    tab.click(if depth == 0 { "Start" } else { "Continue at 741 µm" })
+  }
+
+  expect tab.is_visible(place)
+}
+
+test "an owed ending that comes back stops a hasty dive, and a later save leaves a dive alone" {
+  set_time_limit(120s)
+  (tab, is_hasty) = (open_at(6), each(false, true))
+  if not is_hasty { wait(1_200ms) }
+  tab.click("Continue at 2.2 mm")
+  store_progress(tab, Progress { hideout: hideout_at(9), owes_ending: true })
+  expect tab.is_visible(if is_hasty { "See the ending" } else { "Level 7 of 9 · 2.2 mm tall" })
 }

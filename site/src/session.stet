@@ -13,7 +13,16 @@ import ./sound
 // It takes a player about this long to see that she has finished, and stop jumping.
 const reaction_seconds = 0.8
 
-live saved = storage.slot("progress", Progress {})
+// The title is right within this long of opening, even after a crash.
+const opening_seconds = 1.0
+
+// Of the areas that a slot can have, only :unsent outlasts a crash. Earlier versions saved in
+// :local, and that stands until there's a save here. It's never copied over, since just after a
+// crash this area looks empty, and the copy would replace what's about to be put back.
+live older_save = storage.slot("progress", Progress {})
+
+live saved =
+  storage.slot("progress", @older_save.value, area: :unsent, on.outside_change: follow_save())
 
 pub var game = saved_game()
 pub var is_paused = false
@@ -36,6 +45,17 @@ pub live has_controls = @scene is :diving | :playing | :shrinking(_, _)
 pub live is_in_play = (@has_controls or @is_race) and not @is_paused and not @is_list_open
 
 fn saved_game() -> Game { Game(Journey(@saved.value.hideout, @saved.value.tally)) }
+
+// What a crash took comes back a moment after the page opens. The title follows it, and so does a
+// dive that was begun too soon to know of it.
+fn follow_save() {
+  is_hasty_dive = @scene == :diving and not @is_race and @game.seconds < opening_seconds
+  if @scene != :title and not is_hasty_dive { return }
+  (hideout, tally) = (@game.journey.hideout, @game.journey.tally)
+  if hideout == @saved.value.hideout and tally == @saved.value.tally { return }
+  (@game, @is_paused) = (saved_game(), @is_paused and not @owes_ending)
+  if is_hasty_dive and not @owes_ending { @game.dive() }
+}
 
 pub fn advance(frame_ms: F64) {
   if @is_paused { return }
