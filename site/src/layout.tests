@@ -2,7 +2,7 @@
 import test_tabs { BrowserTab, TestColor, becomes_true, css, wait }
 import ./helpers {
   dash_down, moves_at, outcome, overlays, play, playing_in, race_times, rects, start_race,
-  store_run, title_in,
+  store_run, title_in, windows,
 }
 import ./picture/camera
 import ./picture/geometry { Rect, Vector, square_around }
@@ -47,13 +47,6 @@ test "on a sideways phone, nothing covers the dewdrop that the second level's ad
     expect rects(tab, overlays).filter(it => it.overlaps(square_around(drop, 40.0))) == []
   }
 }
-
-// The least that's promised, some real screens, and the corners of each layout in hud.css.
-const windows: List<(Int, Int)> = [
-  (568, 320), (667, 330), (568, 400), (640, 360), (844, 390), (2_000, 320), (569, 568), (568, 568),
-  (320, 568), (360, 568), (390, 740), (521, 568), (320, 1_400), (799, 600), (799, 1_100),
-  (800, 599), (800, 600), (800, 1_400), (1_350, 600), (1_351, 600), (1_920, 950), (3_440, 1_300),
-]
 
 // She's in the middle of the window whenever she's at rest.
 fn expect_good_layout_in_every_window(tab: BrowserTab) {

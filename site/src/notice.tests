@@ -1,8 +1,16 @@
 // The notice of a failed save.
 import test_tabs { BrowserTab, css, wait }
-import ./helpers { moves_at, play, playing_in }
+import ./helpers {
+  moves_at, overlays, play, playing_in, rects, start_level, start_race, title_in, windows,
+}
+import ./picture/camera
+import ./picture/geometry { Rect }
+import ./rules/journey { hideout_at }
+import ./rules/progress { Progress }
 
 with test_tabs
+
+const notice = "[role=alert]"
 
 fn is_told(tab: BrowserTab) -> Bool { tab.has_text(css("body"), "be saved on this device") }
 
@@ -24,4 +32,98 @@ test "after a checkpoint that couldn't be saved, she's told, and the down arrow 
   }
 
   expect tab.name_of(css(".drops")) == "1 of 4 dewdrops" and is_told(tab)
+}
+
+// A menu's outline stands for all that's in it, since what's scrolled out of it doesn't show.
+fn expect_notice_clear_in_every_window(tab: BrowserTab) {
+  for (width, height) in windows {
+    tab.resize(width, height)
+    screen = Rect { left: 0.0, top: 0.0, right: F64(width), bottom: F64(height) }
+    [words] = rects(tab, notice) else panic("there should be just one notice")
+    others = rects(tab, ":is({overlays}, .screen, .result, .skip, dialog):not({notice})")
+    expect (width, height, others.filter(it => it.overlaps(words))) == (width, height, [])
+    expect words.left >= 0.0 and words.right <= screen.right and words.bottom <= screen.bottom
+    expect not tab.overflows_horizontally(css(notice))
+    tiles =
+      (words.nearest_to(screen.center()) - screen.center()).length() / camera.tile_pixels(screen)
+    expect (width, height, tiles >= 6.0) == (width, height, true)
+  }
+
+  tab.resize(568, 320)
+}
+
+test "on every screen the notice is whole, covers nothing, and keeps six tiles from the middle" {
+  set_time_limit(300s)
+  progress = Progress { hideout: hideout_at(9), owes_ending: true }
+  tab = title_in(568, 320, progress, is_touch: each(true, false))
+  tab.click("See the ending")
+  tab.set_storage_full(true)
+  tab.click("Skip")
+  expect_notice_clear_in_every_window(tab)
+  for labels in [
+    ["Start over"],
+    ["Cancel", "Levels"],
+    ["Close", "Keep going down", "Pause"],
+    ["Levels", "Race level 1, The First Cut"],
+    ["Pause", "Leave the race"],
+  ] {
+    for label in labels {
+      wait(600ms)
+      tab.click(label)
+    }
+
+    expect_notice_clear_in_every_window(tab)
+  }
+}
+
+test "over a level it keeps clear of the countdown and advice, and lets a touch through" {
+  set_time_limit(240s)
+  tab = playing_in(568, 320, 1, is_touch: each(true, false))
+  tab.set_storage_full(true)
+  tab.click("Mute")
+  expect_notice_clear_in_every_window(tab)
+
+  // This step fails if anything but the canvas is at that point.
+  middle = rects(tab, notice)[0].center()
+  tab.point_at(css("canvas"), middle.x, middle.y)
+}
+
+test "it keeps clear of Skip" {
+  set_time_limit(240s)
+  tab = playing_in(568, 320, 8)
+  tab.set_storage_full(true)
+  play(tab, moves_at(8), () => {})
+  wait(2s)
+  expect tab.is_visible("Skip")
+  expect_notice_clear_in_every_window(tab)
+}
+
+test "a race's new best that couldn't be saved brings it, and the result's buttons all work" {
+  set_time_limit(240s)
+  tab = title_in(568, 320, Progress { hideout: hideout_at(1) })
+  start_race(tab, 1)
+  tab.set_storage_full(true)
+  play(tab, moves_at(0), () => {})
+  expect_notice_clear_in_every_window(tab)
+  for label in ["Levels", "Close", "Race again"] {
+    wait(600ms)
+    tab.tap(label)
+  }
+
+  play(tab, moves_at(0), () => {})
+  tab.tap("Leave the race")
+  expect tab.is_visible("Continue at 54 cm") and is_told(tab)
+}
+
+test "starting over brings it too, and it goes once a later save has worked" {
+  set_time_limit(120s)
+  tab = title_in(568, 320, Progress { hideout: hideout_at(1) })
+  tab.set_storage_full(true)
+  tab.click("Start over")
+  tab.click("Forget my progress")
+  expect is_told(tab)
+  tab.set_storage_full(false)
+  start_level(tab)
+  play(tab, moves_at(0), () => {})
+  expect not is_told(tab)
 }
