@@ -47,6 +47,7 @@ These must always hold:
 - Progress is saved in the browser at each checkpoint. A checkpoint, an owed ending, a seen ending and "Start over" each outlast a crash that comes two seconds or more afterwards, and the title is right within a second of opening.
 - The title follows the saved progress, whether a crash gave it back or another tab saved it. So does a dive during the title's first second, which could have begun from an older save.
 - A save from an earlier version opens, and stands until this version first saves.
+- As soon as a save of progress, a best time or Mute fails, because storage is blocked or full, a line along the bottom of the screen says so. It keeps to the rules for other words over a level, takes no touches, and menus make room for it. It has no button, and stays until a later save of the same thing works, or the page is reloaded.
 
 This must always hold:
 - A checkpoint or an ending that has been saved for two seconds isn't lost, however the browser stops.
@@ -107,7 +108,7 @@ A tick is a hundredth of a second. A bit or the drill bites one block of three t
 - Only tested: in windows of 22 shapes from 568 by 320 and 320 by 568 up, with and without a touch screen, nothing that's shown over a level is cut off or overlaps. Every piece of advice and each banner keeps six tiles from the middle, where she is at rest.
 - Only tested: in each frame of a bot's play through levels 2, 3 and 7 on those two smallest screens, and level 4 on the sideways one, whatever is over something near her is see-through. test/glass.js reads the screen itself, and checks that more than half of a red square then shows. Whether the words are still easy to read was judged by eye.
 - Only tested: advice is see-through over such things at any distance, in each frame of levels 1, 2 and 4, each in one window.
-- Known bug: these tests leave out the notice of a failed save, which covers Dash and the down arrow on a phone.
+- Only tested: the notice of a failed save is among the words in those plays. In the 22 windows it's whole, keeps six tiles from the middle, and overlaps no words, control or menu, on any screen. test/blocked.js has it with site data blocked, and the other tests with full storage.
 
 **A best time never gets worse, and its ghost is the run that set it.**
 - Proved: a level's best is a saved run of that level with the least time. A finish is a new best just when it's faster than every run of its level that its tab knows of. However out of date that tab is, adding its run and removing the ones that it beats makes no level's best time worse.
@@ -140,4 +141,4 @@ A tick is a hundredth of a second. A bit or the drill bites one block of three t
 - In site/src, game.stet adds time, scenes and a camera to the rules, session.stet has the page's state, and app.stet is the page. glass.stet makes words see-through, over the places that picture/sights.stet lists.
 - records.stet keeps the runs, in IndexedDB. ghost.stet replays one, levels.stet is the list, and result.stet ends a race. A run is saved as its buttons, so a change to how she moves, or to a level, sends the saved ghosts astray unless the ghost keeps to the older rule. For catches it does, and a mark at the end of a run's steps says which rule the run was made under.
 
-The page uses Stet's look, icons, dialog, shortcuts, data table and list keys. The keys that are held to move her don't go through widgets/shortcuts, which reports a press but not a release.
+The page uses Stet's look, icons, dialog, shortcuts, data table and list keys. The keys that are held to move her don't go through widgets/shortcuts, which reports a press but not a release. The notice of a failed save isn't Stet's own or a toast from widgets/toasts, since those lie over the page and take its touches.

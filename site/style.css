@@ -10,6 +10,8 @@
   --dim: #b9b4d6;
   --glass: rgb(13 11 28 / 0.88);
   --radius: 10px;
+  --strip: 1.25rem;
+  --notice-room: 0rem;
   background: var(--night);
 }
 
@@ -39,7 +41,7 @@ kbd.shortcut { padding: 0; border: none; background: none }
 /* The title and the ending take the part of the window that camera.stet leaves free. */
 .screen {
   position: absolute;
-  inset: 0 54% 0 0;
+  inset: 0 54% var(--notice-room) 0;
   display: flex;
   flex-direction: column;
   justify-content: safe center;
@@ -71,7 +73,7 @@ kbd.shortcut { padding: 0; border: none; background: none }
   gap: 0.5rem;
   width: 38rem;
   max-width: calc(100vw - 1rem);
-  max-height: min(100dvh - 1rem, 44rem);
+  max-height: min(100dvh - 1rem - var(--notice-room), 44rem);
   padding: clamp(0.5rem, 3vmin, 1.5rem);
   background: #17142e;
 }
@@ -100,12 +102,37 @@ kbd.shortcut { padding: 0; border: none; background: none }
 .glass[data-see-through] kbd { background: none }
 .glass[data-see-through] svg { filter: drop-shadow(0 0 1px var(--night)) }
 
-.skip { position: absolute; right: 1rem; bottom: 1rem; background: var(--glass) }
+.skip { position: absolute; right: 1rem; bottom: max(1rem, var(--notice-room)); background: var(--glass) }
+
+/* The notice has the strip along the bottom. The controls never reach it, and menus make room. */
+.save-notice {
+  position: fixed;
+  inset: auto 0 0;
+  margin: 0 auto;
+  padding: 0 0.6em;
+  border: none;
+  border-radius: 8px 8px 0 0;
+  color: var(--gold);
+  font-size: min(0.9rem, max(0.8rem, 2vmin), 4vw);
+  line-height: var(--strip);
+  white-space: nowrap;
+  pointer-events: none;
+}
+
+.save-notice[data-see-through] { color: #fffaf0 }
+
+.has-notice { --notice-room: var(--strip) }
+.has-notice dialog { bottom: var(--notice-room) }
+.has-notice dialog:not(.levels) { max-height: calc(100dvh - var(--notice-room)) }
+
+/* Its middle can be under the whole sponge's label, or in a wide window within six tiles of her. */
+@media (orientation: landscape) { .save-notice.aside { margin-left: 0 } }
+@media (min-aspect-ratio: 3/1) { .save-notice { margin-left: 0 } }
 
 @keyframes appear { from { opacity: 0 } }
 
 @media (orientation: portrait) {
-  .screen { inset: 49% 0 0; gap: 1rem; padding: 0.5rem 7vw 1rem }
+  .screen { inset: 49% 0 var(--notice-room); gap: 1rem; padding: 0.5rem 7vw 1rem }
   .screen h1 { font-size: clamp(1.7rem, 9.5vw, 4.5rem) }
   .screen h2 { font-size: clamp(1.4rem, 7vw, 3.5rem) }
   .lead { font-size: clamp(0.95rem, 2.6vw, 1.3rem) }

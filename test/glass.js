@@ -3,12 +3,14 @@
 // the canvas painted red, each see-through piece of glass has to show the red, and its words too.
 const { runScript, startBrowser } = require("./support/browser.js");
 
-// Runs in the page, and stops it in the first level's countdown.
+// Runs in the page, and stops it in the first level's countdown, after a save has failed.
 async function freezeOverRed() {
   const pause = ms => new Promise(resolve => setTimeout(resolve, ms));
   while (!document.querySelector("button.primary")) await pause(20);
   document.querySelector("button.primary").click();
   while (!document.querySelector("progress")) await pause(20);
+  Storage.prototype.setItem = () => { throw new DOMException("", "QuotaExceededError"); };
+  document.querySelector("[aria-label=Mute]").click();
   const lastFrame = window.requestAnimationFrame.bind(window);
   window.requestAnimationFrame = () => 0;
   for (let i = 0; i < 2; i++) await new Promise(lastFrame);
@@ -42,7 +44,7 @@ async function check(browser, width, height, isTouch) {
   await tab.close();
 
   // Even over the densest words, more than half of a warning shows.
-  const isGood = pieces.length === (isTouch ? 9 : 6) && pieces.every(it => it.red > 0.5 && it.light > 0.002);
+  const isGood = pieces.length === (isTouch ? 10 : 7) && pieces.every(it => it.red > 0.5 && it.light > 0.002);
   if (!isGood) throw new Error(`at ${width} by ${height}: ${JSON.stringify(pieces, null, 1)}`);
 }
 

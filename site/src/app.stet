@@ -2,6 +2,7 @@ import widgets/dialog
 import ./controls
 import ./hud { Hud }
 import ./levels { LevelList }
+import ./notice { SaveNotice }
 import ./pause { PauseMenu, run_shortcut }
 import ./result { RaceResult }
 import ./screens { Ending, Title }
@@ -13,6 +14,7 @@ view Page() {
   <main
     class="dark"
     class.in-play={session.is_in_play}
+    class.has-notice={notice.is_shown}
     on.keydown={press(event)}
     on.keyup={release(event)}
     on.contextmenu={if session.is_in_play { event.prevent_default() }}
@@ -31,6 +33,7 @@ view Page() {
     if session.is_paused { <PauseMenu/> }
     if session.is_list_open { <LevelList/> }
     <dialog.ConfirmDialog/>
+    <SaveNotice/>
   </main>
 }
 

@@ -23,10 +23,13 @@ fn buttons_of(move: Input) -> List<Button> {
   buttons
 }
 
-// Plays a level on the page and in a Game beside it, which tells `watch` where things are.
+// Plays a level on the page and in a Game beside it, which tells `watch` where things are. A save
+// fails first, so that its notice is among the words.
 fn watch_level(width: Int, height: Int, depth: Size, watch: fn(BrowserTab, Game, Rect)) {
   tab = playing_in(width, height, depth)
   tab.set_reduced_motion(true)
+  tab.set_storage_full(true)
+  tab.click("Mute")
   screen = Rect { left: 0.0, top: 0.0, right: F64(width), bottom: F64(height) }
   var game = Game(Journey(hideout_at(depth), Tally {})), controls = Controls()
   game.dive()

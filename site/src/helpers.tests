@@ -140,7 +140,7 @@ pub const windows: List<(Int, Int)> = [
 ]
 
 // All that's shown over a level.
-pub const overlays = ":is(.plate, .hud button, .pad, .thumb)"
+pub const overlays = ":is(.plate, .hud button, .pad, .thumb, .save-notice)"
 
 // Where each match is that shows.
 pub fn rects(tab: BrowserTab, selector: Str) -> List<Rect> {

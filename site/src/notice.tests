@@ -88,6 +88,16 @@ test "over a level it keeps clear of the countdown and advice, and lets a touch 
   tab.point_at(css("canvas"), middle.x, middle.y)
 }
 
+test "on a sideways phone's closing screen, it stops short of the sponge and its label" {
+  set_time_limit(120s)
+  tab = title_in(568, 320, Progress { hideout: hideout_at(9), owes_ending: true })
+  tab.click("See the ending")
+  tab.set_storage_full(true)
+  tab.click("Skip")
+  sponge = camera.whole_sponge(rects(tab, "main")[0])
+  expect rects(tab, notice)[0].right < sponge.center().x - 60.0
+}
+
 test "it keeps clear of Skip" {
   set_time_limit(240s)
   tab = playing_in(568, 320, 8)

@@ -4,9 +4,10 @@ import storage
 import ./rules/bests
 import ./rules/recording { Run }
 
-live runs = storage.records<Run>("runs")
+live runs = storage.records<Run>("runs", shows_notice: false)
 
 pub live is_loading = @runs.is_loading
+pub live has_failed_to_save = @runs.has_failed
 pub live times = bests.best_times(@runs.all)
 
 pub fn best_at(depth: Size) -> Run? { bests.best_at(@runs.all, depth) }

@@ -21,8 +21,13 @@ const opening_seconds = 1.0
 // crash this area looks empty, and the copy would replace what's about to be put back.
 live older_save = storage.slot("progress", Progress {})
 
-live saved =
-  storage.slot("progress", @older_save.value, area: :unsent, on.outside_change: follow_save())
+live saved = storage.slot(
+  "progress",
+  @older_save.value,
+  area: :unsent,
+  shows_notice: false,
+  on.outside_change: follow_save(),
+)
 
 pub var game = saved_game()
 pub var is_paused = false
@@ -32,6 +37,7 @@ var controls = Controls()
 // The level's best time, just before her latest finish.
 pub var best_before: Size? = none
 
+pub live has_failed_to_save = @saved.has_failed
 pub live owes_ending = @saved.value.owes_ending
 pub live listed_depths = bests.listed(records.times, @saved.value.hideout.depth())
 

@@ -5,8 +5,9 @@ import ./notes { Note }
 
 const middle_c = 261.63
 
-live choice = storage.slot("muted", false)
+live choice = storage.slot("muted", false, shows_notice: false)
 pub live is_muted = @choice.value
+pub live has_failed_to_save = @choice.has_failed
 
 var audio: AudioContext? = none
 

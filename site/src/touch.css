@@ -1,6 +1,6 @@
 .touch {
   position: absolute;
-  inset: auto 1rem 1.25rem;
+  inset: auto 1rem var(--strip);
   display: none;
   align-items: end;
   gap: 0.6rem;
