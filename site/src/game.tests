@@ -1,5 +1,6 @@
 import json
 import ./picture/camera
+import ./picture/cast
 import ./picture/geometry { Rect }
 import ./rules/arena { Tile }
 import ./rules/body { Point }
@@ -295,4 +296,52 @@ test "at a race's checkpoint she doesn't shrink, the clock stops, and no ending 
 test "a best of five minutes has a ghost, and one of a tick more has none" {
   expect racing(0, idle_run(0, 30_000)).ghost is not none
   expect racing(0, idle_run(0, 30_001)).ghost is none
+}
+
+const sideways_phone = Rect { left: 0.0, top: 0.0, right: 568.0, bottom: 320.0 }
+
+// The part of the arena that a sideways phone shows, in tiles.
+fn in_view(game: Game) -> Rect {
+  cast.view_of(camera.shot_of(game, sideways_phone).ancestor(0).rect, sideways_phone)
+}
+
+// The bot plays in frames of one tick, until she has this many drops and `more_ticks` have gone by.
+fn gather(edit game: Game, drops: Size, more_ticks: Size = 0) {
+  var ticks_left = more_ticks
+  moves = bot.solve(game.journey.level) else panic("the bot found no way through")
+  for input in moves.flat_map(bot.inputs) {
+    if game.journey.level.gathered() >= drops {
+      if ticks_left == 0 { return }
+      ticks_left -= 1
+    }
+
+    _ = game.tick(input)
+    game.follow_runner(0.01)
+  }
+}
+
+fn show_frame(edit game: Game, ms: F64) {
+  var controls = Controls()
+  _ = game.advance(ms, edit controls)
+}
+
+fn stand_until_caught(edit game: Game) {
+  while game.scene == :playing and game.journey.level.state == :running {
+    show_frame(edit game, 10.0)
+  }
+}
+
+test "after a catch beside the ninth checkpoint, the view is at her last drop before she is" {
+  set_time_limit(120s)
+  var game = if each(false, true) { racing(8, none) } else { playing_at(8) }
+  gather(edit game, 6, more_ticks: 30)
+  stand_until_caught(edit game)
+  last_drop = Vector { x: 10.5, y: 10.5 }
+  expect game.pose.at.y - last_drop.y > 14.0
+  for ticks in 1..=70 {
+    show_frame(edit game, 10.0)
+    if ticks >= 40 { expect (in_view(game).center() - last_drop).length() <= 2.0 }
+  }
+
+  expect game.pose.at == last_drop
 }
