@@ -1,7 +1,7 @@
 import json
 import ./picture/camera
 import ./picture/cast
-import ./picture/geometry { Rect }
+import ./picture/geometry { Rect, square_around }
 import ./rules/arena { Tile }
 import ./rules/body { Point }
 import ./rules/bot
@@ -344,4 +344,76 @@ test "after a catch beside the ninth checkpoint, the view is at her last drop be
   }
 
   expect game.pose.at == last_drop
+}
+
+test "the bit under the ninth level's fifth drop shows 0.3 seconds before she's back above it" {
+  set_time_limit(120s)
+  var game = playing_at(8)
+  gather(edit game, 5)
+  stand_until_caught(edit game)
+  expect game.journey.level.clock == 1_328
+  bit = square_around(Vector { x: 10.5, y: 13.5 }, 3.0)
+  for ticks in 1..=70 {
+    show_frame(edit game, 10.0)
+    view = in_view(game)
+    if ticks >= 40 {
+      expect view.has(bit.corner()) and view.has(bit.corner() + Vector { x: 3.0, y: 3.0 })
+    }
+  }
+
+  // Nothing shields her, so the bit has her at the tick that it always did.
+  stand_until_caught(edit game)
+  expect game.journey.level.clock == 1_428
+}
+
+// The rules are played on to find this, so that it owes nothing to the camera's own idea of it.
+fn where_she_comes_back(take level: Level) -> Vector {
+  while not level.tick(Input {}).has(:returned) {}
+  in_tiles(level.runner.at)
+}
+
+// Watches a catch to its end. R is pressed once `retry_ms` of it have gone by.
+fn expect_catch_and_return_in_view(take game: Game, frame_ms: F64, retry_ms: F64?) {
+  (caught_at, caught_clock) = (game.pose.at, game.journey.level.clock)
+  var place = where_she_comes_back(game.journey.level)
+  while game.journey.level.state != :running {
+    if retry_ms is some(ms) and F64(game.journey.level.clock - caught_clock) * 10.0 >= ms {
+      game.retry()
+      place = where_she_comes_back(game.journey.level)
+    }
+
+    show_frame(edit game, frame_ms)
+    (ticks, view) = (game.journey.level.clock - caught_clock, in_view(game))
+    if ticks <= 20 { expect view.grown(-2.0).has(caught_at) }
+    if ticks >= 40 { expect (view.center() - place).length() <= 2.0 }
+  }
+}
+
+// She's caught where she stops, which is at a drop or well on her way to the next.
+test "any catch is seen, and from 0.4 seconds on so is the place where she'll come back" {
+  set_time_limit(240s)
+  depth = each(1..12)
+  var played = playing_at(depth), catches = 0
+  moves = bot.solve(played.journey.level) else panic("the bot found no way through")
+  for number, move in moves {
+    if number % 6 == 0 {
+      var game = copy played
+      stand_until_caught(edit game)
+      if game.scene != :playing { break }
+      catches += 1
+      for (frame_ms, retry_ms) in [
+        (7.0, none), (16.7, none), (100.0, none), (16.7, some(0.0)), (16.7, some(300.0)),
+        (100.0, some(600.0)), (10.0, some(690.0)),
+      ] {
+        expect_catch_and_return_in_view(copy game, frame_ms, retry_ms)
+      }
+    }
+
+    for input in bot.inputs(move) {
+      _ = played.tick(input)
+      played.follow_runner(0.01)
+    }
+  }
+
+  expect catches >= 2
 }
