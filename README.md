@@ -35,6 +35,7 @@ It's written in Stet, whose pages are experimental, and has been tried only in C
 - A drop in a bit's own square is gathered as usual, but leaves the earlier place standing. A drop that's gathered in the very tick of a catch counts.
 - With no such drop, she comes back at the level's start. A new level, a reload and a restarted race each begin with none.
 - R in the descent takes her to the start, and so does every catch after it, until she gathers another drop that counts. If it's pressed while she's caught, she waits out the 0.7 seconds and then comes back at the start.
+- The view stays on the catch for 0.2 seconds. From 0.4 seconds until she's back, the place where she'll come back is in the middle of the screen, and R sends the view to the start. While she's caught, what's within six tiles of that place counts as near her.
 - The catch is counted, the clock runs, and the drilling isn't undone.
 - Nothing shields her as she comes back. A few drops in levels 6 to 9 hang above a bit, which she has to steer or dash away from.
 

@@ -15,12 +15,16 @@ fn get_caught_in_the_big_hole(tab: BrowserTab) {
 
 fn is_in_sight(tab: BrowserTab) -> Bool { brightness(color(tab, 0.0, 0.08)) > 700 }
 
+fn is_solid(tab: BrowserTab, right: F64, down: F64) -> Bool {
+  brightness(color(tab, right, down)) > 250
+}
+
 // Her drops, and where she's standing once she and the camera have settled. Her first room's wall
 // is less than two tiles to her right.
 fn whereabouts(tab: BrowserTab) -> (Text, Str) {
   wait(2_500ms)
   expect is_in_sight(tab)
-  is_walled = brightness(color(tab, 2.0, 0.0)) > 250
+  is_walled = is_solid(tab, 2.0, 0.0)
   (tab.name_of(css(".drops")), if is_walled { "first room" } else { "big hole" })
 }
 
@@ -56,4 +60,22 @@ test "R or the pause menu takes her to the start even while she's caught" {
   }
 
   expect whereabouts(tab) == ("1 of 4 dewdrops", "first room")
+}
+
+// The big hole's floor is half a tile under where she's caught, and 4.5 under her drop.
+test "the picture stays on a catch, and then shows her drop, or the start once R is pressed" {
+  set_time_limit(240s)
+  is_race = each(false, true)
+  tab = open_at(if is_race { 2 } else { 1 })
+  if is_race { start_race(tab, 2) } else { start_level(tab) }
+  tab.set_reduced_motion(true)
+  get_caught_in_the_big_hole(tab)
+  expect is_solid(tab, 4.0, 1.0)
+  wait(400ms)
+  expect [1.0, 4.0, 5.0].map(down => is_solid(tab, 4.0, down)) == [false, false, true]
+  if is_race { return }
+
+  tab.press("r")
+  wait(100ms)
+  expect not is_in_sight(tab) and is_solid(tab, 2.0, 0.0)
 }

@@ -5,7 +5,7 @@ import ./picture/effects { Effects }
 import ./picture/geometry { Vector, eased, share }
 import ./picture/pose { Pose, in_tiles }
 import ./rules/journey { Hideout, Journey, Tally }
-import ./rules/level { Event }
+import ./rules/level { Event, caught_ticks }
 import ./rules/promises { ticked }
 import ./rules/recording { Recording, Run }
 import ./rules/runner { Input, ticks_per_second }
@@ -16,14 +16,18 @@ const tick_ms = 1_000.0 / F64(ticks_per_second)
 // A hidden tab gets no frames, so a long gap counts as a short one.
 const longest_frame_ms = 100.0
 
+// The view stays on a catch, and between these ticks of it goes to where she'll come back.
+const pan_start_ticks = 20.0
+const pan_end_ticks = 38.0
+
 pub type Game {
   pub readonly journey: Journey,
   pub readonly scene: Scene = :title,
   pub readonly scene_seconds: F64 = 0.0,
   pub readonly pose: Pose,
   pub readonly effects: Effects = Effects(),
-  // The place in the arena that the camera looks at, in tiles.
-  pub readonly camera: Vector,
+  // This follows her, a little behind. It's in tiles.
+  camera: Vector,
   // This drives whatever spins or bobs.
   pub readonly seconds: F64 = 0.0,
   pub readonly is_race: Bool = false,
@@ -108,7 +112,10 @@ fn Game.tick(edit self, input: Input) -> List<Event> {
 
     match event {
       :moved(feat) => @pose.react(feat)
-      :returned => @pose = Pose(@journey.level.runner)
+      :returned => {
+        @pose = Pose(@journey.level.runner)
+        @camera = @pose.at
+      }
       :reached_checkpoint => @finish_level()
       else => {}
     }
@@ -217,6 +224,15 @@ pub fn Game.runner_at(self) -> Vector {
 
 // She shrinks a little ahead of the camera, so that it's plain which of the two has changed.
 pub fn Game.runner_scale(self) -> F64 { 3.0.pow(@shrink_left().powi(3)) }
+
+// The place in the arena that's in the middle of the screen, in tiles.
+pub fn Game.focus(self) -> Vector {
+  :caught(ticks_left) = @journey.level.state else return @camera
+  ticks = F64(caught_ticks - ticks_left) + @spare_ms / tick_ms
+  @camera.toward(@return_place(), eased(share(ticks, pan_start_ticks, pan_end_ticks)))
+}
+
+pub fn Game.return_place(self) -> Vector { in_tiles(@journey.level.returning_runner().at) }
 
 // In a long fall the camera looks ahead, to show where she'll land.
 fn Game.follow_runner(edit self, seconds: F64) {

@@ -2,6 +2,7 @@ import json
 import ./picture/camera
 import ./picture/cast
 import ./picture/geometry { Rect, square_around }
+import ./picture/sights
 import ./rules/arena { Tile }
 import ./rules/body { Point }
 import ./rules/bot
@@ -364,6 +365,17 @@ test "the bit under the ninth level's fifth drop shows 0.3 seconds before she's 
   // Nothing shields her, so the bit has her at the tick that it always did.
   stand_until_caught(edit game)
   expect game.journey.level.clock == 1_428
+}
+
+test "while she's caught, words give way to the bits around the place where she'll come back" {
+  var game = playing_at(8)
+  gather(edit game, 6, more_ticks: 30)
+  stand_until_caught(edit game)
+  for _ in 0..5 { show_frame(edit game, 100.0) }
+
+  // A bit is jammed three tiles to the left of her drop, and a tile is 23 pixels.
+  bit = sideways_phone.center() - Vector { x: 69.0 }
+  expect sights.of(game, sideways_phone).any(sight => sight.is_near and sight.rect.has(bit))
 }
 
 // The rules are played on to find this, so that it owes nothing to the camera's own idea of it.

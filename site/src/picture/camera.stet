@@ -24,7 +24,7 @@ pub fn shot_of(game: Game, screen: Rect) -> Shot {
   arena_size = tile_pixels(screen) * 81.0
   close = Shot {
     path: game.journey.hideout.path,
-    focus: game.camera / 81.0,
+    focus: game.focus() / 81.0,
     on_screen: screen.center(),
     arena_size,
   }

@@ -3,7 +3,7 @@ import ../game { Game }
 import ./camera
 import ./cast
 import ./dangers
-import ./geometry { Rect, square_around }
+import ./geometry { Rect, Vector, square_around }
 import ./goals
 
 const near_tiles = 6.0
@@ -16,11 +16,15 @@ pub data Sight { rect: Rect, is_near: Bool }
 // These are the dangers and goals, and the badge that points to a far one, which counts as near.
 pub fn of(game: Game, screen: Rect) -> List<Sight> {
   if game.is_at_end() { return [] }
-  (level, her) = (game.journey.level, game.runner_at())
+  level = game.journey.level
+
+  // While she's caught, what's near the place where she'll come back counts as near her.
+  var places: List<Vector> = [game.runner_at()]
+  if level.state is :caught(_) { places.push(game.return_place()) }
   dangerous = level.dangers().filter(it => it.1 is not :clear).map(it => it.0)
   var found = (dangerous + level.drops_left + [level.course.checkpoint]).map(block => {
     rect = dangers.open_part(block)
-    Sight { rect, is_near: (rect.nearest_to(her) - her).length() <= near_tiles }
+    Sight { rect, is_near: places.any(at => (rect.nearest_to(at) - at).length() <= near_tiles) }
   })
 
   arena = camera.shot_of(game, screen).ancestor(0).rect

@@ -6,7 +6,7 @@ import ./hazards { Danger, Drill, fuse_ticks }
 import ./runner { Feat, Input, Runner }
 
 const drop_reach = 9_000
-const caught_ticks = 70
+pub const caught_ticks = 70
 
 pub type State = running | caught(ticks_left: Int) | escaped
 
@@ -198,6 +198,12 @@ pub fn Level.tick(edit self, input: Input) -> List<Event> {
       }
   }
 
+  // She comes back just where the camera was told that she would.
+  claim if old @state is :caught(_) {
+    @returning_runner() == (old self).returning_runner()
+      and (@state is :caught(_) or @runner == @returning_runner())
+  }
+
   var events = List<Event>()
   @clock = Size.of(@clock + 1) else clock_ran_out()
   if @clock == fuse_ticks { events.push(:drilled) }
@@ -311,12 +317,16 @@ fn Level.come_back(edit self) {
   proved require @return_drop is none or @walls() == :drilled
 
   @state = :running
-  @runner = match @return_drop {
+  @runner = @returning_runner()
+  @drill = waiting_drill(@return_drop else @start)
+}
+
+// How she'll be as she comes back from a catch. Both the camera and her return go by this.
+pub fn Level.returning_runner(self) -> Runner {
+  match @return_drop {
     some(drop) => Runner { at: body.center_of(drop.center()) }
     none => Runner.standing_in(@start)
   }
-
-  @drill = waiting_drill(@return_drop else @start)
 }
 
 // If she's caught, she still waits that out, and then comes back at the start.
