@@ -192,3 +192,13 @@ test "a lone tap, a click and the keyboard each mute or pause just once, in any 
     expect is_muted(tab) != was_muted
   }
 }
+
+test "a pause lets go of a thumb that's on the pad, even if the page never hears it lift" {
+  tab = on_a_phone()
+  tab.finger_down(css(pad), 125.0, 70.0)
+  tab.press("escape")
+  expect tab.count(css(".held")) == 0
+  tab.press("escape")
+  wait(2s)
+  expect not is_at_far_wall(tab)
+}
