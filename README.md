@@ -11,6 +11,8 @@ A platform game on a 2D canvas. The sponge is a square whose middle ninth is dri
 
 A phone gets controls for two thumbs. Pause and Mute act as the finger that pressed them lifts, whatever other fingers are down, unless it has slid off first. During a level or a race, a finger that lands outside the controls does nothing, however it moves, and the browser opens no context menu. Menus and the list scroll and zoom as any page does, and a zoom is undone as play goes on.
 
+A level or a race pauses when its window loses the focus, is hidden, or is left by Back. If the browser brings the page back, it's paused, with its clock where it was and no key or finger held. If the browser loads it afresh, it opens at the title.
+
 It's written in Stet, whose pages are experimental, and has been tried only in Chromium.
 
     stet run --watch    # serves it at http://127.0.0.1:8080, and needs Node 22.15 or later

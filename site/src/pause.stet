@@ -36,10 +36,11 @@ pub fn run_shortcut(key: KeyEvent) {
   }
 }
 
-// A key that's let go in another window is never reported, and nobody is watching the drill.
+// A key or a finger that's let go elsewhere is never reported, and nobody is watching the drill. A
+// page that's left by Back, or put out of sight, may never lose the focus.
 task pause_when_away {
   loop {
-    await Window.wait_for(["blur"])
+    await Window.wait_for(["blur", "pagehide", "visibilitychange"])
     session.pause()
   }
 }

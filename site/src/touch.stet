@@ -38,6 +38,13 @@ view ArrowPad() {
   // The fingers that are on the pad, and where each one points.
   var fingers = Map<Int, Direction?>()
 
+  // A pause lets go of everything, and a finger may lift unheard during one.
+  task let_go {
+    run while session.is_paused
+
+    @fingers.clear()
+  }
+
   fn steer(event: PointerEvent) {
     direction = direction_of(event.x - event.width / 2.0, event.y - event.height / 2.0)
     @fingers[event.id] = direction
