@@ -13,11 +13,15 @@ A phone gets controls for two thumbs. Pause and Mute act as the finger that pres
 
 A level or a race pauses when its window loses the focus, is hidden, or is left by Back. If the browser brings the page back, it's paused, with its clock where it was and no key or finger held. If the browser loads it afresh, it opens at the title.
 
+These must always hold:
+- No stray finger or notice stops the controls, and nothing that the player has let go of steers her.
+- The same buttons always play the same way, so every saved ghost repeats its run.
+
 It's written in Stet, whose pages are experimental, and has been tried only in Chromium.
 
     stet run --watch    # serves it at http://127.0.0.1:8080, and needs Node 22.15 or later
     stet test           # runs the tests, some of them in Chromium
-                        # with --scripts, it runs test/glass.js too
+                        # with --scripts, it runs the scripts in test/ on the built site too
     stet prove          # proves the claims
     stet release        # writes the site to site/dist
 
@@ -73,9 +77,19 @@ These must always hold:
 - Racing never changes the descent: its saved checkpoint, time and catches, or an ending that's owed.
 - With the same buttons, a level plays just the same in a race as in the descent, ghost or no ghost.
 
+## Limits
+
+- Resume needs other fingers lifted.
+- An arrow that's held through a pause needs pressing again.
+- R goes by its letter, and not by its place on the keyboard.
+- The countdown can cover a far drop.
+- Another open tab can undo "Start over", at its next checkpoint.
+- Large text, or a window under 320 pixels, can crowd the controls.
+- Progress outlasts a crash by a copy in IndexedDB. If that alone is full, progress is saved without the copy, and the notice comes only with a best time.
+
 ## The rules that it keeps
 
-The proofs are about the game's rules: the code in site/src/rules, and a little of game.stet and session.stet. Except where it says so below, it's only tested that the page follows those rules, in how it reads keys and touches, in all that it draws or says, and in what it saves. REVIEWS.md lists the known bugs.
+The proofs are about the game's rules: the code in site/src/rules, and a little of game.stet and session.stet. Except where it says so below, it's only tested that the page follows those rules, in how it reads keys and touches, in all that it draws or says, and in what it saves.
 
 A tick is a hundredth of a second. A bit or the drill bites one block of three tiles by three, which is its square. The tests of the picture read pixels back from Chromium, mostly in a window of 800 by 600. The holes and their marks are also read in a large window and on a phone.
 
@@ -128,12 +142,16 @@ A tick is a hundredth of a second. A bit or the drill bites one block of three t
 **A catch brings her back at her last dewdrop.**
 - Proved: a drop that she gathers becomes her place to come back to, even in the tick of a catch, unless it's in a bit's square. Going back to the start clears that place, nothing else in a level's own rules changes it, and each level begins with none. It's always one of the level's drops, and never in a bit's square.
 - Proved: 0.7 seconds after a catch she's centered on that place, at rest and with her dash, and the drill is nine tiles to its left and four above. With no such place she's standing at the start. Either way no part of her is in a wall, she has just the drops that she had, and the drilling is kept.
+- Proved: the place that the rules give the camera stays the same from one tick of a catch to the next, and is the very place where she comes back.
+- Only tested: that the view shows the catch, and is within two tiles of that place from 0.4 seconds on. That's tried on catches all over levels 2 to 12, at several frame rates and with R.
 - Only tested: that a catch is counted, where the drill starts again when she's at the start, and that the descent, a race, a reload and R all keep to these rules. After a catch at any drop of levels 2 to 12, the bot can finish without another.
 - Only tested: the ghost of a best from before this rule goes back to the start, as she did. The test has one such run.
 
 **The rest.**
 - Proved: a drop is gathered only when she's within 0.9 of a tile of it, and never comes back. The checkpoint counts just when she's in it with no drops left, unless she's caught in that same tick. It's only tested that the page shrinks her at a checkpoint, and saves.
 - Only tested: Pause and Mute act once for a finger, a click or a key, whatever other fingers are down. The touches are Chromium's simulated ones.
+- Only tested: a finger that misses the controls does nothing, in each part of a level and a race, and menus still scroll. test/gestures.js swipes and pinches. A long press couldn't be tried, so a right click stands in for it.
+- Only tested: test/back.js leaves a level and a race by Back, with a key or a finger down, and finds each paused with nothing held.
 - Proved: a tick of the rules never hangs or crashes, whatever was saved, until the level's clock runs out after twenty million years. The other proofs say nothing of code that crashes. It's only tested that the rest doesn't, such as reading a map, working out an endless level and drawing.
 - Only tested: a bot that changes its buttons five times a second finishes all nine levels without being caught, and a sample of those below. No person has tried how hard they are, and the sounds haven't been listened to.
 
@@ -141,7 +159,7 @@ A tick is a hundredth of a second. A bit or the drill bites one block of three t
 
 - site/src/rules has the sponge, the runner, the hazards and the levels, in whole numbers. Begin with sponge.stet. promises.stet states the main rules about a whole journey, progress.stet says what's saved of the descent, and story.stet has the maps. recording.stet and bests.stet have the saved runs.
 - site/src/picture draws a frame. survey.stet finds the holes that are on the screen.
-- In site/src, game.stet adds time, scenes and a camera to the rules, session.stet has the page's state, and app.stet is the page. glass.stet makes words see-through, over the places that picture/sights.stet lists.
+- In site/src, game.stet adds time, scenes and a camera to the rules, session.stet has the page's state, and app.stet is the page. glass.stet makes words see-through, over the places that picture/sights.stet lists. notice.stet says when a save has failed.
 - records.stet keeps the runs, in IndexedDB. ghost.stet replays one, levels.stet is the list, and result.stet ends a race. A run is saved as its buttons, so a change to how she moves, or to a level, sends the saved ghosts astray unless the ghost keeps to the older rule. For catches it does, and a mark at the end of a run's steps says which rule the run was made under.
 
 The page uses Stet's look, icons, dialog, shortcuts, data table and list keys. The keys that are held to move her don't go through widgets/shortcuts, which reports a press but not a release. The notice of a failed save isn't Stet's own or a toast from widgets/toasts, since those lie over the page and take its touches.

@@ -1,5 +1,7 @@
 # Reviews
 
+The four bugs below are fixed. So are the return that couldn't be seen, and the swipe and the pinch. README.md gives the other questions as limits.
+
 ## 2027-01-09, of commit 74bba2f
 
 I built the site and drove it in Chromium, by keys, mouse and simulated touches. I tried:
