@@ -142,7 +142,7 @@ A tick is a hundredth of a second. A bit or the drill bites one block of three t
 **A catch brings her back at her last dewdrop.**
 - Proved: a drop that she gathers becomes her place to come back to, even in the tick of a catch, unless it's in a bit's square. Going back to the start clears that place, nothing else in a level's own rules changes it, and each level begins with none. It's always one of the level's drops, and never in a bit's square.
 - Proved: 0.7 seconds after a catch she's centered on that place, at rest and with her dash, and the drill is nine tiles to its left and four above. With no such place she's standing at the start. Either way no part of her is in a wall, she has just the drops that she had, and the drilling is kept.
-- Proved: the place that the rules give the camera stays the same from one tick of a catch to the next, and is the very place where she comes back.
+- Proved: the place that the rules give the camera stays the same through a catch unless R is pressed, and is the very place where she comes back.
 - Only tested: that the view shows the catch, and is within two tiles of that place from 0.4 seconds on. That's tried on catches all over levels 2 to 12, at several frame rates and with R.
 - Only tested: that a catch is counted, where the drill starts again when she's at the start, and that the descent, a race, a reload and R all keep to these rules. After a catch at any drop of levels 2 to 12, the bot can finish without another.
 - Only tested: the ghost of a best from before this rule goes back to the start, as she did. The test has one such run.

@@ -19,6 +19,10 @@ view Page() {
     on.keyup={release(event)}
     on.contextmenu={if session.is_in_play { event.prevent_default() }}
   >
+    // No pinch works during play, so this undoes one that was made in a menu.
+    if session.is_in_play {
+      <meta name="viewport" content="width=device-width, initial-scale=1, maximum-scale=1"/>
+    }
     <Stage/>
     match session.scene {
       :title => <Title/>

@@ -1,5 +1,4 @@
 // Controls for two thumbs. They show only where a finger is the main pointer.
-import browser
 import icons { Icon }
 import ./controls { Button }
 import ./picture/geometry { Vector }
@@ -19,15 +18,6 @@ pub view TouchControls() {
     <ThumbButton label="Dash" button={:dash}/>
     <ThumbButton label="Jump" button={:jump}/>
   </div>
-}
-
-// No pinch works during play, so one that was made in a menu has to be undone for her.
-task keep_own_size_in_play {
-  restart on session.is_in_play
-
-  viewport = document.query_selector("meta[name=viewport]")?.as<HTMLMetaElement>() else return
-  limit = if session.is_in_play { ", maximum-scale=1" } else { "" }
-  viewport.content = "width=device-width, initial-scale=1{limit}"
 }
 
 // Each finger holds its own buttons, so that lifting one doesn't let go of another's.
