@@ -18,6 +18,21 @@ test "the camera follows her as she runs to the far wall" {
   expect is_at_far_wall(tab)
 }
 
+test "D runs her, unless it goes down with Ctrl, Alt or Meta held" {
+  set_time_limit(120s)
+  tab = playing_at(0)
+  modifier = each("ctrl", "alt", "meta")
+  tab.key_down(modifier)
+  tab.key_down("d")
+  tab.key_up(modifier)
+  wait(2s)
+  expect not is_at_far_wall(tab)
+  tab.key_up("d")
+  tab.key_down("d")
+  wait(2s)
+  expect is_at_far_wall(tab)
+}
+
 test "a doomed square is marked until its round and is a hole after it, at any depth" {
   set_time_limit(120s)
   tab = playing_at(each(1, 60))
@@ -60,6 +75,27 @@ test "a jump lifts her as far on the screen sixty sizes down as it does near the
   wait(100ms)
   expect brightness(color(tab, 0.0, 0.08)) < 400
   expect brightness(color(tab, 0.0, -0.45)) > 700
+}
+
+// The screen's middle column in each frame of a jump, whose key is held for this many frames.
+fn frames_of_jump(key: Str, held_frames: Int) -> List<List<TestColor>> {
+  tab = playing_at(0)
+  tab.key_down(key)
+  frames = List.filled_by(6, frame => {
+    if frame == held_frames { tab.key_up(key) }
+    wait(100ms)
+    List.filled_by(12, i => color(tab, 0.0, F64(i) * 0.3 - 1.5))
+  })
+
+  tab.close()
+  frames
+}
+
+test "Z makes her jump just as Space does, whether it's tapped or held" {
+  set_time_limit(120s)
+  (tapped, held) = (frames_of_jump("space", 1), frames_of_jump("space", 5))
+  expect tapped != held
+  expect frames_of_jump("z", 1) == tapped and frames_of_jump("z", 5) == held
 }
 
 test "the drill turns her room red before it catches her there" {

@@ -137,3 +137,22 @@ test "starting over brings it too, and it goes once a later save has worked" {
   play(tab, moves_at(0), () => {})
   expect not is_told(tab)
 }
+
+test "a save that works takes it away only if it's of the same thing that failed" {
+  set_time_limit(120s)
+  tab = playing_in(800, 600, 0, is_touch: false)
+  tab.set_storage_full(true)
+  tab.press("m")
+  expect is_told(tab)
+  tab.set_storage_full(false)
+  tab.press("m")
+  expect not is_told(tab)
+
+  tab.set_storage_full(true)
+  play(tab, moves_at(0), () => {})
+  expect is_told(tab)
+  tab.set_storage_full(false)
+  was_muted = tab.stored(:local, "muted")
+  tab.press("m")
+  expect tab.stored(:local, "muted") != was_muted and is_told(tab)
+}

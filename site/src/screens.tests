@@ -1,6 +1,6 @@
 import json
-import test_tabs { TabStorageArea, css, open_tab, wait }
-import ./helpers { open_at, store_progress }
+import test_tabs { TabStorageArea, becomes_true, css, open_tab, role, wait }
+import ./helpers { open_at, race_times, store_progress }
 import ./rules/journey { hideout_at }
 import ./rules/progress { Progress }
 
@@ -74,4 +74,39 @@ test "an owed ending that comes back stops a hasty dive, and a later save leaves
   tab.click("Continue at 2.2 mm")
   store_progress(tab, Progress { hideout: hideout_at(9), owes_ending: true })
   expect tab.is_visible(if is_hasty { "See the ending" } else { "Level 7 of 9 · 2.2 mm tall" })
+}
+
+test "a hasty dive that's paused stays paused at a later save's level, but not for an ending" {
+  set_time_limit(120s)
+  (tab, owes_ending) = (open_at(6), each(false, true))
+  tab.click("Continue at 2.2 mm")
+  tab.press("escape")
+  store_progress(tab, Progress {
+    hideout: hideout_at(if owes_ending { 9 } else { 7 }),
+    owes_ending,
+  })
+
+  if owes_ending {
+    expect tab.count(role(:dialog)) == 0 and tab.name_of(css("button.primary")) == "See the ending"
+    return
+  }
+
+  expect tab.is_visible(role(:dialog, "Paused"))
+  tab.click("Resume")
+  expect becomes_true(5s, () => tab.count(css("progress")) == 1)
+  expect tab.is_visible("Level 8 of 9 · 741 µm tall")
+}
+
+test "a race goes on through a save that comes as its zoom begins, and the title then has that" {
+  set_time_limit(120s)
+  tab = open_at(6)
+  tab.click("Levels")
+  tab.click("Race level 1, The First Cut")
+  store_progress(tab, Progress { hideout: hideout_at(7) })
+  wait(2_500ms)
+  expect tab.is_visible("Level 1 of 9 · 1.6 m tall")
+  expect race_times(tab) == ["0:01.00", "No time yet"]
+  tab.click("Pause")
+  tab.click("Leave the race")
+  expect tab.name_of(css("button.primary")) == "Continue at 741 µm"
 }

@@ -1,5 +1,10 @@
-import test_tabs { BrowserTab, TestColor, css, open_blank_tab, wait }
-import ./helpers { is_at_far_wall, playing_at, start_level }
+import test_tabs { BrowserTab, TestColor, becomes_true, css, open_blank_tab, wait }
+import ./helpers {
+  brightness, color, dash_down, is_at_far_wall, moves_at, play, playing_at, playing_in, start_level,
+  start_race, title_in,
+}
+import ./rules/journey { hideout_at }
+import ./rules/progress { Progress }
 
 with test_tabs
 
@@ -201,4 +206,69 @@ test "a pause lets go of a thumb that's on the pad, even if the page never hears
   tab.press("escape")
   wait(2s)
   expect not is_at_far_wall(tab)
+}
+
+// Her room is three tiles across, so its wall is a tile to her right only once she has run to it.
+fn is_in_mid_room(tab: BrowserTab) -> Bool {
+  [-1.0, 1.0].all(right => brightness(color(tab, right, -0.8)) < 280)
+}
+
+test "a finger that lifts during the zoom out doesn't run her in the level after it" {
+  set_time_limit(240s)
+  tab = playing_in(800, 600, 8)
+  play(tab, moves_at(8), () => {})
+  expect tab.has_text(css(".banner"), "Now she’s")
+  tab.finger_down(css(pad), 125.0, 70.0)
+  expect becomes_true(2s, () => tab.is_visible("Skip"))
+  tab.finger_up()
+  tab.tap("Skip")
+  expect tab.name_of(css("button.primary")) == "Keep going down"
+  start_level(tab)
+  wait(2s)
+  expect tab.has_text(css(".place"), "Level 10 of") and is_in_mid_room(tab)
+
+  tab.finger_down(css(pad), 125.0, 70.0)
+  wait(1s)
+  expect not is_in_mid_room(tab)
+}
+
+fn racing_on_a_phone() -> BrowserTab {
+  tab = title_in(390, 740, Progress { hideout: hideout_at(1) })
+  start_race(tab, 1)
+  tab
+}
+
+test "a thumb that's on the pad through a race's R stays lit, and runs her once it moves" {
+  set_time_limit(120s)
+  tab = racing_on_a_phone()
+  tab.finger_down(css(pad), 125.0, 70.0)
+  tab.press("r")
+  wait(2s)
+  expect tab.count(css(".held")) == 1 and not is_at_far_wall(tab)
+  tab.finger_move(css(pad), 128.0, 70.0)
+  wait(2s)
+  expect is_at_far_wall(tab)
+}
+
+test "a thumb that's on the pad as a race ends holds nothing in the next" {
+  set_time_limit(120s)
+  (tab, moves) = (racing_on_a_phone(), moves_at(0))
+  play(tab, moves[..moves.size - 1], () => {})
+  tab.finger_down(css(pad), 125.0, 70.0, finger: 2)
+  dash_down(tab)
+  wait(100ms)
+  tab.tap("Race again")
+  tab.finger_move(css(pad), 128.0, 70.0, finger: 2)
+  wait(2s)
+  expect tab.count(css(".held")) == 0 and not is_at_far_wall(tab)
+}
+
+test "a thumb can land in the pad's middle and slide to an arrow, and a key lights no arrow" {
+  tab = on_a_phone()
+  tab.key_down("left")
+  tab.finger_down(css(pad), 70.0, 70.0)
+  expect tab.count(css(".held")) == 0
+  tab.finger_move(css(pad), 125.0, 70.0)
+  wait(2s)
+  expect tab.count(css(".held")) == 1 and is_at_far_wall(tab)
 }

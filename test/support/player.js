@@ -84,9 +84,10 @@ function installBot(routes) {
   });
 }
 
-// Call this before the page opens.
-function addBot(tab, levels) {
-  const source = `(${installBot})(${JSON.stringify(levels.map(level => routes[level]))})`;
+// Call this before the page opens. In each level, the bot rests for `restMoves` before its last move.
+function addBot(tab, levels, { restMoves = 0 } = {}) {
+  const planned = levels.map(level => routes[level].replace(/\S+$/, last => ". ".repeat(restMoves) + last));
+  const source = `(${installBot})(${JSON.stringify(planned)})`;
   return tab.send("Page.addScriptToEvaluateOnNewDocument", { source });
 }
 
