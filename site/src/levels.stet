@@ -3,13 +3,17 @@ import fields
 import extra/data_table
 import widgets/dialog
 import widgets/list_keys
+import ./descent
 import ./measure
 import ./records
+import ./rules/bests
 import ./rules/journey
 import ./session
 
 // A list that's no longer than the story needs no search.
 const most_without_search = 9
+
+live listed_depths = bests.listed(records.times, descent.depth)
 
 data Row { depth: Size, level: Text, name: Text, height: Text, best: Text }
 Row is fields.Fields
@@ -32,7 +36,7 @@ const columns: List<data_table.Column> = [
 ]
 
 pub view LevelsButton() {
-  if not session.listed_depths.is_empty() {
+  if not @listed_depths.is_empty() {
     <button on.click={session.open_list()}>"Levels"</button>
   }
 }
@@ -41,7 +45,7 @@ pub view LevelList() {
   live rows: List<Row>? = if records.is_loading {
     none
   } else {
-    session.listed_depths.map(depth => row_at(depth, records.times.get(depth)))
+    @listed_depths.map(depth => row_at(depth, records.times.get(depth)))
   }
 
   live table = data_table.table(@rows, row => row.level, columns, is_paged: false)
@@ -50,7 +54,7 @@ pub view LevelList() {
   task focus_first_row {
     run while not records.is_loading
 
-    if session.listed_depths.first() is some(depth) { Window.focus("race-{depth + 1}") }
+    if @listed_depths.first() is some(depth) { Window.focus("race-{depth + 1}") }
   }
 
   fn move_focus(key: KeyEvent, from: Row) {
@@ -65,7 +69,7 @@ pub view LevelList() {
   <dialog.Dialog class="levels" aria-label="Levels" on.close={session.close_list()}>
     <header>
       <h2>"Levels"</h2>
-      if session.listed_depths.size > most_without_search {
+      if @listed_depths.size > most_without_search {
         <data_table.Search table={@table}/>
       }
       <button on.click={session.close_list()}>"Close"</button>

@@ -1,11 +1,12 @@
 // Says that a save has failed. Stet's own notice would lie over the controls, so each slot and
 // collection turns that off, and is listed here.
+import ./descent
 import ./records
 import ./session
 import ./sound
 
 pub live is_shown =
-  session.has_failed_to_save or records.has_failed_to_save or sound.has_failed_to_save
+  descent.has_failed_to_save or records.has_failed_to_save or sound.has_failed_to_save
 
 // It's a popover so that a menu's backdrop doesn't dim it, and that needs a parent of its own.
 pub view SaveNotice() {

@@ -1,6 +1,7 @@
 // The words that go with the whole sponge: the title before a descent, and the ending after one.
 import icons { Icon }
 import widgets/dialog
+import ./descent
 import ./levels { LevelsButton }
 import ./measure
 import ./session
@@ -16,10 +17,10 @@ pub view Title() {
       <button
         class="primary"
         autofocus
-        on.click={if session.owes_ending { session.see_ending() } else { session.dive() }}
+        on.click={if descent.owes_ending { descent.see_ending() } else { session.dive() }}
       >
         <Icon name={icons.play}/>
-        if session.owes_ending {
+        if descent.owes_ending {
           "See the ending"
         } else if session.depth == 0 {
           "Start"
@@ -28,7 +29,7 @@ pub view Title() {
         }
       </button>
       <LevelsButton/>
-      if session.owes_ending or session.depth > 0 { <StartOver/> }
+      if descent.owes_ending or session.depth > 0 { <StartOver/> }
     </div>
     <MoveKeys/>
   </section>
@@ -81,6 +82,6 @@ action ask_to_start_over() {
     accept: "Forget my progress",
     is_destructive: true,
   ) {
-    session.start_over()
+    descent.start_over()
   }
 }

@@ -1,45 +1,23 @@
 // The page's state, and everything that changes it.
-import storage
 import ./controls { Button, Controls }
+import ./descent
 import ./game { Game }
 import ./notes
 import ./records
-import ./rules/bests
 import ./rules/hazards { beat_ticks }
-import ./rules/journey { Hideout, Journey, Tally, first_hideout }
-import ./rules/progress { Progress }
+import ./rules/journey { Hideout }
 import ./sound
 
 // It takes a player about this long to see that she has finished, and stop jumping.
 const reaction_seconds = 0.8
 
-// The title is right within this long of opening, even after a crash.
-const opening_seconds = 1.0
-
-// Of the areas that a slot can have, only :unsent outlasts a crash. Earlier versions saved in
-// :local, and that stands until there's a save here. It's never copied over, since just after a
-// crash this area looks empty, and the copy would replace what's about to be put back.
-live older_save = storage.slot("progress", Progress {})
-
-live saved = storage.slot(
-  "progress",
-  @older_save.value,
-  area: :unsent,
-  shows_notice: false,
-  on.outside_change: follow_save(),
-)
-
-pub var game = saved_game()
+pub var game = descent.saved_game()
 pub var is_paused = false
 pub var is_list_open = false
 var controls = Controls()
 
 // The level's best time, just before her latest finish.
 pub var best_before: Size? = none
-
-pub live has_failed_to_save = @saved.has_failed
-pub live owes_ending = @saved.value.owes_ending
-pub live listed_depths = bests.listed(records.times, @saved.value.hideout.depth())
 
 // The game changes in every frame, so the views read these, which seldom do.
 pub live scene = @game.scene
@@ -50,17 +28,10 @@ pub live has_controls = @scene is :diving | :playing | :shrinking(_, _)
 // Whether a level or a race has the screen, with no menu over it.
 pub live is_in_play = (@has_controls or @is_race) and not @is_paused and not @is_list_open
 
-fn saved_game() -> Game { Game(Journey(@saved.value.hideout, @saved.value.tally)) }
-
-// What a crash took comes back a moment after the page opens. The title follows it, and so does a
-// dive that was begun too soon to know of it.
-fn follow_save() {
-  is_hasty_dive = @scene == :diving and not @is_race and @game.seconds < opening_seconds
-  if @scene != :title and not is_hasty_dive { return }
-  (hideout, tally) = (@game.journey.hideout, @game.journey.tally)
-  if hideout == @saved.value.hideout and tally == @saved.value.tally { return }
-  (@game, @is_paused) = (saved_game(), @is_paused and not @owes_ending)
-  if is_hasty_dive and not @owes_ending { @game.dive() }
+// Only a level can be paused, so any other scene closes the pause menu.
+pub fn switch_to(take next: Game) {
+  @game = next
+  if not @has_controls { resume() }
 }
 
 pub fn advance(frame_ms: F64) {
@@ -68,7 +39,7 @@ pub fn advance(frame_ms: F64) {
   (last_step, last_scene) = (tune_step(), @scene)
   events = @game.advance(frame_ms, edit @controls)
   if events.has(:reached_checkpoint) { finish_level() }
-  if @game.scene == :revealed and last_scene != :revealed { settle_ending() }
+  if @game.scene == :revealed and last_scene != :revealed { descent.settle_ending(@game) }
   for event in events {
     sound.play(notes.for_event(event, @game.journey.level.gathered()))
   }
@@ -83,28 +54,7 @@ fn finish_level() {
   run = @game.last_run else panic("a checkpoint always ends a run")
   @best_before = records.times.get(run.depth)
   records.keep_if_best(run)
-  if not @game.is_race { save() }
-}
-
-// Apart from starting over, only these two change the saved descent, and no race can call them.
-fn save() {
-  proved require not @game.is_race
-
-  (hideout, tally) = (@game.journey.hideout, @game.journey.tally)
-  @saved.change(it => it.reach_checkpoint(hideout, tally))
-}
-
-fn settle_ending() {
-  proved require not @game.is_race
-
-  (hideout, tally) = (@game.journey.hideout, @game.journey.tally)
-  @saved.change(it => it.settle_ending(hideout, tally))
-}
-
-// The ending may have been earned in another tab, since this one opened.
-pub fn see_ending() {
-  @game = saved_game()
-  @game.reveal()
+  if not @game.is_race { descent.save_checkpoint(@game) }
 }
 
 pub fn dive() {
@@ -117,7 +67,7 @@ pub fn dive() {
 
 pub fn skip_zoom() {
   @game.finish_scene()
-  if @game.scene == :revealed { settle_ending() }
+  if @game.scene == :revealed { descent.settle_ending(@game) }
 }
 
 pub fn pause() {
@@ -149,16 +99,7 @@ fn restart_race() {
   @game.finish_scene()
 }
 
-pub fn leave_race() {
-  @is_paused = false
-  @game = saved_game()
-}
-
-pub fn start_over() {
-  @is_paused = false
-  @saved.set(Progress {})
-  @game = Game(Journey(first_hideout, Tally {}))
-}
+pub fn leave_race() { switch_to(descent.saved_game()) }
 
 // Whether this key went down before a race's result was shown, or only just after.
 pub fn is_late_jump(source: Str) -> Bool {
