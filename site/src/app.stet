@@ -1,5 +1,6 @@
 import widgets/dialog
 import ./controls
+import ./held
 import ./hud { Hud }
 import ./levels { LevelList }
 import ./notice { SaveNotice }
@@ -44,13 +45,13 @@ view Page() {
 fn press(key: KeyEvent) {
   if not is_for_runner(key) { return run_shortcut(key) }
   key.prevent_default()
-  session.hold(key.code, controls.buttons_for_key(key.code))
+  held.hold(:key(key.code), controls.buttons_for_key(key.code))
 }
 
 // Some browsers would click a focused button as Space comes up.
 fn release(key: KeyEvent) {
   if is_for_runner(key) { key.prevent_default() }
-  session.release(key.code)
+  held.release(:key(key.code))
 }
 
 fn is_for_runner(key: KeyEvent) -> Bool {

@@ -2,7 +2,10 @@
 import ./rules/arena { Direction }
 import ./rules/runner { Input }
 
-pub type Button = arrow(Direction) | jump | dash
+// `middle` is the middle of the pad, where a thumb rests without steering.
+pub type Button = arrow(Direction) | middle | jump | dash
+
+pub type Source = key(code: Text) | finger(id: Int)
 
 // Keys go by their place on the keyboard, so that W, A, S and D work in any layout.
 pub table buttons_for_key(code: Str) -> List<Button> {
@@ -18,8 +21,8 @@ pub table buttons_for_key(code: Str) -> List<Button> {
 // Two fingers never land at quite the same time, so a dash with no aim waits this long for one.
 const aim_patience_ticks = 5
 
-// `source` names the key or the finger, since two of them may hold the same button.
-data Hold { source: Text, button: Button }
+// Two keys or fingers may hold the same button. A hold that's asleep does nothing to her.
+data Hold { source: Source, button: Button, is_asleep: Bool = false }
 data WantedDash { aim: Direction?, ticks_waited: Int = 0 }
 
 pub type Controls {
@@ -31,8 +34,8 @@ pub type Controls {
 pub fn Controls.new() -> Controls { Controls {} }
 
 // Makes these the buttons that `source` holds. Those that it didn't hold before are pressed.
-pub fn Controls.hold(edit self, source: Str, buttons: [Button]) {
-  @holds.retain(hold => hold.source != source or buttons.has(hold.button))
+pub fn Controls.hold(edit self, source: Source, buttons: [Button]) {
+  @holds.retain(hold => hold.source != source or (buttons.has(hold.button) and not hold.is_asleep))
   for button in buttons {
     hold = Hold { source, button }
     if @holds.has(hold) { continue }
@@ -41,24 +44,37 @@ pub fn Controls.hold(edit self, source: Str, buttons: [Button]) {
       :jump => @wants_jump = true
       :dash => @wanted_dash = WantedDash { aim: @aim() }
       :arrow(_) => if @wanted_dash is not none { @wanted_dash = WantedDash { aim: @aim() } }
+      :middle => {}
     }
   }
 }
 
-pub fn Controls.release(edit self, source: Str) { @hold(source, []) }
+pub fn Controls.release(edit self, source: Source) { @hold(source, []) }
 
-// A fresh race inherits no waiting press, and no finger, which may have lifted unheard.
-pub fn Controls.keep_only_held_keys(edit self) {
-  self = Controls { holds: @holds.filter(hold => not buttons_for_key(hold.source).is_empty()) }
+pub fn Controls.release_fingers(edit self) { @holds.retain(hold => hold.source is :key(_)) }
+
+// Forgets any waiting press. Keys go on as they were, and a finger is asleep until it next moves.
+pub fn Controls.restart(edit self) {
+  self = Controls {
+    holds: @holds.map(hold => Hold { ..hold, is_asleep: hold.source is :finger(_) }),
+  }
 }
 
-pub fn Controls.is_down(self, source: Str) -> Bool { @holds.any(hold => hold.source == source) }
+pub fn Controls.is_down(self, source: Source) -> Bool { @holds.any(hold => hold.source == source) }
 
-fn Controls.is_held(self, button: Button) -> Bool { @holds.any(hold => hold.button == button) }
+pub fn Controls.arrows_under_fingers(self) -> List<Direction> {
+  Direction.all.filter(arrow => {
+    @holds.any(hold => hold.source is :finger(_) and hold.button == :arrow(arrow))
+  })
+}
+
+fn Controls.is_held(self, button: Button) -> Bool {
+  @holds.any(hold => hold.button == button and not hold.is_asleep)
+}
 
 // If left and right are both held, the later one wins.
 fn Controls.sideways(self) -> Direction? {
-  last = try @holds.last_where(hold => hold.button is :arrow(:left | :right))
+  last = try @holds.last_where(hold => hold.button is :arrow(:left | :right) and not hold.is_asleep)
   if last.button is :arrow(direction) { direction } else { none }
 }
 

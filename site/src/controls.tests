@@ -1,25 +1,25 @@
 fn holding(codes: [Str]) -> Controls {
   var controls = Controls()
-  for code in codes { controls.hold(code, buttons_for_key(code)) }
+  for code in codes { controls.hold(:key(code), buttons_for_key(code)) }
   controls
 }
 
 test "the later of left and right wins, and the other takes over when it's let go" {
   var controls = holding(["ArrowRight", "KeyA"])
   expect controls.next_input().steer == -1
-  controls.release("KeyA")
+  controls.release(:key("KeyA"))
   expect controls.next_input().steer == 1
 }
 
 test "a button stays held until both of its keys are let go" {
   var controls = holding(["ArrowLeft", "KeyA"])
-  controls.release("KeyA")
+  controls.release(:key("KeyA"))
   expect controls.next_input().steer == -1
 }
 
 test "a tap between two ticks still jumps, once" {
   var controls = holding(["Space"])
-  controls.release("Space")
+  controls.release(:key("Space"))
   expect controls.next_input() == Input { presses_jump: true }
   expect controls.next_input() == Input {}
 }
@@ -27,7 +27,7 @@ test "a tap between two ticks still jumps, once" {
 test "a key that repeats doesn't jump again" {
   var controls = holding(["Space"])
   _ = controls.next_input()
-  controls.hold("Space", [:jump])
+  controls.hold(:key("Space"), [:jump])
   expect controls.next_input() == Input { holds_jump: true }
 }
 
@@ -46,7 +46,7 @@ test "down aims a dash before sideways does, and sideways before up" {
 test "an arrow that comes a moment after the dash key still aims it" {
   var controls = holding(["KeyX"])
   for _ in 0..3 { expect not controls.next_input().presses_dash }
-  controls.hold("ArrowDown", [:arrow(:down)])
+  controls.hold(:key("ArrowDown"), [:arrow(:down)])
   expect controls.next_input() == Input { aim: :down, presses_dash: true }
 }
 
@@ -58,9 +58,25 @@ test "a dash with no arrow goes off unaimed, once" {
 
 test "a fresh race keeps the keys that are held, but no finger and no waiting press" {
   var controls = Controls()
-  controls.hold("ArrowRight", [:arrow(:right)])
-  controls.hold("KeyX", [:dash])
-  controls.hold("finger 2", [:arrow(:left), :jump])
-  controls.keep_only_held_keys()
+  controls.hold(:key("ArrowRight"), [:arrow(:right)])
+  controls.hold(:key("KeyX"), [:dash])
+  controls.hold(:finger(2), [:arrow(:left), :jump])
+  controls.restart()
   expect controls.next_input() == Input { steer: 1 }
+}
+
+test "after a restart, a finger's arrow is still lit, and it steers again once it has moved" {
+  var controls = holding(["ArrowRight"])
+  controls.hold(:finger(2), [:arrow(:left)])
+  controls.restart()
+  expect controls.arrows_under_fingers() == [:left] and controls.next_input().steer == 1
+  controls.hold(:finger(2), [:arrow(:left)])
+  expect controls.next_input().steer == -1
+}
+
+test "letting go of the fingers leaves the keys held" {
+  var controls = holding(["ArrowRight"])
+  controls.hold(:finger(2), [:arrow(:left)])
+  controls.release_fingers()
+  expect not controls.is_down(:finger(2)) and controls.next_input().steer == 1
 }

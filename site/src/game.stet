@@ -1,5 +1,4 @@
 // A journey as it's watched: in frames of any length, and through a camera.
-import ./controls { Controls }
 import ./ghost { Ghost }
 import ./picture/effects { Effects }
 import ./picture/geometry { Vector, eased, share }
@@ -66,14 +65,14 @@ pub fn Game.race(hideout: Hideout, best: Run?) -> Game {
 }
 
 // The rules only ever take whole ticks, so a jump is also the same at every frame rate.
-pub fn Game.advance(edit self, frame_ms: F64, edit controls: Controls) -> List<Event> {
+pub fn Game.advance(edit self, frame_ms: F64, next_input: fn() -> Input) -> List<Event> {
   ms = frame_ms.clamp(0.0, longest_frame_ms)
   @seconds += ms / 1_000.0
   @spare_ms += ms
   var events = List<Event>()
   while @spare_ms >= tick_ms {
     @spare_ms -= tick_ms
-    events.append(@tick(controls.next_input()))
+    events.append(@tick(next_input()))
   }
 
   @scene_seconds += ms / 1_000.0

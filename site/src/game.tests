@@ -1,4 +1,5 @@
 import json
+import ./controls { Controls }
 import ./picture/camera
 import ./picture/cast
 import ./picture/geometry { Rect, square_around }
@@ -18,8 +19,7 @@ fn playing_at(depth: Size) -> Game {
 }
 
 fn wait(edit game: Game, seconds: F64) {
-  var controls = Controls()
-  for _ in 0..(seconds * 50.0).to_int_clamped() { _ = game.advance(20.0, edit controls) }
+  for _ in 0..(seconds * 50.0).to_int_clamped() { _ = game.advance(20.0, () => Input {}) }
 }
 
 fn reach_checkpoint(edit game: Game) {
@@ -39,8 +39,10 @@ pub fn zooming_out_at(depth: Size) -> Game {
 test "the same buttons held for the same time go the same way at any frame rate" {
   frame_ms = each(4.0, 12.5, 20.0, 100.0)
   var game = playing_at(0), controls = Controls()
-  controls.hold("thumb", [:arrow(:right), :jump])
-  for _ in 0..(300.0 / frame_ms).to_int_clamped() { _ = game.advance(frame_ms, edit controls) }
+  controls.hold(:finger(1), [:arrow(:right), :jump])
+  for _ in 0..(300.0 / frame_ms).to_int_clamped() {
+    _ = game.advance(frame_ms, () => controls.next_input())
+  }
 
   // In 30 ticks she rises 1,100 + 1,066 + … + 114 units. She runs 90, then 145, 200 and so on up to
   // 695, and then 700 for the last 18.
@@ -49,8 +51,8 @@ test "the same buttons held for the same time go the same way at any frame rate"
 }
 
 test "a frame after a long absence moves the game on by a tenth of a second" {
-  var game = playing_at(0), controls = Controls()
-  _ = game.advance(60_000.0, edit controls)
+  var game = playing_at(0)
+  _ = game.advance(60_000.0, () => Input {})
   expect game.journey.tally.ticks == 10
 }
 
@@ -321,10 +323,7 @@ fn gather(edit game: Game, drops: Size, more_ticks: Size = 0) {
   }
 }
 
-fn show_frame(edit game: Game, ms: F64) {
-  var controls = Controls()
-  _ = game.advance(ms, edit controls)
-}
+fn show_frame(edit game: Game, ms: F64) { _ = game.advance(ms, () => Input {}) }
 
 fn stand_until_caught(edit game: Game) {
   while game.scene == :playing and game.journey.level.state == :running {

@@ -37,12 +37,15 @@ fn watch_level(width: Int, height: Int, depth: Size, watch: fn(BrowserTab, Game,
   var is_new_move = true
   play_by_frames(tab, moves_at(depth), (move, is_over) => {
     if is_new_move {
-      controls.hold("bot", if move.holds_jump and not move.presses_jump { [:jump] } else { [] })
-      controls.hold("bot", buttons_of(move))
+      controls.hold(
+        :finger(1),
+        if move.holds_jump and not move.presses_jump { [:jump] } else { [] },
+      )
+      controls.hold(:finger(1), buttons_of(move))
     }
 
     is_new_move = is_over
-    _ = game.advance(100.0, edit controls)
+    _ = game.advance(100.0, () => controls.next_input())
     watch(tab, game, screen)
   })
 

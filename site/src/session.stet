@@ -1,7 +1,7 @@
 // The page's state, and everything that changes it.
-import ./controls { Button, Controls }
 import ./descent
 import ./game { Game }
+import ./held
 import ./notes
 import ./records
 import ./rules/hazards { beat_ticks }
@@ -14,7 +14,6 @@ const reaction_seconds = 0.8
 pub var game = descent.saved_game()
 pub var is_paused = false
 pub var is_list_open = false
-var controls = Controls()
 
 // The level's best time, just before her latest finish.
 pub var best_before: Size? = none
@@ -36,8 +35,9 @@ pub fn switch_to(take next: Game) {
 
 pub fn advance(frame_ms: F64) {
   if @is_paused { return }
-  (last_step, last_scene) = (tune_step(), @scene)
-  events = @game.advance(frame_ms, edit @controls)
+  (last_step, last_scene, had_controls) = (tune_step(), @scene, @has_controls)
+  events = @game.advance(frame_ms, () => held.next_input())
+  if had_controls and not @has_controls { held.let_go_of_fingers() }
   if events.has(:reached_checkpoint) { finish_level() }
   if @game.scene == :revealed and last_scene != :revealed { descent.settle_ending(@game) }
   for event in events {
@@ -59,9 +59,7 @@ fn finish_level() {
 
 pub fn dive() {
   sound.wake()
-
-  // A finger that was down when the last descent ended has lifted unheard.
-  @controls = Controls()
+  held.let_go()
   @game.dive()
 }
 
@@ -71,7 +69,7 @@ pub fn skip_zoom() {
 }
 
 pub fn pause() {
-  @controls = Controls()
+  held.let_go()
   @is_paused = @has_controls
 }
 
@@ -79,7 +77,11 @@ pub fn resume() { @is_paused = false }
 
 // The list opens over the title, a closing screen, a result or the pause menu, which stays as it
 // is.
-pub fn open_list() { (@controls, @is_list_open) = (Controls(), true) }
+pub fn open_list() {
+  held.let_go()
+  @is_list_open = true
+}
+
 pub fn close_list() { @is_list_open = false }
 
 pub fn retry() {
@@ -89,12 +91,13 @@ pub fn retry() {
 
 pub fn race(level_depth: Size) {
   sound.wake()
-  (@controls, @is_paused, @is_list_open) = (Controls(), false, false)
+  held.let_go()
+  (@is_paused, @is_list_open) = (false, false)
   @game = Game.race(Hideout.at(level_depth), records.best_at(level_depth))
 }
 
 fn restart_race() {
-  @controls.keep_only_held_keys()
+  held.carry_into_restart()
   @game = Game.race(@game.journey.hideout, records.best_at(@depth))
   @game.finish_scene()
 }
@@ -102,9 +105,6 @@ fn restart_race() {
 pub fn leave_race() { switch_to(descent.saved_game()) }
 
 // Whether this key went down before a race's result was shown, or only just after.
-pub fn is_late_jump(source: Str) -> Bool {
-  @game.scene_seconds < reaction_seconds or @controls.is_down(source)
+pub fn is_late_jump(code: Str) -> Bool {
+  @game.scene_seconds < reaction_seconds or held.is_down(:key(code))
 }
-
-pub fn hold(source: Str, buttons: [Button]) { @controls.hold(source, buttons) }
-pub fn release(source: Str) { @controls.release(source) }

@@ -1,9 +1,9 @@
 // Controls for two thumbs. They show only where a finger is the main pointer.
 import icons { Icon }
-import ./controls { Button }
+import ./controls { Button, Source }
+import ./held
 import ./picture/geometry { Vector }
 import ./rules/arena { Direction }
-import ./session
 
 // A thumb that's this close to the pad's center, in pixels, is only resting there.
 const dead_zone = 14.0
@@ -21,29 +21,13 @@ pub view TouchControls() {
 }
 
 // Each finger holds its own buttons, so that lifting one doesn't let go of another's.
-fn finger_of(event: PointerEvent) -> Text { "finger {event.id}" }
+fn finger_of(event: PointerEvent) -> Source { :finger(event.id) }
 
 // The thumb can roll from one arrow to another without lifting.
 view ArrowPad() {
-  // The fingers that are on the pad, and where each one points.
-  var fingers = Map<Int, Direction?>()
-
-  // A pause lets go of everything, and a finger may lift unheard during one.
-  task let_go {
-    run while session.is_paused
-
-    @fingers.clear()
-  }
-
   fn steer(event: PointerEvent) {
     direction = direction_of(event.x - event.width / 2.0, event.y - event.height / 2.0)
-    @fingers[event.id] = direction
-    session.hold(finger_of(event), if direction is some(toward) { [:arrow(toward)] } else { [] })
-  }
-
-  fn lift(event: PointerEvent) {
-    _ = @fingers.swap_remove(event.id)
-    session.release(finger_of(event))
+    held.hold(finger_of(event), [if direction is some(toward) { :arrow(toward) } else { :middle }])
   }
 
   <div
@@ -51,13 +35,16 @@ view ArrowPad() {
     role="group"
     aria-label="Arrows"
     on.pointerdown={steer(event)}
-    on.pointermove={if @fingers.has(event.id) { steer(event) }}
-    on.pointerup={lift(event)}
-    on.pointercancel={lift(event)}
+    on.pointermove={if held.is_down(finger_of(event)) { steer(event) }}
+    on.pointerup={held.release(finger_of(event))}
+    on.pointercancel={held.release(finger_of(event))}
   >
     for arrow in Direction.all {
-      is_held = @fingers.any((_, direction) => direction == arrow)
-      <Icon name={icons.chevron_up} class="arrow-{arrow.name}" class.held={is_held}/>
+      <Icon
+        name={icons.chevron_up}
+        class="arrow-{arrow.name}"
+        class.held={held.lit_arrows.has(arrow)}
+      />
     }
   </div>
 }
@@ -75,10 +62,10 @@ fn direction_of(right: F64, down: F64) -> Direction? {
 view ThumbButton(label: Str, button: Button) {
   <button
     class="glass plain thumb"
-    on.pointerdown={session.hold(finger_of(event), [button])}
+    on.pointerdown={held.hold(finger_of(event), [button])}
     on.pointermove={}
-    on.pointerup={session.release(finger_of(event))}
-    on.pointercancel={session.release(finger_of(event))}
+    on.pointerup={held.release(finger_of(event))}
+    on.pointercancel={held.release(finger_of(event))}
   >
     {label}
   </button>

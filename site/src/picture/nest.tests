@@ -1,17 +1,17 @@
 import test_tabs { wait }
-import ../controls { Controls }
 import ../game { Game, zooming_out_at }
 import ../helpers { owed_at }
 import ../rules/journey { Journey, Tally, hideout_at }
+import ../rules/runner { Input }
 import ./camera
 import ./labels { read_label }
 
 // Each frame of the zoom out that follows this many checkpoints, at ten frames a second.
 fn frames_of_ending(depth: Size) -> List<Game> {
-  var game = zooming_out_at(depth), controls = Controls()
+  var game = zooming_out_at(depth)
   var frames = List<Game>()
   while game.scene == :revealing {
-    _ = game.advance(100.0, edit controls)
+    _ = game.advance(100.0, () => Input {})
     frames.push(game)
   }
 
@@ -102,13 +102,13 @@ test "the words that are painted on the labels are the true sizes, in order" wit
 
   // A Game beside the page's says where each label is, once it has fully come in.
   screen = Rect { left: 0.0, top: 0.0, right: 800.0, bottom: 600.0 }
-  var game = Game(Journey(hideout_at(9), Tally {})), controls = Controls()
+  var game = Game(Journey(hideout_at(9), Tally {}))
   game.reveal()
   expect camera.shot_of(game, screen).levels_out == 0.0
   var painted = Map<Text, Text>()
   while game.scene == :revealing {
     wait(100ms)
-    _ = game.advance(100.0, edit controls)
+    _ = game.advance(100.0, () => Input {})
     for outline in outlines(camera.shot_of(game, screen), screen) {
       is_whole = outline.label_opacity == 1.0 and screen.grown(-45.0).has(outline.label_center())
       if is_whole and not painted.has(outline.label) {
