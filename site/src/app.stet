@@ -3,8 +3,10 @@ import ./controls
 import ./held
 import ./hud { Hud }
 import ./levels { LevelList }
+import ./menus
 import ./notice { SaveNotice }
 import ./pause { PauseMenu, run_shortcut }
+import ./race
 import ./result { RaceResult }
 import ./screens { Ending, Title }
 import ./session
@@ -35,8 +37,8 @@ view Page() {
         <TouchControls/>
       }
     }
-    if session.is_paused { <PauseMenu/> }
-    if session.is_list_open { <LevelList/> }
+    if menus.is_paused { <PauseMenu/> }
+    if menus.is_list_open { <LevelList/> }
     <dialog.ConfirmDialog/>
     <SaveNotice/>
   </main>
@@ -55,10 +57,10 @@ fn release(key: KeyEvent) {
 }
 
 fn is_for_runner(key: KeyEvent) -> Bool {
-  if session.is_paused or session.is_list_open or key.ctrl or key.meta or key.alt { return false }
+  if not menus.are_closed or key.ctrl or key.meta or key.alt { return false }
   if controls.buttons_for_key(key.code).is_empty() { return false }
   if session.scene != :finished { return session.has_controls }
 
   // A result's buttons need only Space, so an arrow can be held ready for the next race.
-  key.code != "Space" or session.is_late_jump(key.code)
+  key.code != "Space" or race.is_late_jump(key.code)
 }

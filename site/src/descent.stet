@@ -58,6 +58,9 @@ pub fn settle_ending(game: Game) {
   @saved.change(it => it.settle_ending(hideout, tally))
 }
 
+// Goes on down from the title or a closing screen.
+pub fn go_on() { session.dive_into(session.game) }
+
 // The ending may have been earned in another tab, since this one opened.
 pub fn see_ending() {
   var game = saved_game()

@@ -2,6 +2,7 @@
 import icons { Icon }
 import ./lessons
 import ./measure
+import ./menus
 import ./records
 import ./rules/hazards { fuse_ticks }
 import ./rules/journey { levels_per_descent }
@@ -40,7 +41,7 @@ view Corner() {
     >
       <Icon name={if sound.is_muted { icons.volume_x } else { icons.volume_2 }}/>
     </TapButton>
-    <TapButton class="glass icon" aria-label="Pause" on.press={session.pause()}>
+    <TapButton class="glass icon" aria-label="Pause" on.press={menus.pause()}>
       <Icon name={icons.pause}/>
     </TapButton>
   </div>

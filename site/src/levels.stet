@@ -5,10 +5,11 @@ import widgets/dialog
 import widgets/list_keys
 import ./descent
 import ./measure
+import ./menus
+import ./race
 import ./records
 import ./rules/bests
 import ./rules/journey
-import ./session
 
 // A list that's no longer than the story needs no search.
 const most_without_search = 9
@@ -37,7 +38,7 @@ const columns: List<data_table.Column> = [
 
 pub view LevelsButton() {
   if not @listed_depths.is_empty() {
-    <button on.click={session.open_list()}>"Levels"</button>
+    <button on.click={menus.open_list()}>"Levels"</button>
   }
 }
 
@@ -66,13 +67,13 @@ pub view LevelList() {
     Window.focus("race-{shown[to].level}")
   }
 
-  <dialog.Dialog class="levels" aria-label="Levels" on.close={session.close_list()}>
+  <dialog.Dialog class="levels" aria-label="Levels" on.close={menus.close_list()}>
     <header>
       <h2>"Levels"</h2>
       if @listed_depths.size > most_without_search {
         <data_table.Search table={@table}/>
       }
-      <button on.click={session.close_list()}>"Close"</button>
+      <button on.click={menus.close_list()}>"Close"</button>
     </header>
     <data_table.Table
       table={@table}
@@ -87,7 +88,7 @@ pub view LevelList() {
             id="race-{row.level}"
             class="plain row-link"
             aria-label="Race level {row.level}, {row.name}"
-            on.click={session.race(row.depth)}
+            on.click={race.begin(row.depth)}
             on.keydown={move_focus(event, row)}
           >
             {row.name}

@@ -1,4 +1,6 @@
 // What each thing in the game sounds like.
+import ./rules/hazards { beat_ticks }
+import ./rules/journey { Journey }
 import ./rules/level { Event }
 
 pub type Voice = soft | bright | harsh
@@ -20,8 +22,19 @@ fn glide(voice: Voice, from: F64, to: F64, length: F64, volume: F64) -> List<Not
   [Note { voice, from, to, length, volume }]
 }
 
+// The tune has two notes to each of the bits' beats.
+const step_ticks = beat_ticks / 2
+
+// All that begins to sound in a frame. `last_clock` is the level's clock as the frame began.
+pub fn for_frame(events: [Event], journey: Journey, last_clock: Size) -> List<Note> {
+  var found = events.flat_map(event => for_event(event, journey.level.gathered()))
+  step = journey.level.clock / step_ticks
+  if step > last_clock / step_ticks { found.append(for_step(step, journey.depth())) }
+  found
+}
+
 // `gathered` counts the drops that she has, so that each rings higher than the last.
-pub fn for_event(event: Event, gathered: Size) -> List<Note> {
+fn for_event(event: Event, gathered: Size) -> List<Note> {
   match event {
     :moved(:jumped) => glide(:bright, 0.0, 10.0, 0.12, 0.08)
     :moved(:kicked) => glide(:bright, 4.0, 16.0, 0.12, 0.08)
@@ -40,7 +53,7 @@ pub fn for_event(event: Event, gathered: Size) -> List<Note> {
 
 // The tune is made of thirds too. Each step's pitch is the sum of its digits in base three, and it
 // starts further along at each depth.
-pub fn for_step(step: Size, depth: Size) -> List<Note> {
+fn for_step(step: Size, depth: Size) -> List<Note> {
   digits = ((step + depth * 9) % 81).to_radix(3)
   pitch = scale_pitch(digits.bytes.sum(digit => Int(digit - '0')))
   melody = glide(:soft, pitch, pitch, 0.5, 0.04)

@@ -2,6 +2,8 @@
 import widgets/dialog
 import widgets/shortcuts { Command }
 import ./levels { LevelsButton }
+import ./menus
+import ./race
 import ./screens { MoveKeys, StartOver }
 import ./session
 import ./sound
@@ -30,10 +32,15 @@ pub fn run_shortcut(key: KeyEvent) {
   key.prevent_default()
   if key.repeat { return }
   match shortcut {
-    :pause => if session.is_paused { session.resume() } else { session.pause() }
-    :retry => session.retry()
+    :pause => if menus.is_paused { menus.resume() } else { menus.pause() }
+    :retry => retry()
     :mute => sound.toggle()
   }
+}
+
+fn retry() {
+  if session.is_race { race.restart() } else { session.return_to_start() }
+  menus.resume()
 }
 
 // A key or a finger that's let go elsewhere is never reported, and nobody is watching the drill. A
@@ -41,7 +48,7 @@ pub fn run_shortcut(key: KeyEvent) {
 task pause_when_away {
   loop {
     await Window.wait_for(["blur", "pagehide", "visibilitychange"])
-    session.pause()
+    menus.pause()
   }
 }
 
@@ -49,7 +56,7 @@ pub view PauseMenu() {
   <dialog.Dialog
     class="pause"
     aria-label="Paused"
-    on.close={session.resume()}
+    on.close={menus.resume()}
     on.keydown={run_shortcut(event)}
   >
     <h2>"Paused"</h2>
@@ -62,13 +69,13 @@ pub view PauseMenu() {
     <MoveKeys/>
     <shortcuts.Sheet class="keys" commands={@commands}/>
     <div class="row">
-      <button class="primary" autofocus on.click={session.resume()}>"Resume"</button>
-      <button on.click={session.retry()}>
+      <button class="primary" autofocus on.click={menus.resume()}>"Resume"</button>
+      <button on.click={retry()}>
         if session.is_race { "Restart the race" } else { "Back to the level’s start" }
       </button>
       <LevelsButton/>
       if session.is_race {
-        <button on.click={session.leave_race()}>"Leave the race"</button>
+        <button on.click={race.leave()}>"Leave the race"</button>
       } else {
         <StartOver/>
       }

@@ -1,5 +1,8 @@
 // What's shown when she reaches a race's checkpoint.
 import ./measure
+import ./menus
+import ./race
+import ./records
 import ./rules/journey
 import ./session
 import ./touch { TapButton }
@@ -12,12 +15,12 @@ pub view RaceResult() {
     <p class="muted">"Level {session.depth + 1} · {journey.title_at(session.depth)}"</p>
     <div class="outcome" role="status">
       <h2>{measure.exact_clock(@ticks)}</h2>
-      <p class="verdict">{measure.verdict(@ticks, session.best_before)}</p>
+      <p class="verdict">{measure.verdict(@ticks, records.best_before)}</p>
     </div>
     <div class="row">
-      <TapButton class="primary" autofocus on.press={session.retry()}>"Race again"</TapButton>
-      <TapButton on.press={session.open_list()}>"Levels"</TapButton>
-      <TapButton on.press={session.leave_race()}>"Leave the race"</TapButton>
+      <TapButton class="primary" autofocus on.press={race.restart()}>"Race again"</TapButton>
+      <TapButton on.press={menus.open_list()}>"Levels"</TapButton>
+      <TapButton on.press={race.leave()}>"Leave the race"</TapButton>
     </div>
   </section>
 }

@@ -17,7 +17,7 @@ pub view Title() {
       <button
         class="primary"
         autofocus
-        on.click={if descent.owes_ending { descent.see_ending() } else { session.dive() }}
+        on.click={if descent.owes_ending { descent.see_ending() } else { descent.go_on() }}
       >
         <Icon name={icons.play}/>
         if descent.owes_ending {
@@ -50,7 +50,7 @@ pub view Ending() {
       <div><dt>"Rounds drilled"</dt><dd>"{session.game.journey.round()}"</dd></div>
     </dl>
     <div class="row">
-      <button class="primary" autofocus on.click={session.dive()}>
+      <button class="primary" autofocus on.click={descent.go_on()}>
         <Icon name={icons.arrow_down}/>"Keep going down"
       </button>
       <LevelsButton/>
