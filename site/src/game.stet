@@ -1,10 +1,11 @@
 // A journey as it's watched: in frames of any length, and through a camera.
 import ./ghost { Ghost }
+import ./picture/camera { Camera }
 import ./picture/effects { Effects }
 import ./picture/geometry { Vector, eased, share }
-import ./picture/pose { Pose, in_tiles }
+import ./picture/pose { Pose, in_next_arena, in_tiles }
 import ./rules/journey { Hideout, Journey, Tally }
-import ./rules/level { Event, caught_ticks }
+import ./rules/level { Event }
 import ./rules/promises { ticked }
 import ./rules/recording { Recording, Run }
 import ./rules/runner { Input, ticks_per_second }
@@ -15,18 +16,13 @@ const tick_ms = 1_000.0 / F64(ticks_per_second)
 // A hidden tab gets no frames, so a long gap counts as a short one.
 const longest_frame_ms = 100.0
 
-// The view stays on a catch, and between these ticks of it goes to where she'll come back.
-const pan_start_ticks = 20.0
-const pan_end_ticks = 38.0
-
 pub type Game {
   pub readonly journey: Journey,
   pub readonly scene: Scene = :title,
   pub readonly scene_seconds: F64 = 0.0,
   pub readonly pose: Pose,
   pub readonly effects: Effects = Effects(),
-  // This follows her, a little behind. It's in tiles.
-  camera: Vector,
+  pub readonly camera: Camera,
   // This drives whatever spins or bobs.
   pub readonly seconds: F64 = 0.0,
   pub readonly is_race: Bool = false,
@@ -50,7 +46,7 @@ pub fn Game.new(journey: Journey) -> Game {
   require journey.level.clock == 0
 
   pose = Pose(journey.level.runner)
-  Game { journey, pose, camera: pose.at }
+  Game { journey, pose, camera: Camera(pose.at) }
 }
 
 // The prover needs to be shown that a Game can exist, before it will reason about the page's.
@@ -81,7 +77,7 @@ pub fn Game.advance(edit self, frame_ms: F64, next_input: fn() -> Input) -> List
   }
 
   @effects.advance(ms / 1_000.0)
-  @follow_runner(ms / 1_000.0)
+  @camera.follow(@runner_at(), @journey.level.runner, ms / 1_000.0)
   events
 }
 
@@ -113,7 +109,7 @@ fn Game.tick(edit self, input: Input) -> List<Event> {
       :moved(feat) => @pose.react(feat)
       :returned => {
         @pose = Pose(@journey.level.runner)
-        @camera = @pose.at
+        @camera.end_pan(@pose.at)
       }
       :reached_checkpoint => @finish_level()
       else => {}
@@ -181,17 +177,16 @@ pub fn Game.is_at_end(self) -> Bool {
   }
 }
 
-// The rules shrink her at once. The camera starts from the same view in the new arena's tiles, and
-// then zooms in.
+// The rules shrink her at once. The picture starts from the same places in the new arena's tiles,
+// and then zooms in.
 fn Game.shrink(edit self) {
   require @journey.level.state == :escaped
   proved require not @is_race
 
   checkpoint = @journey.level.course.checkpoint
-  corner = Vector { x: F64(checkpoint.x / 9), y: F64(checkpoint.y / 9) } * 27.0
   drill = in_tiles(@journey.level.drill.at)
-  @show(:shrinking((@pose.at - corner) * 3.0, (drill - corner) * 3.0))
-  @camera = (@camera - corner) * 3.0
+  @show(:shrinking(in_next_arena(@pose.at, checkpoint), in_next_arena(drill, checkpoint)))
+  @camera.enter_next_arena(checkpoint)
   @journey.shrink()
   @recording = Recording()
   @effects = Effects()
@@ -207,10 +202,11 @@ pub fn Game.shrink_left(self) -> F64 {
   }
 }
 
+// How far this frame is from the last tick to the next, from 0 to 1.
+pub fn Game.tick_share(self) -> F64 { @spare_ms / tick_ms }
+
 // Where to draw a runner, which is usually between her last two ticks.
-pub fn Game.place_of(self, pose: Pose) -> Vector {
-  pose.previous.toward(pose.at, @spare_ms / tick_ms)
-}
+pub fn Game.place_of(self, pose: Pose) -> Vector { pose.previous.toward(pose.at, @tick_share()) }
 
 pub fn Game.runner_at(self) -> Vector {
   at = @place_of(@pose)
@@ -223,18 +219,3 @@ pub fn Game.runner_at(self) -> Vector {
 
 // She shrinks a little ahead of the camera, so that it's plain which of the two has changed.
 pub fn Game.runner_scale(self) -> F64 { 3.0.pow(@shrink_left().powi(3)) }
-
-// The place in the arena that's in the middle of the screen, in tiles.
-pub fn Game.focus(self) -> Vector {
-  :caught(ticks_left) = @journey.level.state else return @camera
-  ticks = F64(caught_ticks - ticks_left) + @spare_ms / tick_ms
-  @camera.toward(@return_place(), eased(share(ticks, pan_start_ticks, pan_end_ticks)))
-}
-
-pub fn Game.return_place(self) -> Vector { in_tiles(@journey.level.returning_runner().at) }
-
-// In a long fall the camera looks ahead, to show where she'll land.
-fn Game.follow_runner(edit self, seconds: F64) {
-  ahead = Vector { y: F64(max(@journey.level.runner.speed_y - 1_100, 0)) / 110.0 }
-  @camera = @camera.toward(@runner_at() + ahead, 1.0 - (-5.0 * seconds).exp())
-}

@@ -1,6 +1,5 @@
 import json
 import ./controls { Controls }
-import ./picture/camera
 import ./picture/cast
 import ./picture/geometry { Rect, square_around }
 import ./picture/sights
@@ -318,8 +317,7 @@ fn gather(edit game: Game, drops: Size, more_ticks: Size = 0) {
       ticks_left -= 1
     }
 
-    _ = game.tick(input)
-    game.follow_runner(0.01)
+    _ = game.advance(10.0, () => input)
   }
 }
 
@@ -420,10 +418,7 @@ test "any catch is seen, and from 0.4 seconds on so is the place where she'll co
       }
     }
 
-    for input in bot.inputs(move) {
-      _ = played.tick(input)
-      played.follow_runner(0.01)
-    }
+    for input in bot.inputs(move) { _ = played.advance(10.0, () => input) }
   }
 
   expect catches >= 2

@@ -1,5 +1,5 @@
 // How the runner looks from moment to moment. None of this affects where she can go.
-import ../rules/arena { Tile }
+import ../rules/arena { Block, Tile }
 import ../rules/body { Point, tile_size }
 import ../rules/runner { Feat, Runner, emerging_ticks }
 import ./geometry { Vector }
@@ -10,6 +10,12 @@ pub fn in_tiles(point: Point) -> Vector {
 }
 
 pub fn middle_of(tile: Tile) -> Vector { in_tiles(body.center_of(tile)) }
+
+// The same place, in the tiles of the arena that she shrinks into at this checkpoint.
+pub fn in_next_arena(at: Vector, checkpoint: Block) -> Vector {
+  corner = Vector { x: F64(checkpoint.x / 9), y: F64(checkpoint.y / 9) } * 27.0
+  (at - corner) * 3.0
+}
 
 const scarf_links = 7
 const scarf_link_length = 0.11

@@ -20,7 +20,7 @@ pub fn of(game: Game, screen: Rect) -> List<Sight> {
 
   // While she's caught, what's near the place where she'll come back counts as near her.
   var places: List<Vector> = [game.runner_at()]
-  if level.state is :caught(_) { places.push(game.return_place()) }
+  if level.state is :caught(_) { places.push(camera.return_place(level)) }
   dangerous = level.dangers().filter(it => it.1 is not :clear).map(it => it.0)
   var found = (dangerous + level.drops_left + [level.course.checkpoint]).map(block => {
     rect = dangers.open_part(block)
