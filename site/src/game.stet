@@ -94,7 +94,7 @@ fn Game.tick(edit self, input: Input) -> List<Event> {
   if @scene == :finished {
     @pose.settle(@journey.level.runner, @seconds)
   } else {
-    @pose.tick(@journey.level.runner, @seconds)
+    @pose.tick(@journey.level.runner, events, @seconds)
   }
 
   if @journey.level.runner.motion is not :free and @journey.level.state == :running {
@@ -105,16 +105,8 @@ fn Game.tick(edit self, input: Input) -> List<Event> {
   for event in events {
     invariant if @is_race or @scene == :playing { identical(@journey, played) }
 
-    match event {
-      :moved(feat) => @pose.react(feat)
-      :returned => {
-        @pose = Pose(@journey.level.runner)
-        @camera.end_pan(@pose.at)
-      }
-      :reached_checkpoint => @finish_level()
-      else => {}
-    }
-
+    if event == :returned { @camera.end_pan(@pose.at) }
+    if event == :reached_checkpoint { @finish_level() }
     @effects.react(event, in_tiles(@journey.level.runner.at))
   }
 
@@ -155,7 +147,7 @@ pub fn Game.retry(edit self) {
   if @scene != :playing { return }
   @journey.retry()
   @recording.note_retry()
-  @pose = Pose(@journey.level.runner)
+  @pose.cut_to(@journey.level.runner)
 }
 
 // Goes on from a scene that has a set length, whether or not its time is up.

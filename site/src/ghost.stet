@@ -39,15 +39,11 @@ pub fn Ghost.tick(edit self, seconds: F64) {
 
   if step.retries {
     @journey.retry()
-    @pose = Pose(@journey.level.runner)
+    @pose.cut_to(@journey.level.runner)
   }
 
   events = @journey.tick(step.input)
-  @pose.tick(@journey.level.runner, seconds)
-  for event in events {
-    if event is :moved(feat) { @pose.react(feat) }
-    if event == :returned { @pose = Pose(@journey.level.runner) }
-  }
+  @pose.tick(@journey.level.runner, events, seconds)
 
   // In an older run, each catch ended as one does now if R is pressed during it.
   if not @returns_to_drops and events.has(:was_caught) { @journey.retry() }

@@ -1,7 +1,8 @@
 // How the runner looks from moment to moment. None of this affects where she can go.
 import ../rules/arena { Block, Tile }
 import ../rules/body { Point, tile_size }
-import ../rules/runner { Feat, Runner, emerging_ticks }
+import ../rules/level { Event }
+import ../rules/runner { Runner, emerging_ticks }
 import ./geometry { Vector }
 
 // Things in an arena are drawn in tiles, from its top left corner.
@@ -36,9 +37,22 @@ fn shown_at(runner: Runner) -> Vector {
   in_tiles(runner.at).toward(in_tiles(from), remaining * remaining)
 }
 
-pub fn Pose.tick(edit self, runner: Runner, seconds: F64) {
+// Shows a tick of the rules, which left her as `runner` and had these events.
+pub fn Pose.tick(edit self, runner: Runner, events: [Event], seconds: F64) {
   @move_to(shown_at(runner), runner, seconds)
+  for event in events {
+    match event {
+      :moved(:jumped | :kicked) => @stretch = 0.3
+      :moved(:landed | :bumped) => @stretch = -0.3
+      :returned => @cut_to(runner)
+      else => {}
+    }
+  }
 }
+
+// After a catch or a retry she's put in her place, and neither she nor her scarf is drawn on the
+// way there.
+pub fn Pose.cut_to(edit self, runner: Runner) { self = Pose(runner) }
 
 // The rules stop her as she enters the checkpoint, and the picture finishes her way through its
 // wall.
@@ -59,13 +73,5 @@ fn Pose.move_to(edit self, at: Vector, runner: Runner, seconds: F64) {
     reach = if i == 0 { 0.0 } else { scarf_link_length }
     ahead += pull * min(1.0, reach / max(pull.length(), 0.001))
     @scarf[i] = ahead
-  }
-}
-
-pub fn Pose.react(edit self, feat: Feat) {
-  match feat {
-    :jumped | :kicked => @stretch = 0.3
-    :landed | :bumped => @stretch = -0.3
-    :dashed | :pierced => {}
   }
 }
