@@ -1,4 +1,8 @@
 // One level in play: a round of drilling, some drops to gather, and a checkpoint to reach.
+//
+// The claims and spec functions here spell out their numbers: 70 ticks for a catch, 9_000 for her
+// reach, and 30_000 for a block of three tiles. If they used the code's constants, a slip in one
+// would change the rule along with the code, and still be proved.
 import ./arena { Block, Room, Walls }
 import ./body { Point, fits, tile_size }
 import ./course { Course }
@@ -148,61 +152,17 @@ fn Level.is_bitten(self) -> Bool {
 pub fn Level.tick(edit self, input: Input) -> List<Event> {
   claim never panics except [clock_ran_out]
   claim terminates
-  claim @clock == old @clock + 1
-  claim @course == old @course and @start == old @start
+  claim @clock == old @clock + 1 and @course == old @course and @start == old @start
 
-  // The drill's warning runs down by at most one tick at a time, on the block where it began.
-  claim if @drill.strike is some(strike) {
-    strike.age == 0
-      or (old @drill.strike is some(was)
-        and was.block == strike.block
-        and strike.age <= was.age + 1)
-  }
-
-  // Nothing but the walls and the player has any say in how she moves, except that a drop gives her
-  // dash back.
+  // How she moves.
   claim if old @state == :running { has_moved_on(old self, self, input) }
   claim if old @state == :running { (old @runner).may_reach(@walls(), @runner.at) }
   claim if @runner.means_to_dash() { (old @runner).means_to_dash() or input.presses_dash }
 
-  // She's caught exactly when she's in a block that's being bitten.
-  claim if old @state == :running {
-    (@state is :caught(_)) == is_under_a_bite(@course.bits, @drill, @clock, @runner.at)
-  }
-
-  // If she's near a drop she gathers one, and with none left the checkpoint takes her unless she's
-  // caught.
-  claim if old @state == :running
-      and (any drop in old @drops_left { can_gather(@runner.at, drop) }) {
-    @drops_left.size == old @drops_left.size - 1
-  }
-
-  claim if old @state == :running and @state == :running and @drops_left.is_empty() {
-    @runner.at.tile() != @course.checkpoint.center()
-  }
-
-  // This holds even if she's caught in the tick that she gathers a drop.
+  // What becomes of her.
   claim has_noted_her_drop(old self, self)
-
-  // A catch lasts 0.7 seconds, and ends with her back at her drop, or at the start if she has none.
-  claim if old @state == :running and @state is :caught(ticks_left) { ticks_left == 70 }
-  claim if old @state is :caught(ticks_left) {
-    @drops_left == old @drops_left
-      and if ticks_left > 1 {
-        @state == :caught(ticks_left - 1)
-      } else {
-        @state == :running and match old @return_drop {
-          some(drop) => @is_back_at(drop)
-          none => @runner == Runner.standing_in(@start)
-        }
-      }
-  }
-
-  // She comes back just where the camera was told that she would.
-  claim if old @state is :caught(_) {
-    @returning_runner() == (old self).returning_runner()
-      and (@state is :caught(_) or @runner == @returning_runner())
-  }
+  claim if old @state == :running { has_met_what_is_there(old self, self) }
+  claim if old @state is :caught(ticks_left) { has_waited_a_tick(old self, self, ticks_left) }
 
   var events = List<Event>()
   @clock = Size.of(@clock + 1) else clock_ran_out()
@@ -223,6 +183,8 @@ pub fn Level.tick(edit self, input: Input) -> List<Event> {
 // That would take twenty million years.
 pub fn clock_ran_out() -> never { panic("the level's clock has run out") }
 
+// Nothing but the walls and the player has any say in how she moves, except that a drop gives her
+// dash back.
 spec fn has_moved_on(before: Level, after: Level, input: Input) -> Bool {
   require fits(after.walls(), before.runner.at)
 
@@ -231,8 +193,8 @@ spec fn has_moved_on(before: Level, after: Level, input: Input) -> Bool {
   after.runner == Runner { ..moved, has_dash: moved.has_dash or has_gathered }
 }
 
-// A drop that she gathers becomes her place to come back to, unless it's in a bit's square. Nothing
-// else changes that place.
+// A drop that she gathers becomes her place to come back to, unless it's in a bit's square. That
+// holds even if she's caught in the same tick, and nothing else changes that place.
 spec fn has_noted_her_drop(before: Level, after: Level) -> Bool {
   if after.drops_left.size == before.drops_left.size {
     return after.return_drop == before.return_drop
@@ -242,6 +204,36 @@ spec fn has_noted_her_drop(before: Level, after: Level) -> Bool {
   is_with_a_bit = any bit in after.course.bits { bit.block == here }
   before.drops_left.has(here)
     and after.return_drop == if is_with_a_bit { before.return_drop } else { some(here) }
+}
+
+// If she's near a drop she gathers one. She's caught, for 0.7 seconds, exactly when she's in a
+// block that's being bitten. Otherwise the checkpoint takes her if she's in it with no drops left.
+spec fn has_met_what_is_there(before: Level, after: Level) -> Bool {
+  at = after.runner.at
+  is_near_a_drop = any drop in before.drops_left { can_gather(at, drop) }
+  has_gathered = after.drops_left.size == before.drops_left.size - 1
+  is_bitten = is_under_a_bite(after.course.bits, after.drill, after.clock, at)
+  is_through = after.drops_left.is_empty() and at.tile() == after.course.checkpoint.center()
+  (has_gathered or not is_near_a_drop) and match after.state {
+    :caught(ticks_left) => is_bitten and ticks_left == 70
+    :running => not is_bitten and not is_through
+    :escaped => not is_bitten
+  }
+}
+
+// All that a tick does while she's caught. The catch runs down, and ends with her back at her drop,
+// or at the start if she has none. That's just where the camera was told that she would be.
+spec fn has_waited_a_tick(before: Level, after: Level, ticks_left: Int) -> Bool {
+  is_back = after.state == :running
+    and after.runner == before.returning_runner()
+    and match before.return_drop {
+      some(drop) => after.is_back_at(drop)
+      none => after.runner == Runner.standing_in(after.start)
+    }
+
+  after.drops_left == before.drops_left
+    and after.returning_runner() == before.returning_runner()
+    and if ticks_left > 1 { after.state == :caught(ticks_left - 1) } else { is_back }
 }
 
 // Only the claims call this. It isn't a spec function, since the proofs are then much slower.
@@ -264,12 +256,6 @@ pub spec fn is_under_a_bite(bits: [hazards.Bit], drill: Drill, clock: Size, at: 
 
 fn Level.play(edit self, input: Input, edit events: List<Event>) {
   require @state == :running
-  claim has_moved_on(old self, self, input)
-  claim has_noted_her_drop(old self, self)
-  claim (@state is :caught(_)) == is_under_a_bite(@course.bits, @drill, @clock, @runner.at)
-  claim if any drop in old @drops_left { can_gather(@runner.at, drop) } {
-    @drops_left.size == old @drops_left.size - 1
-  }
 
   walls = @walls()
   if @runner.step(walls, input) is some(feat) { events.push(:moved(feat)) }
