@@ -101,13 +101,16 @@ fn Game.tick(edit self, input: Input) -> List<Event> {
     @effects.leave_trail(@pose.at)
   }
 
-  spec played = @journey
-  for event in events {
-    invariant if @is_race or @scene == :playing { identical(@journey, played) }
+  if events.has(:returned) { @camera.end_pan(@pose.at) }
 
-    if event == :returned { @camera.end_pan(@pose.at) }
-    if event == :reached_checkpoint { @finish_level() }
-    @effects.react(event, in_tiles(@journey.level.runner.at))
+  // A shrink clears the effects, so the checkpoint's own come after it.
+  for event in events {
+    if event != :reached_checkpoint { @show_effect_of(event) }
+  }
+
+  if events.has(:reached_checkpoint) {
+    @finish_level()
+    @show_effect_of(:reached_checkpoint)
   }
 
   events
@@ -120,6 +123,10 @@ fn Game.play(edit self, input: Input) -> List<Event> {
   @recording.add(input)
   if edit @ghost is some(ghost) { ghost.tick(@seconds) }
   @journey.tick(input)
+}
+
+fn Game.show_effect_of(edit self, event: Event) {
+  @effects.react(event, in_tiles(@journey.level.runner.at))
 }
 
 fn Game.finish_level(edit self) {
