@@ -22,7 +22,7 @@ fn wait(edit game: Game, seconds: F64) {
 }
 
 fn reach_checkpoint(edit game: Game) {
-  for move in bot.solve(game.journey.level) else panic("the bot found no way through") {
+  for move in bot.moves_through(game.journey.level) {
     for input in bot.inputs(move) { _ = game.tick(input) }
   }
 }
@@ -88,8 +88,7 @@ test "every ninth checkpoint is followed by the zoom out, and she can then go on
 
 test "the picture doesn't jump as she shrinks" {
   var game = playing_at(1)
-  inputs =
-    (bot.solve(game.journey.level) else panic("the bot found no way through")).flat_map(bot.inputs)
+  inputs = bot.inputs_through(game.journey.level)
   var before = copy game
   for input in inputs {
     if game.scene != :playing { break }
@@ -149,7 +148,7 @@ fn Watched.retry_and_finish(edit self) {
   while @game.journey.level.state is :caught(_) { @take_step(Step { input: Input {} }) }
   @take_step(Step { input: Input {}, retries: true })
   if @game.scene != :playing { return }
-  @make_moves(bot.solve(@game.journey.level) else panic("the bot found no way through"))
+  @make_moves(bot.moves_through(@game.journey.level))
 }
 
 fn ghost_place(game: Game) -> Vector? {
@@ -171,7 +170,7 @@ fn eventful_run() -> Watched {
   var first = Watched { game: playing_at(1) }
   first.make_moves(List.filled(40, Input {}))
   expect first.game.journey.tally.catches == 1
-  for move in bot.solve(first.game.journey.level) else panic("the bot found no way through") {
+  for move in bot.moves_through(first.game.journey.level) {
     if first.game.journey.level.gathered() == 0 { first.make_moves([move]) }
   }
 
@@ -256,7 +255,7 @@ test "with the same buttons, a race plays just as the descent did, ghost or no g
 }
 
 test "in a race she comes back at her drop just as in the descent, even beside an older ghost" {
-  moves = bot.solve(playing_at(1).journey.level) else panic("the bot found no way through")
+  moves = bot.moves_through(playing_at(1).journey.level)
   levels = [playing_at(1), racing(1, none), racing(1, json.try_decode<Run>(older_best))].map(
     game => {
       var watched = Watched { game }
@@ -272,7 +271,7 @@ test "in a race she comes back at her drop just as in the descent, even beside a
 
 test "the ghost of a run with R pressed during a catch comes back at the start, as she did" {
   var first = Watched { game: playing_at(1) }
-  moves = bot.solve(first.game.journey.level) else panic("the bot found no way through")
+  moves = bot.moves_through(first.game.journey.level)
   first.make_moves(moves[..15])
   first.wait_for_a_catch()
   first.take_step(Step { input: Input {}, retries: true })
@@ -310,7 +309,7 @@ fn in_view(game: Game) -> Rect {
 // The bot plays in frames of one tick, until she has this many drops and `more_ticks` have gone by.
 fn gather(edit game: Game, drops: Size, more_ticks: Size = 0) {
   var ticks_left = more_ticks
-  moves = bot.solve(game.journey.level) else panic("the bot found no way through")
+  moves = bot.moves_through(game.journey.level)
   for input in moves.flat_map(bot.inputs) {
     if game.journey.level.gathered() >= drops {
       if ticks_left == 0 { return }
@@ -403,7 +402,7 @@ test "any catch is seen, and from 0.4 seconds on so is the place where she'll co
   set_time_limit(240s)
   depth = each(1..12)
   var played = playing_at(depth), catches = 0
-  moves = bot.solve(played.journey.level) else panic("the bot found no way through")
+  moves = bot.moves_through(played.journey.level)
   for number, move in moves {
     if number % 6 == 0 {
       var game = copy played

@@ -82,7 +82,7 @@ pub fn playing_in(
 }
 
 pub fn moves_at(depth: Size) -> List<Input> {
-  bot.solve(Journey(hideout_at(depth), Tally {}).level) else panic("the bot found no way through")
+  bot.moves_through(Journey(hideout_at(depth), Tally {}).level)
 }
 
 // Makes the bot's moves on the keyboard, and calls `watch` after each.
@@ -178,7 +178,7 @@ pub fn route_of(ticks: Size, strides: Size) -> Route {
   var rest_ticks = ticks - 300
   for _ in 0..10 {
     opening = Route { strides, rest_ticks, moves: [] }
-    moves = bot.solve(after(0, opening.inputs()).0.level) else panic("the bot found no way through")
+    moves = bot.moves_through(after(0, opening.inputs()).0.level)
     route = Route { ..opening, moves }
     if route.run().ticks == ticks { return route }
     rest_ticks += ticks - route.run().ticks

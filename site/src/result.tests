@@ -110,7 +110,7 @@ test "a race of the ninth level has no ending, and leaves alone the one that's o
   }
 
   wait(10ms * level.clock)
-  play(tab, bot.solve(level) else panic("the bot found no way through"), () => {})
+  play(tab, bot.moves_through(level), () => {})
   wait(3s)
   expect outcome(tab)[1] == "New best!" and tab.is_visible("Level 9 · The Last Hiding Place")
 

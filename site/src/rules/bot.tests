@@ -59,6 +59,14 @@ pub fn solve(start: Level) -> List<Input>? {
   attempt.moves
 }
 
+// The same, for a level that's known to have a way through.
+pub fn moves_through(level: Level) -> List<Input> {
+  solve(level) else panic("the bot found no way through")
+}
+
+// Those moves, a tick at a time.
+pub fn inputs_through(level: Level) -> List<Input> { moves_through(level).flat_map(inputs) }
+
 fn reach_next_goal(from: Attempt) -> Attempt? {
   course = from.level.course
   near = steps_to(from.level.runner.at.tile().block(), course.bits)

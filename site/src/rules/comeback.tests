@@ -16,12 +16,8 @@ fn place(journey: Journey, right: Int, down: Int) -> Point {
   }
 }
 
-fn way_through(journey: Journey) -> List<Input> {
-  (bot.solve(journey.level) else panic("the bot found no way through")).flat_map(bot.inputs)
-}
-
 fn gather_next(edit journey: Journey) {
-  for input in way_through(journey) {
+  for input in bot.inputs_through(journey.level) {
     if journey.tick(input).any(event => event is :gathered(_)) { return }
   }
 
@@ -87,7 +83,7 @@ test "in the second level, she comes back at each drop in turn, or at the start 
   get_caught(edit journey)
   expect_at_drop(journey, -30, 6, 4)
 
-  for input in way_through(journey) { _ = journey.tick(input) }
+  for input in bot.inputs_through(journey.level) { _ = journey.tick(input) }
   journey.shrink()
   get_caught(edit journey)
   expect journey.depth() == 2

@@ -1,8 +1,7 @@
 import ./bot
 
 fn finish_level(edit journey: Journey) {
-  moves = bot.solve(journey.level) else panic("the bot found no way through")
-  for input in moves.flat_map(bot.inputs) { _ = journey.tick(input) }
+  for input in bot.inputs_through(journey.level) { _ = journey.tick(input) }
   journey.shrink()
 }
 
