@@ -1,8 +1,7 @@
 import test_tabs { TestColor, css, wait }
-import ./helpers {
-  brightness, color, is_at_far_wall, moves_at, open_at, play, playing_at, start_level,
-  store_progress,
-}
+import ./helpers/opening { open_at, playing_at, start_level, store_progress }
+import ./helpers/pixels { brightness, color, is_at_far_wall }
+import ./helpers/playing { moves_at, play }
 import ./rules/journey { Tally, hideout_at }
 import ./rules/progress { Progress }
 

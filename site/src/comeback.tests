@@ -1,6 +1,9 @@
 // Coming back after a catch, on the page. rules/comeback.tests has the exact places.
 import test_tabs { BrowserTab, css, wait }
-import ./helpers { brightness, color, moves_at, open_at, play, playing_at, start_level, start_race }
+import ./helpers/opening { open_at, playing_at, start_level }
+import ./helpers/pixels { brightness, color }
+import ./helpers/playing { moves_at, play }
+import ./helpers/races { start_race }
 
 with test_tabs
 

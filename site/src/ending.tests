@@ -1,7 +1,8 @@
 // An ending is owed from its checkpoint until its closing screen, whatever comes between.
 import json
 import test_tabs { BrowserTab, css, open_tab, wait }
-import ./helpers { moves_at, open_at, owed_at, play, start_level, store_progress }
+import ./helpers/opening { open_at, owed_at, start_level, store_progress }
+import ./helpers/playing { moves_at, play }
 import ./rules/journey { Tally, hideout_at }
 import ./rules/progress { Progress }
 import ./rules/runner { Input }

@@ -1,9 +1,9 @@
 // The ghost on the screen. game.tests checks its place at every tick.
 import test_tabs { wait }
-import ./helpers {
-  color, follow, ghost_strides, is_pale, open_at, playing_at, route_of, start_level, start_race,
-  store_run,
-}
+import ./helpers/opening { open_at, playing_at, start_level }
+import ./helpers/pixels { color, ghost_strides, is_pale }
+import ./helpers/races { start_race, store_run }
+import ./helpers/routes { follow, route_of }
 import ./rules/recording { idle_run }
 
 with test_tabs

@@ -2,7 +2,9 @@
 import test_tabs { BrowserTab, css, wait }
 import ./controls { Button, Controls }
 import ./game { Game }
-import ./helpers { moves_at, overlays, play_by_frames, playing_in, rects }
+import ./helpers/boxes { overlays, rects }
+import ./helpers/opening { playing_in }
+import ./helpers/playing { moves_at, play_by_frames }
 import ./picture/camera
 import ./picture/geometry { Rect, Vector, square_around }
 import ./rules/arena { Block }

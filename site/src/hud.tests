@@ -1,5 +1,6 @@
 import test_tabs { BrowserTab, css, wait }
-import ./helpers { moves_at, play, playing_at, start_level }
+import ./helpers/opening { playing_at, start_level }
+import ./helpers/playing { moves_at, play }
 
 with test_tabs
 

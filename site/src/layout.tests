@@ -1,9 +1,9 @@
 // Where the words and buttons go, over a level.
 import test_tabs { BrowserTab, TestColor, becomes_true, css, wait }
-import ./helpers {
-  dash_down, moves_at, outcome, overlays, play, playing_in, race_times, rects, start_race,
-  store_run, title_in, windows,
-}
+import ./helpers/boxes { overlays, rects, windows }
+import ./helpers/opening { playing_in, title_in }
+import ./helpers/playing { dash_down, moves_at, play }
+import ./helpers/races { outcome, race_times, start_race, store_run }
 import ./picture/camera
 import ./picture/geometry { Rect, Vector, square_around }
 import ./rules/journey { Tally, hideout_at }

@@ -1,8 +1,8 @@
 import test_tabs { css, open_tab, role, wait }
-import ./helpers {
-  bot_run, follow, ghost_strides, listed, open_at, owed_at, playing_at, route_of, start_level,
-  start_race, store_run,
-}
+import ./helpers/opening { open_at, owed_at, playing_at, start_level }
+import ./helpers/pixels { ghost_strides }
+import ./helpers/races { listed, start_race, store_run }
+import ./helpers/routes { bot_run, follow, route_of }
 import ./rules/recording { idle_run }
 
 with test_tabs

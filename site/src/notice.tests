@@ -1,8 +1,9 @@
 // The notice of a failed save.
 import test_tabs { BrowserTab, css, wait }
-import ./helpers {
-  moves_at, overlays, play, playing_in, rects, start_level, start_race, title_in, windows,
-}
+import ./helpers/boxes { overlays, rects, windows }
+import ./helpers/opening { playing_in, start_level, title_in }
+import ./helpers/playing { moves_at, play }
+import ./helpers/races { start_race }
 import ./picture/camera
 import ./picture/geometry { Rect }
 import ./rules/journey { hideout_at }

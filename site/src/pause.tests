@@ -1,5 +1,6 @@
 import test_tabs { BrowserTab, css, role, wait }
-import ./helpers { is_at_far_wall, open_at, playing_at }
+import ./helpers/opening { open_at, playing_at }
+import ./helpers/pixels { is_at_far_wall }
 
 with test_tabs
 

@@ -1,9 +1,9 @@
 // A race on the page, from the list to the checkpoint.
 import test_tabs { BrowserTab, css, role, wait }
-import ./helpers {
-  brightness, color, is_at_far_wall, moves_at, open_at, play, race_times, start_level, start_race,
-  store_run,
-}
+import ./helpers/opening { open_at, start_level }
+import ./helpers/pixels { brightness, color, is_at_far_wall }
+import ./helpers/playing { moves_at, play }
+import ./helpers/races { race_times, start_race, store_run }
 import ./rules/journey { Tally }
 import ./rules/recording { idle_run }
 

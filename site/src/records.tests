@@ -1,9 +1,10 @@
 // Best times, in several tabs and at their limits.
 import test_tabs { BrowserTab, wait }
-import ./helpers {
-  Route, dash_down, follow, ghost_strides, listed, moves_at, open_at, outcome, play, playing_at,
-  race_times, route_of, start_race, store_run,
-}
+import ./helpers/opening { open_at, playing_at }
+import ./helpers/pixels { ghost_strides }
+import ./helpers/playing { dash_down, moves_at, play }
+import ./helpers/races { listed, outcome, race_times, start_race, store_run }
+import ./helpers/routes { Route, follow, route_of }
 
 with test_tabs
 

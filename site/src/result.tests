@@ -1,9 +1,9 @@
 // The end of a race.
 import test_tabs { BrowserTab, css, role, wait }
-import ./helpers {
-  bot_run, dash_down, follow, listed, moves_at, open_at, outcome, play, race_times, route_of,
-  start_level, start_race, store_progress, store_run,
-}
+import ./helpers/opening { open_at, start_level, store_progress }
+import ./helpers/playing { dash_down, moves_at, play }
+import ./helpers/races { listed, outcome, race_times, start_race, store_run }
+import ./helpers/routes { bot_run, follow, route_of }
 import ./rules/bot
 import ./rules/journey { Journey, Tally, hideout_at }
 import ./rules/progress { Progress }

@@ -1,6 +1,7 @@
 import json
 import test_tabs { TabStorageArea, becomes_true, css, open_tab, role, wait }
-import ./helpers { open_at, race_times, store_progress }
+import ./helpers/opening { open_at, store_progress }
+import ./helpers/races { race_times }
 import ./rules/journey { hideout_at }
 import ./rules/progress { Progress }
 

@@ -1,6 +1,9 @@
 // Fingers that land outside the controls.
 import test_tabs { BrowserTab, css, wait }
-import ./helpers { moves_at, play, playing_in, rects, start_level, start_race, title_in }
+import ./helpers/boxes { rects }
+import ./helpers/opening { playing_in, start_level, title_in }
+import ./helpers/playing { moves_at, play }
+import ./helpers/races { start_race }
 import ./picture/geometry { Vector }
 import ./rules/journey { hideout_at }
 import ./rules/progress { Progress }

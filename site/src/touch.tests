@@ -1,8 +1,8 @@
 import test_tabs { BrowserTab, TestColor, becomes_true, css, open_blank_tab, wait }
-import ./helpers {
-  brightness, color, dash_down, is_at_far_wall, moves_at, play, playing_at, playing_in, start_level,
-  start_race, title_in,
-}
+import ./helpers/opening { playing_at, playing_in, start_level, title_in }
+import ./helpers/pixels { brightness, color, is_at_far_wall }
+import ./helpers/playing { dash_down, moves_at, play }
+import ./helpers/races { start_race }
 import ./rules/journey { hideout_at }
 import ./rules/progress { Progress }
 

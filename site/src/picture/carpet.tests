@@ -1,5 +1,6 @@
 import test_tabs { BrowserTab, TestColor, css, wait }
-import ../helpers { Display, brightness, color, open_at, playing_at, seen_from }
+import ../helpers/opening { Display, open_at, playing_at }
+import ../helpers/pixels { brightness, color, seen_from }
 import ../rules/arena { Block, Tile }
 import ../rules/journey { Journey, Tally, hideout_at }
 import ../rules/sponge { Ninth, middle }

@@ -1,5 +1,6 @@
 import test_tabs { BrowserTab, TestColor, wait }
-import ../helpers { color, open_in, seen_from, start_level }
+import ../helpers/opening { open_in, start_level }
+import ../helpers/pixels { color, seen_from }
 import ../rules/journey { Hideout, hideout_at }
 import ../rules/story { Chapter }
 

@@ -1,5 +1,7 @@
 import test_tabs { BrowserTab, TestColor, css, wait }
-import ../helpers { brightness, moves_at, open_at, play, playing_at }
+import ../helpers/opening { open_at, playing_at }
+import ../helpers/pixels { brightness }
+import ../helpers/playing { moves_at, play }
 import ./geometry { Vector }
 
 with test_tabs

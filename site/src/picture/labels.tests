@@ -1,7 +1,7 @@
 // Reads a label's words back from the canvas. It knows the few characters that a size in meters
 // has, by their rough shapes, so that any plain bold font will do.
 import test_tabs { BrowserTab, css }
-import ../helpers { brightness }
+import ../helpers/pixels { brightness }
 import ./geometry { Vector }
 
 // From 0 to 9, side by side.

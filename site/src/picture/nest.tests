@@ -1,6 +1,6 @@
 import test_tabs { wait }
 import ../game { Game, zooming_out_at }
-import ../helpers { owed_at }
+import ../helpers/opening { owed_at }
 import ../rules/journey { Journey, Tally, hideout_at }
 import ../rules/runner { Input }
 import ./camera

@@ -1,0 +1,33 @@
+// Reading the canvas.
+import test_tabs { BrowserTab, TestColor, css, wait }
+import ../picture/geometry { Vector }
+import ../rules/arena { Block }
+import ./opening { Display }
+
+// The color that's so many tiles from the middle of the screen, where she stands as a level begins.
+pub fn color(tab: BrowserTab, right: F64, down: F64, display: Display = :small) -> TestColor {
+  (x, y) = (F64(display.width) / 2.0, F64(display.height) / 2.0)
+  tab.color_at(css("canvas"), x + right * display.tile, y + down * display.tile)
+}
+
+// How many tiles the center of a block is from her, while she stands on the floor of `room`.
+pub fn seen_from(room: Block, block: Block) -> Vector {
+  Vector { x: F64(block.x - room.x) * 3.0, y: F64(block.y - room.y) * 3.0 - 1.14 }
+}
+
+pub fn brightness(color: TestColor) -> Int { color.r + color.g + color.b }
+
+pub fn is_pale(color: TestColor) -> Bool { 110 < color.r < 215 and color.b > color.r + 15 }
+
+// In the first level, the spot to her right is in her room until she has run across to its wall.
+pub fn is_at_far_wall(tab: BrowserTab) -> Bool {
+  canvas = tab.bounding_box(css("canvas"))
+  tab.color_at(css("canvas"), canvas.width / 2.0 + 45.0, canvas.height / 2.0 - 8.0).r > 180
+}
+
+// How many strides to her right the ghost is resting, a second into a race of the first level in
+// which she stands still. A stride is 0.2 seconds of running, which is 1.4 tiles.
+pub fn ghost_strides(tab: BrowserTab) -> List<Int> {
+  wait(1s)
+  [1, 2, 3].filter(strides => is_pale(color(tab, F64(strides) * 1.4 - 0.06, 0.08)))
+}
