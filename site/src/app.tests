@@ -1,5 +1,5 @@
 import test_tabs { TestColor, css, wait }
-import ./helpers/opening { open_at, playing_at, start_level, store_progress }
+import ./helpers/opening { playing_at, start_level, store_progress }
 import ./helpers/pixels { brightness, color, is_at_far_wall }
 import ./helpers/playing { moves_at, play }
 import ./rules/journey { Tally, hideout_at }
@@ -115,8 +115,7 @@ test "the drill turns her room red before it catches her there" {
 
 test "the last checkpoint leads to the zoom out, the ending, and then on down" {
   set_time_limit(240s)
-  tab = open_at(8, tally: Tally { ticks: 30_000, catches: 7 })
-  start_level(tab)
+  tab = playing_at(8, tally: Tally { ticks: 30_000, catches: 7 })
   moves = moves_at(8)
   play(tab, moves, () => {})
   wait(2s)
@@ -169,8 +168,7 @@ test "random presses and reloads break nothing" {
 test "the game goes on for a player whose saved time and catches are the most that can be saved" {
   set_time_limit(120s)
   most = 2.pow(56)
-  tab = open_at(1, tally: Tally { ticks: most, catches: most })
-  start_level(tab)
+  tab = playing_at(1, tally: Tally { ticks: most, catches: most })
   wait(7_300ms)
   expect tab.is_visible("Caught! You keep your dewdrops.")
 }

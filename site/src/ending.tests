@@ -1,7 +1,7 @@
 // An ending is owed from its checkpoint until its closing screen, whatever comes between.
 import json
 import test_tabs { BrowserTab, css, open_tab, wait }
-import ./helpers/opening { open_at, owed_at, start_level, store_progress }
+import ./helpers/opening { open_at, owed_at, playing_at, start_level, store_progress }
 import ./helpers/playing { moves_at, play }
 import ./rules/journey { Tally, hideout_at }
 import ./rules/progress { Progress }
@@ -11,8 +11,7 @@ with test_tabs
 
 // Returns just after she reaches the checkpoint of the level at this depth.
 fn after_playing(depth: Size, moves: [Input]) -> BrowserTab {
-  tab = open_at(depth, tally: Tally { ticks: 30_000, catches: 7 })
-  start_level(tab)
+  tab = playing_at(depth, tally: Tally { ticks: 30_000, catches: 7 })
   play(tab, moves, () => {})
   tab
 }

@@ -3,7 +3,7 @@ import test_tabs { BrowserTab, css, wait }
 import ./controls { Button, Controls }
 import ./game { Game }
 import ./helpers/boxes { overlays, rects }
-import ./helpers/opening { playing_in }
+import ./helpers/opening { Device, playing_at, touch_screen }
 import ./helpers/playing { moves_at, play_by_frames }
 import ./picture/camera
 import ./picture/geometry { Rect, Vector, square_around }
@@ -28,7 +28,7 @@ fn buttons_of(move: Input) -> List<Button> {
 // Plays a level on the page and in a Game beside it, which tells `watch` where things are. A save
 // fails first, so that its notice is among the words.
 fn watch_level(width: Int, height: Int, depth: Size, watch: fn(BrowserTab, Game, Rect)) {
-  tab = playing_in(width, height, depth)
+  tab = playing_at(depth, device: touch_screen(width, height))
   tab.set_reduced_motion(true)
   tab.set_storage_full(true)
   tab.click("Mute")
@@ -126,7 +126,7 @@ test "no warning, bit, drop or checkpoint within six tiles of her is ever behind
 
 test "the pad is see-through while the badge of a far drop is behind it, and dark again afterward" {
   set_time_limit(120s)
-  tab = playing_in(568, 320, 3)
+  tab = playing_at(3, device: touch_screen(568, 320))
   wait(1s)
 
   // The nearest drop is nine tiles to her left and eight below, which a taller screen shows.
@@ -139,7 +139,7 @@ test "the pad is see-through while the badge of a far drop is behind it, and dar
 
 test "at 1280 by 720, the second level's advice lets its dewdrop through" {
   set_time_limit(120s)
-  tab = playing_in(1_280, 720, 1, is_touch: false)
+  tab = playing_at(1, device: Device { width: 1_280, height: 720 })
   wait(4s)
 
   // The drop is 7.86 tiles below her, and a tile is 36.9 pixels.

@@ -1,7 +1,7 @@
 // Where the words and buttons go, over a level.
 import test_tabs { BrowserTab, TestColor, becomes_true, css, wait }
 import ./helpers/boxes { overlays, rects, windows }
-import ./helpers/opening { playing_in, title_in }
+import ./helpers/opening { Device, open_at, owed_at, playing_at, touch_screen, wait_for_countdown }
 import ./helpers/playing { dash_down, moves_at, play }
 import ./helpers/races { outcome, race_times, start_race, store_run }
 import ./picture/camera
@@ -25,7 +25,7 @@ fn expect_all_whole(tab: BrowserTab, width: Int, height: Int) {
 test "on a small phone, all of the second level's words can be read whole" {
   set_time_limit(120s)
   (width, height) = each((568, 320), (667, 330), (320, 568))
-  tab = playing_in(width, height, 1)
+  tab = playing_at(1, device: touch_screen(width, height))
   wait(1s)
   expect tab.texts(css(".place > *")) == ["Something Is Following", "Level 2 of 9 · 54 cm tall"]
   expect tab.is_visible("Round 5 takes every square marked ✕")
@@ -37,7 +37,7 @@ test "on a small phone, all of the second level's words can be read whole" {
 // The drop itself is just off the screen, and this is the badge that points to it.
 test "on a sideways phone, nothing covers the dewdrop that the second level's advice is about" {
   set_time_limit(120s)
-  tab = playing_in(568, 320, 1)
+  tab = playing_at(1, device: touch_screen(568, 320))
   drop = Vector { x: 284.0, y: 248.0 }
   for pause in [1s, 3s] {
     wait(pause)
@@ -68,7 +68,7 @@ fn expect_good_layout_in_every_window(tab: BrowserTab) {
 test "in any window, no two things overlap, and advice and banners are six tiles from the middle" {
   set_time_limit(240s)
   (is_touch, depth) = (each(true, false), each(0..4))
-  tab = playing_in(568, 320, depth, is_touch: is_touch)
+  tab = playing_at(depth, device: Device { width: 568, height: 320, is_touch })
   var seen = Set<List<Text>>()
   play(tab, moves_at(depth), () => {
     words = tab.texts(css(".banner, .advice"))
@@ -82,7 +82,8 @@ test "in any window, no two things overlap, and advice and banners are six tiles
 test "the same holds with the most drops, a long way down, after ten hours, and when she's caught" {
   set_time_limit(240s)
   (is_touch, depth) = (each(true, false), each(8, 100))
-  tab = playing_in(568, 320, depth, is_touch: is_touch, tally: Tally { ticks: 3_600_000 })
+  device = Device { width: 568, height: 320, is_touch }
+  tab = playing_at(depth, tally: Tally { ticks: 3_600_000 }, device: device)
   expect_good_layout_in_every_window(tab)
   expect becomes_true(10s, () => tab.is_visible("Caught! You keep your dewdrops."))
   expect_good_layout_in_every_window(tab)
@@ -90,7 +91,7 @@ test "the same holds with the most drops, a long way down, after ten hours, and 
 
 test "nothing overlaps a thousand levels down, with the longest time that can be saved" {
   set_time_limit(120s)
-  tab = playing_in(568, 320, 1_000, tally: Tally { ticks: 2.pow(56) })
+  tab = playing_at(1_000, tally: Tally { ticks: 2.pow(56) }, device: touch_screen(568, 320))
   for (width, height) in [(568, 320), (320, 568), (800, 600)] {
     tab.resize(width, height)
     expect_all_whole(tab, width, height)
@@ -100,7 +101,7 @@ test "nothing overlaps a thousand levels down, with the longest time that can be
 test "in any window, a race's time and the best are whole, and nothing overlaps" {
   set_time_limit(240s)
   (is_touch, level) = (each(true, false), each(2, 9))
-  tab = title_in(568, 320, Progress { hideout: hideout_at(9) }, is_touch: is_touch)
+  tab = open_at(9, device: Device { width: 568, height: 320, is_touch })
   store_run(tab, idle_run(8, 360_000))
   start_race(tab, level)
   expect race_times(tab) == ["0:00.00", if level == 9 { "Best 60:00.00" } else { "No time yet" }]
@@ -119,12 +120,12 @@ test "a thousand levels down on a phone, a race is found by touch and looks as i
   set_time_limit(240s)
   (width, height) = each((568, 320), (320, 568))
   (level, row) = each((10, "10 Deeper Still 82 µm"), (1_000, "1000 Deeper Still 3.7 × 10⁻⁴⁷⁷ m"))
-  descent = playing_in(width, height, level - 1)
+  descent = playing_at(level - 1, device: touch_screen(width, height))
   wait(1s)
   expected = picture(descent, width, height)
   descent.close()
 
-  tab = title_in(width, height, Progress { hideout: hideout_at(1_000) })
+  tab = open_at(1_000, device: touch_screen(width, height))
   store_run(tab, idle_run(level - 1, 30_001))
   tab.tap("Levels")
   tab.scroll_by(css(".rows"), 0.0, if level == 10 { 300.0 } else { 100_000.0 })
@@ -132,7 +133,7 @@ test "a thousand levels down on a phone, a race is found by touch and looks as i
   expect tab.texts(css("tbody tr")).has("{row} 5:00.01")
   expect not tab.overflows_horizontally(css(".rows, .rows td"))
   tab.tap(css("#race-{level}"))
-  while tab.count(css("progress")) == 0 { wait(100ms) }
+  wait_for_countdown(tab)
   wait(1s)
   expect race_times(tab) == ["0:01.00", "Best 5:00.01"] and rects(tab, overlays).size == 8
   expect_all_whole(tab, width, height)
@@ -146,8 +147,7 @@ test "a thousand levels down on a phone, a race is found by touch and looks as i
 test "on the smallest screens, every button of every screen can be reached" {
   set_time_limit(240s)
   ((width, height), is_touch) = (each((568, 320), (320, 568)), each(true, false))
-  progress = Progress { hideout: hideout_at(9), owes_ending: true }
-  tab = title_in(width, height, progress, is_touch: is_touch)
+  tab = owed_at(9, device: Device { width, height, is_touch })
   for label in [
     "Levels", "Close", "Start over", "Cancel", "See the ending", "Skip", "Levels", "Close",
     "Start over", "Cancel", "Keep going down", "Pause", "Resume", "Pause",
@@ -166,7 +166,7 @@ test "on the smallest screens, every button of every screen can be reached" {
 
 test "a result is whole and clear of the thumbs, and its buttons work while one is down" {
   set_time_limit(240s)
-  tab = title_in(568, 320, Progress { hideout: hideout_at(1) })
+  tab = open_at(1, device: touch_screen(568, 320))
   store_run(tab, idle_run(0, 360_000))
   start_race(tab, 1)
   thumbs = windows.map(((width, height)) => {
@@ -200,7 +200,7 @@ test "a result is whole and clear of the thumbs, and its buttons work while one 
 test "on the smallest phones, the title's and the closing screen's buttons show without scrolling" {
   set_time_limit(120s)
   (width, height) = each((568, 320), (320, 568))
-  tab = title_in(width, height, Progress { hideout: hideout_at(9), owes_ending: true })
+  tab = owed_at(9, device: touch_screen(width, height))
   for clicks in [[], ["See the ending", "Skip"]] {
     for label in clicks { tab.tap(label) }
     (screen, shown) = (rects(tab, ".screen")[0], rects(tab, ".screen :is(h1, h2, button)"))
@@ -212,7 +212,7 @@ test "on the smallest phones, the title's and the closing screen's buttons show 
 test "on the smallest phones, the pause menu says where a catch puts her, and needs no scrolling" {
   set_time_limit(120s)
   ((width, height), is_race) = (each((568, 320), (320, 568)), each(false, true))
-  tab = playing_in(width, height, 1)
+  tab = playing_at(1, device: touch_screen(width, height))
   tab.tap("Pause")
   if is_race {
     start_race(tab, 1)

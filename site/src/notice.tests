@@ -1,13 +1,11 @@
 // The notice of a failed save.
 import test_tabs { BrowserTab, css, wait }
 import ./helpers/boxes { overlays, rects, windows }
-import ./helpers/opening { playing_in, start_level, title_in }
+import ./helpers/opening { Device, open_at, owed_at, playing_at, start_level, touch_screen }
 import ./helpers/playing { moves_at, play }
 import ./helpers/races { start_race }
 import ./picture/camera
 import ./picture/geometry { Rect }
-import ./rules/journey { hideout_at }
-import ./rules/progress { Progress }
 
 with test_tabs
 
@@ -18,7 +16,7 @@ fn is_told(tab: BrowserTab) -> Bool { tab.has_text(css("body"), "be saved on thi
 test "after a checkpoint that couldn't be saved, she's told, and the down arrow and Dash work" {
   set_time_limit(120s)
   (width, height) = each((320, 568), (390, 844), (568, 320))
-  tab = playing_in(width, height, 0)
+  tab = playing_at(0, device: touch_screen(width, height))
   tab.set_storage_full(true)
   expect not is_told(tab)
   play(tab, moves_at(0), () => {})
@@ -55,8 +53,7 @@ fn expect_notice_clear_in_every_window(tab: BrowserTab) {
 
 test "on every screen the notice is whole, covers nothing, and keeps six tiles from the middle" {
   set_time_limit(300s)
-  progress = Progress { hideout: hideout_at(9), owes_ending: true }
-  tab = title_in(568, 320, progress, is_touch: each(true, false))
+  tab = owed_at(9, device: Device { width: 568, height: 320, is_touch: each(true, false) })
   tab.click("See the ending")
   tab.set_storage_full(true)
   tab.click("Skip")
@@ -79,7 +76,7 @@ test "on every screen the notice is whole, covers nothing, and keeps six tiles f
 
 test "over a level it keeps clear of the countdown and advice, and lets a touch through" {
   set_time_limit(240s)
-  tab = playing_in(568, 320, 1, is_touch: each(true, false))
+  tab = playing_at(1, device: Device { width: 568, height: 320, is_touch: each(true, false) })
   tab.set_storage_full(true)
   tab.click("Mute")
   expect_notice_clear_in_every_window(tab)
@@ -91,7 +88,7 @@ test "over a level it keeps clear of the countdown and advice, and lets a touch 
 
 test "on a sideways phone's closing screen, it stops short of the sponge and its label" {
   set_time_limit(120s)
-  tab = title_in(568, 320, Progress { hideout: hideout_at(9), owes_ending: true })
+  tab = owed_at(9, device: touch_screen(568, 320))
   tab.click("See the ending")
   tab.set_storage_full(true)
   tab.click("Skip")
@@ -101,7 +98,7 @@ test "on a sideways phone's closing screen, it stops short of the sponge and its
 
 test "it keeps clear of Skip" {
   set_time_limit(240s)
-  tab = playing_in(568, 320, 8)
+  tab = playing_at(8, device: touch_screen(568, 320))
   tab.set_storage_full(true)
   play(tab, moves_at(8), () => {})
   wait(2s)
@@ -111,7 +108,7 @@ test "it keeps clear of Skip" {
 
 test "a race's new best that couldn't be saved brings it, and the result's buttons all work" {
   set_time_limit(240s)
-  tab = title_in(568, 320, Progress { hideout: hideout_at(1) })
+  tab = open_at(1, device: touch_screen(568, 320))
   start_race(tab, 1)
   tab.set_storage_full(true)
   play(tab, moves_at(0), () => {})
@@ -128,7 +125,7 @@ test "a race's new best that couldn't be saved brings it, and the result's butto
 
 test "starting over brings it too, and it goes once a later save has worked" {
   set_time_limit(120s)
-  tab = title_in(568, 320, Progress { hideout: hideout_at(1) })
+  tab = open_at(1, device: touch_screen(568, 320))
   tab.set_storage_full(true)
   tab.click("Start over")
   tab.click("Forget my progress")
@@ -141,7 +138,7 @@ test "starting over brings it too, and it goes once a later save has worked" {
 
 test "a save that works takes it away only if it's of the same thing that failed" {
   set_time_limit(120s)
-  tab = playing_in(800, 600, 0, is_touch: false)
+  tab = playing_at(0)
   tab.set_storage_full(true)
   tab.press("m")
   expect is_told(tab)

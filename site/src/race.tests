@@ -1,6 +1,6 @@
 // A race on the page, from the list to the checkpoint.
 import test_tabs { BrowserTab, css, role, wait }
-import ./helpers/opening { open_at, start_level }
+import ./helpers/opening { open_at, playing_at, start_level }
 import ./helpers/pixels { brightness, color, is_at_far_wall }
 import ./helpers/playing { moves_at, play }
 import ./helpers/races { race_times, start_race, store_run }
@@ -65,8 +65,7 @@ test "an arrow that's held through R still runs her" {
 
 test "leaving a race or reloading goes to the title, and the descent's level starts afresh" {
   set_time_limit(120s)
-  tab = open_at(1, tally: Tally { ticks: 650 })
-  start_level(tab)
+  tab = playing_at(1, tally: Tally { ticks: 650 })
   play(tab, moves_at(1)[..20], () => {})
   tab.click("Pause")
   start_race(tab, 1)

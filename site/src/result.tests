@@ -1,12 +1,11 @@
 // The end of a race.
 import test_tabs { BrowserTab, css, role, wait }
-import ./helpers/opening { open_at, start_level, store_progress }
+import ./helpers/opening { open_at, owed_at, start_level }
 import ./helpers/playing { dash_down, moves_at, play }
 import ./helpers/races { listed, outcome, race_times, start_race, store_run }
 import ./helpers/routes { bot_run, follow, route_of }
 import ./rules/bot
 import ./rules/journey { Journey, Tally, hideout_at }
-import ./rules/progress { Progress }
 import ./rules/runner { Input }
 
 with test_tabs
@@ -95,10 +94,7 @@ test "a result can't be paused, and R or Enter races again at once" {
 
 test "a race of the ninth level has no ending, and leaves alone the one that's owed" {
   set_time_limit(240s)
-  tab = open_at(0)
-  tally = Tally { ticks: 9_950, catches: 3 }
-  store_progress(tab, Progress { hideout: hideout_at(9), tally, owes_ending: true })
-  tab.reload()
+  tab = owed_at(9, tally: Tally { ticks: 9_950, catches: 3 })
   expect listed(tab).count(row => row.ends_with("No time yet")) == 9
   start_race(tab, 9)
   expect tab.is_visible("Round 12 takes every square marked ✕")

@@ -1,7 +1,7 @@
 // Fingers that land outside the controls.
 import test_tabs { BrowserTab, css, wait }
 import ./helpers/boxes { rects }
-import ./helpers/opening { playing_in, start_level, title_in }
+import ./helpers/opening { open_at, playing_at, start_level, touch_screen }
 import ./helpers/playing { moves_at, play }
 import ./helpers/races { start_race }
 import ./picture/geometry { Vector }
@@ -22,7 +22,7 @@ fn tap_beside_others(tab: BrowserTab, target: Str) {
 test "after a thumb has missed Jump and slid, the pad, Dash and Pause still work" {
   set_time_limit(120s)
   ((width, height), lifts) = (each((844, 390), (390, 844), (568, 320)), each(true, false))
-  tab = playing_in(width, height, 1)
+  tab = playing_at(1, device: touch_screen(width, height))
   wait(2_200ms)
   jump = tab.bounding_box("Jump")
   (x, y) = (jump.x + jump.width / 2.0, jump.y - 45.0)
@@ -44,10 +44,7 @@ test "after a thumb has missed Jump and slid, the pad, Dash and Pause still work
 type Part = dive | descent | shrink | race | result
 
 fn during(part: Part, width: Int, height: Int) -> BrowserTab {
-  tab = title_in(width, height, Progress {
-    hideout: hideout_at(if part == :shrink { 0 } else { 1 }),
-  })
-
+  tab = open_at(if part == :shrink { 0 } else { 1 }, device: touch_screen(width, height))
   match part {
     :dive => tab.click(css("button.primary"))
     :descent | :shrink => start_level(tab)
@@ -115,7 +112,7 @@ fn is_scrolled_by_a_finger(tab: BrowserTab, box: Str) -> Bool {
 
 test "a finger scrolls the title, the pause menu and the list, in a window that's too short" {
   set_time_limit(120s)
-  tab = title_in(568, 180, Progress { hideout: hideout_at(9) })
+  tab = open_at(9, device: touch_screen(568, 180))
   expect is_scrolled_by_a_finger(tab, ".screen")
   start_level(tab)
   tab.tap("Pause")

@@ -1,24 +1,14 @@
 import test_tabs { BrowserTab, TestColor, becomes_true, css, open_blank_tab, wait }
-import ./helpers/opening { playing_at, playing_in, start_level, title_in }
+import ./helpers/opening { open_at, playing_at, start_level, touch_screen }
 import ./helpers/pixels { brightness, color, is_at_far_wall }
 import ./helpers/playing { dash_down, moves_at, play }
 import ./helpers/races { start_race }
-import ./rules/journey { hideout_at }
-import ./rules/progress { Progress }
 
 with test_tabs
 
 const pad = ".pad"
 
-fn on_a_phone() -> BrowserTab {
-  tab = open_blank_tab(browser: "phone")
-  tab.add_touch_screen()
-  tab.resize(390, 740)
-  tab.set_frame_rate(10)
-  tab.visit("/")
-  start_level(tab)
-  tab
-}
+const phone = touch_screen(390, 740)
 
 test "a thumb points to the nearest arrow, or to none from the middle" {
   expect direction_of(-40.0, 30.0) == :left and direction_of(40.0, -30.0) == :right
@@ -27,7 +17,7 @@ test "a thumb points to the nearest arrow, or to none from the middle" {
 }
 
 test "one thumb runs while the other jumps, and she gathers the first drop" {
-  tab = on_a_phone()
+  tab = playing_at(0, device: phone)
   tab.finger_down(css(pad), 20.0, 70.0)
   tab.finger_move(css(pad), 125.0, 70.0)
   wait(700ms)
@@ -39,7 +29,7 @@ test "one thumb runs while the other jumps, and she gathers the first drop" {
 }
 
 test "the dash button takes her across the room" {
-  tab = on_a_phone()
+  tab = playing_at(0, device: phone)
   for _ in 0..3 {
     tab.tap("Dash")
     wait(500ms)
@@ -49,7 +39,7 @@ test "the dash button takes her across the room" {
 }
 
 test "she stops when the browser takes the touch away" {
-  tab = on_a_phone()
+  tab = playing_at(0, device: phone)
   tab.finger_down(css(pad), 125.0, 70.0)
   tab.cancel_touch()
   wait(2s)
@@ -60,12 +50,12 @@ test "a player with a keyboard sees keys, and one with a phone sees buttons" {
   desk = playing_at(0)
   expect desk.is_visible("Space") and not desk.is_visible("Jump")
   desk.close()
-  phone = on_a_phone()
-  expect phone.is_visible("Jump") and not phone.is_visible("Space")
+  handheld = playing_at(0, device: phone)
+  expect handheld.is_visible("Jump") and not handheld.is_visible("Space")
 }
 
 test "she runs on after a second finger has brushed the pad" {
-  tab = on_a_phone()
+  tab = playing_at(0, device: phone)
   tab.finger_down(css(pad), 125.0, 70.0)
   tab.finger_down(css(pad), 70.0, 70.0, finger: 2)
   tab.finger_up(finger: 2)
@@ -81,7 +71,7 @@ fn column_of(tab: BrowserTab) -> List<TestColor> {
 
 // What the player sees a moment after holding a control, with or without a second finger's touch.
 fn after_holding(target: Str, x: F64, lifted: Int?) -> (List<TestColor>, Int) {
-  tab = on_a_phone()
+  tab = playing_at(0, device: phone)
   tab.finger_down(target, x, 40.0)
   if lifted is some(finger) {
     tab.finger_down(target, x - 6.0, 46.0, finger: 2)
@@ -102,7 +92,7 @@ test "a control is held for as long as any finger is on it" {
 }
 
 test "a thumb that lifts while the game is paused holds nothing afterward" {
-  tab = on_a_phone()
+  tab = playing_at(0, device: phone)
   tab.finger_down(css(pad), 125.0, 70.0)
   expect tab.count(css(".held")) == 1
   tab.hide()
@@ -117,7 +107,7 @@ test "a thumb that lifts while the game is paused holds nothing afterward" {
 fn is_muted(tab: BrowserTab) -> Bool { tab.attribute("Mute", "aria-pressed") == "true" }
 
 test "a second finger mutes the game and she runs on, and it can pause the game too" {
-  tab = on_a_phone()
+  tab = playing_at(0, device: phone)
   tab.finger_down(css(pad), 125.0, 70.0)
   tab.finger_down("Mute", 19.0, 19.0, finger: 2)
   tab.finger_up(finger: 2)
@@ -152,7 +142,7 @@ fn finish(tab: BrowserTab, target: Str, gesture: Gesture) {
 test "Pause and Mute act once as a finger lifts from them, whatever other fingers are down" {
   set_time_limit(240s)
   held: List<Text> = each([], [css(pad)], [css(pad), "Jump"], [css("canvas")])
-  tab = on_a_phone()
+  tab = playing_at(0, device: phone)
   for gesture in Gesture.all {
     for target in ["Mute", "Pause"] {
       was_muted = is_muted(tab)
@@ -180,7 +170,7 @@ test "Pause and Mute act once as a finger lifts from them, whatever other finger
 
 test "a lone tap, a click and the keyboard each mute or pause just once, in any order" {
   set_time_limit(120s)
-  tab = on_a_phone()
+  tab = playing_at(0, device: phone)
   for way in ["tap", "click", "tap", "enter", "click", "tap", "tap"] {
     was_muted = is_muted(tab)
     for target in ["Mute", "Pause"] {
@@ -199,7 +189,7 @@ test "a lone tap, a click and the keyboard each mute or pause just once, in any 
 }
 
 test "a pause lets go of a thumb that's on the pad, even if the page never hears it lift" {
-  tab = on_a_phone()
+  tab = playing_at(0, device: phone)
   tab.finger_down(css(pad), 125.0, 70.0)
   tab.press("escape")
   expect tab.count(css(".held")) == 0
@@ -215,7 +205,7 @@ fn is_in_mid_room(tab: BrowserTab) -> Bool {
 
 test "a finger that lifts during the zoom out doesn't run her in the level after it" {
   set_time_limit(240s)
-  tab = playing_in(800, 600, 8)
+  tab = playing_at(8, device: touch_screen(800, 600))
   play(tab, moves_at(8), () => {})
   expect tab.has_text(css(".banner"), "Now she’s")
   tab.finger_down(css(pad), 125.0, 70.0)
@@ -232,15 +222,15 @@ test "a finger that lifts during the zoom out doesn't run her in the level after
   expect not is_in_mid_room(tab)
 }
 
-fn racing_on_a_phone() -> BrowserTab {
-  tab = title_in(390, 740, Progress { hideout: hideout_at(1) })
+fn racing_by_touch() -> BrowserTab {
+  tab = open_at(1, device: phone)
   start_race(tab, 1)
   tab
 }
 
 test "a thumb that's on the pad through a race's R stays lit, and runs her once it moves" {
   set_time_limit(120s)
-  tab = racing_on_a_phone()
+  tab = racing_by_touch()
   tab.finger_down(css(pad), 125.0, 70.0)
   tab.press("r")
   wait(2s)
@@ -252,7 +242,7 @@ test "a thumb that's on the pad through a race's R stays lit, and runs her once 
 
 test "a thumb that's on the pad as a race ends holds nothing in the next" {
   set_time_limit(120s)
-  (tab, moves) = (racing_on_a_phone(), moves_at(0))
+  (tab, moves) = (racing_by_touch(), moves_at(0))
   play(tab, moves[..moves.size - 1], () => {})
   tab.finger_down(css(pad), 125.0, 70.0, finger: 2)
   dash_down(tab)
@@ -264,7 +254,7 @@ test "a thumb that's on the pad as a race ends holds nothing in the next" {
 }
 
 test "a thumb can land in the pad's middle and slide to an arrow, and a key lights no arrow" {
-  tab = on_a_phone()
+  tab = playing_at(0, device: phone)
   tab.key_down("left")
   tab.finger_down(css(pad), 70.0, 70.0)
   expect tab.count(css(".held")) == 0

@@ -2,7 +2,18 @@
 import test_tabs { BrowserTab, TestColor, css, wait }
 import ../picture/geometry { Vector }
 import ../rules/arena { Block }
-import ./opening { Display }
+import ./opening { Device }
+
+// The windows that the picture is checked in, and how many pixels wide a tile is in each.
+pub table Display | width: Int | height: Int | pixel_ratio: F64 | tile: F64 {
+  small           | 800        | 600         | 1.0              | 26.647
+  large           | 1_920      | 1_080       | 1.0              | 55.385
+  sideways_phone  | 844        | 390         | 3.0              | 23.0
+}
+
+pub fn Display.device(self) -> Device {
+  Device { width: @width, height: @height, pixel_ratio: @pixel_ratio }
+}
 
 // The color that's so many tiles from the middle of the screen, where she stands as a level begins.
 pub fn color(tab: BrowserTab, right: F64, down: F64, display: Display = :small) -> TestColor {

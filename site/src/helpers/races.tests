@@ -2,6 +2,7 @@
 import json
 import test_tabs { BrowserTab, css, wait }
 import ../rules/recording { Run }
+import ./opening { wait_for_countdown }
 
 // Saves a run as another tab would.
 pub fn store_run(tab: BrowserTab, run: Run) {
@@ -25,7 +26,7 @@ pub fn start_race(tab: BrowserTab, level: Int) {
   }
 
   tab.click(css("button[aria-label^='Race level {level},']"))
-  while tab.count(css("progress")) == 0 { wait(100ms) }
+  wait_for_countdown(tab)
 }
 
 // A race's running time, and the best.

@@ -1,6 +1,6 @@
 import test_tabs { BrowserTab, TestColor, css, wait }
-import ../helpers/opening { Display, open_at, playing_at }
-import ../helpers/pixels { brightness, color, seen_from }
+import ../helpers/opening { open_at, playing_at }
+import ../helpers/pixels { Display, brightness, color, seen_from }
 import ../rules/arena { Block, Tile }
 import ../rules/journey { Journey, Tally, hideout_at }
 import ../rules/sponge { Ninth, middle }
@@ -62,7 +62,7 @@ test "the canvas has holes and marks just where the addresses say, before a roun
   (depth, display) =
     each((1, Display.small), (60, Display.small), (1, Display.large), (60, Display.sideways_phone))
   journey = Journey(hideout_at(depth), Tally {})
-  tab = playing_at(depth, display: display)
+  tab = playing_at(depth, device: display.device())
   tab.set_reduced_motion(true)
 
   // These are the first frame of the countdown and the last.
@@ -116,7 +116,7 @@ fn colors_in_the_distance(tab: BrowserTab, display: Display) -> List<TestColor> 
 test "nothing in the distance is marked, so in any window a round leaves it just as it was" {
   set_time_limit(120s)
   display = each(Display.all)
-  tab = playing_at(1, display: display)
+  tab = playing_at(1, device: display.device())
   tab.set_reduced_motion(true)
   before = colors_in_the_distance(tab, display)
   wait(3_500ms)

@@ -1,7 +1,8 @@
 import test_tabs { BrowserTab, TestColor, wait }
-import ../helpers/opening { open_in, start_level }
+import ../helpers/opening { open_with, start_level }
 import ../helpers/pixels { color, seen_from }
 import ../rules/journey { Hideout, hideout_at }
+import ../rules/progress { Progress }
 import ../rules/story { Chapter }
 
 with test_tabs
@@ -41,7 +42,7 @@ fn watch(tab: BrowserTab, block: Block, center: Vector, frames: Int) -> Text {
 
 // She stays on the floor of her room, and the picture doesn't shake.
 fn standing_in(hideout: Hideout) -> BrowserTab {
-  tab = open_in(hideout)
+  tab = open_with(Progress { hideout })
   tab.set_reduced_motion(true)
   start_level(tab)
   tab
