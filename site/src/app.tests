@@ -1,13 +1,11 @@
 import test_tabs { TestColor, css, wait }
 import ./helpers/opening { playing_at, start_level, store_progress }
-import ./helpers/pixels { brightness, color, is_at_far_wall }
+import ./helpers/pixels { brightness, color, is_at_far_wall, is_reddish }
 import ./helpers/playing { moves_at, play }
 import ./rules/journey { Tally, hideout_at }
 import ./rules/progress { Progress }
 
 with test_tabs
-
-fn is_red(color: TestColor) -> Bool { color.r > color.g * 2 and color.r > 120 }
 
 test "the camera follows her as she runs to the far wall" {
   tab = playing_at(0)
@@ -56,7 +54,7 @@ test "the drops, the checkpoint and a jammed bit are drawn in their own blocks" 
   // She's in block (7, 4), 1.14 tiles below its center, and a block is three tiles across.
   drop = color(tab, 9.0, -10.0)
   expect drop.b > 200 and drop.r < 120
-  expect is_red(color(tab, 3.44, -1.58))
+  expect is_reddish(color(tab, 3.44, -1.58))
   tab.close()
 
   first = playing_at(0)
@@ -104,9 +102,9 @@ test "the drill turns her room red before it catches her there" {
 
   // It sets off at 2.2 s, and covers 9.36 tiles at 2.2 a second, so it marks her room at 6.45 s.
   wait(6_400ms)
-  expect not is_red(color(tab, 0.3, -1.0))
+  expect not is_reddish(color(tab, 0.3, -1.0))
   wait(800ms)
-  expect is_red(color(tab, 0.3, -1.0)) and not tab.is_visible(caught)
+  expect is_reddish(color(tab, 0.3, -1.0)) and not tab.is_visible(caught)
   wait(100ms)
   expect tab.is_visible(caught)
   wait(1s)

@@ -2,7 +2,7 @@
 import test_tabs { BrowserTab, css, wait }
 import ./helpers/opening { open_at, playing_at, start_level }
 import ./helpers/pixels { brightness, color }
-import ./helpers/playing { moves_at, play }
+import ./helpers/playing { drops, moves_at, play }
 import ./helpers/races { start_race }
 
 with test_tabs
@@ -28,7 +28,7 @@ fn whereabouts(tab: BrowserTab) -> (Text, Str) {
   wait(2_500ms)
   expect is_in_sight(tab)
   is_walled = is_solid(tab, 2.0, 0.0)
-  (tab.name_of(css(".drops")), if is_walled { "first room" } else { "big hole" })
+  (drops(tab), if is_walled { "first room" } else { "big hole" })
 }
 
 test "she comes back in the big hole, but not after a race is restarted or the page is reloaded" {

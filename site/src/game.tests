@@ -1,5 +1,6 @@
 import json
 import ./controls { Controls }
+import ./helpers/boxes { window_of }
 import ./picture/cast
 import ./picture/geometry { Rect, square_around }
 import ./picture/sights
@@ -96,7 +97,7 @@ test "the picture doesn't jump as she shrinks" {
     _ = game.tick(input)
   }
 
-  screen = Rect { left: 0.0, top: 0.0, right: 900.0, bottom: 600.0 }
+  screen = window_of(900, 600)
   was = camera.shot_of(before, screen).ancestor(0).rect
   now = camera.shot_of(game, screen).ancestor(1).rect
   expect game.journey.depth() == 2
@@ -299,7 +300,7 @@ test "a best of five minutes has a ghost, and one of a tick more has none" {
   expect racing(0, idle_run(0, 30_001)).ghost is none
 }
 
-const sideways_phone = Rect { left: 0.0, top: 0.0, right: 568.0, bottom: 320.0 }
+const sideways_phone = window_of(568, 320)
 
 // The part of the arena that a sideways phone shows, in tiles.
 fn in_view(game: Game) -> Rect {

@@ -2,8 +2,9 @@
 import test_tabs { BrowserTab, css, wait }
 import ./controls { Button, Controls }
 import ./game { Game }
-import ./helpers/boxes { overlays, rects }
+import ./helpers/boxes { overlays, rects, window_of }
 import ./helpers/opening { Device, playing_at, touch_screen }
+import ./helpers/pixels { is_bright_red }
 import ./helpers/playing { moves_at, play_by_frames }
 import ./picture/camera
 import ./picture/geometry { Rect, Vector, square_around }
@@ -32,7 +33,7 @@ fn watch_level(width: Int, height: Int, depth: Size, watch: fn(BrowserTab, Game,
   tab.set_reduced_motion(true)
   tab.set_storage_full(true)
   tab.click("Mute")
-  screen = Rect { left: 0.0, top: 0.0, right: F64(width), bottom: F64(height) }
+  screen = window_of(width, height)
   var game = Game(Journey(hideout_at(depth), Tally {})), controls = Controls()
   game.dive()
   game.finish_scene()
@@ -81,9 +82,7 @@ fn has_a_red_corner(tab: BrowserTab, screen: Rect, mark: Rect) -> Bool {
   reach = 23.0 * if mark.width() > 50.0 { 1.41 } else { 0.66 }
   [(-1.0, -1.0), (1.0, -1.0), (-1.0, 1.0), (1.0, 1.0)].any(((x, y)) => {
     at = mark.center() + Vector { x, y } * reach
-    if not screen.has(at) { return false }
-    color = tab.color_at(css("canvas"), at.x, at.y)
-    color.r > 200 and color.g < 110
+    screen.has(at) and is_bright_red(tab.color_at(css("canvas"), at.x, at.y))
   })
 }
 

@@ -1,10 +1,8 @@
 import test_tabs { BrowserTab, css, wait }
 import ./helpers/opening { playing_at, start_level }
-import ./helpers/playing { moves_at, play }
+import ./helpers/playing { drops, moves_at, play }
 
 with test_tabs
-
-fn drops(tab: BrowserTab) -> Text { tab.name_of(css(".drops")) }
 
 test "a level says where she is, and counts down to its round" {
   tab = playing_at(2)

@@ -1,9 +1,10 @@
 // Where the words and buttons go, over a level.
 import test_tabs { BrowserTab, TestColor, becomes_true, css, wait }
-import ./helpers/boxes { overlays, rects, windows }
+import ./helpers/boxes { overlays, rects, window_of, windows }
 import ./helpers/opening { Device, open_at, owed_at, playing_at, touch_screen, wait_for_countdown }
 import ./helpers/playing { dash_down, moves_at, play }
 import ./helpers/races { outcome, race_times, start_race, store_run }
+import ./helpers/thumbs { touch_pad }
 import ./picture/camera
 import ./picture/geometry { Rect, Vector, square_around }
 import ./rules/journey { Tally, hideout_at }
@@ -53,7 +54,7 @@ fn expect_good_layout_in_every_window(tab: BrowserTab) {
   for (width, height) in windows {
     tab.resize(width, height)
     expect_all_whole(tab, width, height)
-    screen = Rect { left: 0.0, top: 0.0, right: F64(width), bottom: F64(height) }
+    screen = window_of(width, height)
     too_near = rects(tab, ".banner, .advice p").filter(it => {
       (it.nearest_to(screen.center()) - screen.center()).length() < 6.0 * camera.tile_pixels(screen)
     })
@@ -178,7 +179,7 @@ test "a result is whole and clear of the thumbs, and its buttons work while one 
   moves = moves_at(0)
   play(tab, moves[..moves.size - 1], () => {})
   dash_down(tab)
-  tab.finger_down(css(".pad"), 70.0, 125.0, finger: 2)
+  touch_pad(tab, :down, finger: 2)
   wait(100ms)
   expect outcome(tab) == ["0:03.02", "New best! 3596.98 s faster"]
   tab.tap("Race again")
@@ -189,7 +190,7 @@ test "a result is whole and clear of the thumbs, and its buttons work while one 
   play(tab, moves, () => {})
   for i, (width, height) in windows {
     tab.resize(width, height)
-    screen = Rect { left: 0.0, top: 0.0, right: F64(width), bottom: F64(height) }
+    screen = window_of(width, height)
     result = rects(tab, ".result")[0]
     expect screen.has(result.corner()) and screen.has(Vector { x: result.right, y: result.bottom })
     expect (width, height, thumbs[i].filter(it => it.overlaps(result))) == (width, height, [])

@@ -1,11 +1,11 @@
 // The notice of a failed save.
 import test_tabs { BrowserTab, css, wait }
-import ./helpers/boxes { overlays, rects, windows }
+import ./helpers/boxes { overlays, rects, window_of, windows }
 import ./helpers/opening { Device, open_at, owed_at, playing_at, start_level, touch_screen }
-import ./helpers/playing { moves_at, play }
+import ./helpers/playing { drops, moves_at, play }
 import ./helpers/races { start_race }
+import ./helpers/thumbs { touch_pad }
 import ./picture/camera
-import ./picture/geometry { Rect }
 
 with test_tabs
 
@@ -23,21 +23,21 @@ test "after a checkpoint that couldn't be saved, she's told, and the down arrow 
   expect is_told(tab)
 
   wait(3_700ms)
-  tab.finger_down(css(".pad"), 70.0, 125.0)
+  touch_pad(tab, :down)
   for _ in 0..4 {
     tab.finger_down("Dash", 30.0, 30.0, finger: 2)
     tab.finger_up(finger: 2)
     wait(400ms)
   }
 
-  expect tab.name_of(css(".drops")) == "1 of 4 dewdrops" and is_told(tab)
+  expect drops(tab) == "1 of 4 dewdrops" and is_told(tab)
 }
 
 // A menu's outline stands for all that's in it, since what's scrolled out of it doesn't show.
 fn expect_notice_clear_in_every_window(tab: BrowserTab) {
   for (width, height) in windows {
     tab.resize(width, height)
-    screen = Rect { left: 0.0, top: 0.0, right: F64(width), bottom: F64(height) }
+    screen = window_of(width, height)
     [words] = rects(tab, notice) else panic("there should be just one notice")
     others = rects(tab, ":is({overlays}, .screen, .result, .skip, dialog):not({notice})")
     expect (width, height, others.filter(it => it.overlaps(words))) == (width, height, [])

@@ -2,14 +2,12 @@
 import test_tabs { BrowserTab, css, role, wait }
 import ./helpers/opening { open_at, playing_at, start_level }
 import ./helpers/pixels { brightness, color, is_at_far_wall }
-import ./helpers/playing { moves_at, play }
+import ./helpers/playing { drops, moves_at, play }
 import ./helpers/races { race_times, start_race, store_run }
 import ./rules/journey { Tally }
 import ./rules/recording { idle_run }
 
 with test_tabs
-
-fn drops(tab: BrowserTab) -> Text { tab.name_of(css(".drops")) }
 
 test "a race has its whole countdown, its own time and the best, and no advice" {
   set_time_limit(120s)

@@ -2,8 +2,9 @@
 import test_tabs { BrowserTab, css, wait }
 import ./helpers/boxes { rects }
 import ./helpers/opening { open_at, playing_at, start_level, touch_screen }
-import ./helpers/playing { moves_at, play }
+import ./helpers/playing { drops, moves_at, play }
 import ./helpers/races { start_race }
+import ./helpers/thumbs { count_lit_arrows, touch_pad }
 import ./picture/geometry { Vector }
 import ./rules/journey { hideout_at }
 import ./rules/progress { Progress }
@@ -11,8 +12,6 @@ import ./rules/progress { Progress }
 with test_tabs
 
 const canvas = "canvas"
-
-fn hold_down_arrow(tab: BrowserTab) { tab.finger_down(css(".pad"), 70.0, 125.0, finger: 2) }
 
 fn tap_beside_others(tab: BrowserTab, target: Str) {
   tab.finger_down(target, 19.0, 19.0, finger: 3)
@@ -28,14 +27,14 @@ test "after a thumb has missed Jump and slid, the pad, Dash and Pause still work
   (x, y) = (jump.x + jump.width / 2.0, jump.y - 45.0)
   tab.finger_down(css(canvas), x, y)
   tab.finger_move(css(canvas), x, y + 20.0)
-  hold_down_arrow(tab)
+  touch_pad(tab, :down, finger: 2)
   if lifts { tab.finger_up() }
   for _ in 0..4 {
     tap_beside_others(tab, "Dash")
     wait(400ms)
   }
 
-  expect tab.name_of(css(".drops")) == "1 of 4 dewdrops"
+  expect drops(tab) == "1 of 4 dewdrops"
   tap_beside_others(tab, "Pause")
   expect tab.is_visible("Paused")
 }
@@ -92,8 +91,8 @@ test "a finger that lands anywhere but on a control does nothing, and the others
       expect (place, tab.count(css("dialog"))) == (place, 1)
       tab.press("escape")
     } else {
-      hold_down_arrow(tab)
-      expect (place, tab.count(css(".held"))) == (place, 1)
+      touch_pad(tab, :down, finger: 2)
+      expect (place, count_lit_arrows(tab)) == (place, 1)
       tab.finger_up(finger: 2)
     }
 

@@ -1,12 +1,11 @@
 import test_tabs { BrowserTab, TestColor, becomes_true, css, open_blank_tab, wait }
 import ./helpers/opening { open_at, playing_at, start_level, touch_screen }
 import ./helpers/pixels { brightness, color, is_at_far_wall }
-import ./helpers/playing { dash_down, moves_at, play }
+import ./helpers/playing { dash_down, drops, moves_at, play }
 import ./helpers/races { start_race }
+import ./helpers/thumbs { count_lit_arrows, pad, place_on_pad, slide_on_pad, touch_pad }
 
 with test_tabs
-
-const pad = ".pad"
 
 const phone = touch_screen(390, 740)
 
@@ -18,14 +17,14 @@ test "a thumb points to the nearest arrow, or to none from the middle" {
 
 test "one thumb runs while the other jumps, and she gathers the first drop" {
   tab = playing_at(0, device: phone)
-  tab.finger_down(css(pad), 20.0, 70.0)
-  tab.finger_move(css(pad), 125.0, 70.0)
+  touch_pad(tab, :left)
+  slide_on_pad(tab, :right)
   wait(700ms)
   tab.finger_down("Jump", 30.0, 30.0, finger: 2)
   wait(300ms)
   tab.finger_up(finger: 2)
   wait(1s)
-  expect tab.name_of(css(".drops")) == "1 of 3 dewdrops" and is_at_far_wall(tab)
+  expect drops(tab) == "1 of 3 dewdrops" and is_at_far_wall(tab)
 }
 
 test "the dash button takes her across the room" {
@@ -40,7 +39,7 @@ test "the dash button takes her across the room" {
 
 test "she stops when the browser takes the touch away" {
   tab = playing_at(0, device: phone)
-  tab.finger_down(css(pad), 125.0, 70.0)
+  touch_pad(tab, :right)
   tab.cancel_touch()
   wait(2s)
   expect not is_at_far_wall(tab)
@@ -56,10 +55,10 @@ test "a player with a keyboard sees keys, and one with a phone sees buttons" {
 
 test "she runs on after a second finger has brushed the pad" {
   tab = playing_at(0, device: phone)
-  tab.finger_down(css(pad), 125.0, 70.0)
-  tab.finger_down(css(pad), 70.0, 70.0, finger: 2)
+  touch_pad(tab, :right)
+  touch_pad(tab, none, finger: 2)
   tab.finger_up(finger: 2)
-  tab.finger_move(css(pad), 128.0, 70.0)
+  slide_on_pad(tab, :right)
   wait(2s)
   expect is_at_far_wall(tab)
 }
@@ -79,36 +78,36 @@ fn after_holding(target: Str, x: F64, lifted: Int?) -> (List<TestColor>, Int) {
   }
 
   wait(400ms)
-  seen = (column_of(tab), tab.count(css(".held")))
+  seen = (column_of(tab), count_lit_arrows(tab))
   tab.close()
   seen
 }
 
 test "a control is held for as long as any finger is on it" {
   set_time_limit(120s)
-  (target, x) = each((css(pad), 125.0), (Text("Jump"), 40.0))
+  (target, x) = each((css(pad), place_on_pad(:right).x), (Text("Jump"), 40.0))
   alone = after_holding(target, x, none)
   for lifted in [1, 2] { expect after_holding(target, x, lifted) == alone }
 }
 
 test "a thumb that lifts while the game is paused holds nothing afterward" {
   tab = playing_at(0, device: phone)
-  tab.finger_down(css(pad), 125.0, 70.0)
-  expect tab.count(css(".held")) == 1
+  touch_pad(tab, :right)
+  expect count_lit_arrows(tab) == 1
   tab.hide()
   tab.show()
   tab.finger_move(css("dialog"), 100.0, 400.0)
   tab.finger_up()
   tab.tap("Resume")
   wait(2s)
-  expect tab.count(css(".held")) == 0 and not is_at_far_wall(tab)
+  expect count_lit_arrows(tab) == 0 and not is_at_far_wall(tab)
 }
 
 fn is_muted(tab: BrowserTab) -> Bool { tab.attribute("Mute", "aria-pressed") == "true" }
 
 test "a second finger mutes the game and she runs on, and it can pause the game too" {
   tab = playing_at(0, device: phone)
-  tab.finger_down(css(pad), 125.0, 70.0)
+  touch_pad(tab, :right)
   tab.finger_down("Mute", 19.0, 19.0, finger: 2)
   tab.finger_up(finger: 2)
   expect is_muted(tab)
@@ -190,9 +189,9 @@ test "a lone tap, a click and the keyboard each mute or pause just once, in any 
 
 test "a pause lets go of a thumb that's on the pad, even if the page never hears it lift" {
   tab = playing_at(0, device: phone)
-  tab.finger_down(css(pad), 125.0, 70.0)
+  touch_pad(tab, :right)
   tab.press("escape")
-  expect tab.count(css(".held")) == 0
+  expect count_lit_arrows(tab) == 0
   tab.press("escape")
   wait(2s)
   expect not is_at_far_wall(tab)
@@ -208,7 +207,7 @@ test "a finger that lifts during the zoom out doesn't run her in the level after
   tab = playing_at(8, device: touch_screen(800, 600))
   play(tab, moves_at(8), () => {})
   expect tab.has_text(css(".banner"), "Now she’s")
-  tab.finger_down(css(pad), 125.0, 70.0)
+  touch_pad(tab, :right)
   expect becomes_true(2s, () => tab.is_visible("Skip"))
   tab.finger_up()
   tab.tap("Skip")
@@ -217,7 +216,7 @@ test "a finger that lifts during the zoom out doesn't run her in the level after
   wait(2s)
   expect tab.has_text(css(".place"), "Level 10 of") and is_in_mid_room(tab)
 
-  tab.finger_down(css(pad), 125.0, 70.0)
+  touch_pad(tab, :right)
   wait(1s)
   expect not is_in_mid_room(tab)
 }
@@ -231,11 +230,11 @@ fn racing_by_touch() -> BrowserTab {
 test "a thumb that's on the pad through a race's R stays lit, and runs her once it moves" {
   set_time_limit(120s)
   tab = racing_by_touch()
-  tab.finger_down(css(pad), 125.0, 70.0)
+  touch_pad(tab, :right)
   tab.press("r")
   wait(2s)
-  expect tab.count(css(".held")) == 1 and not is_at_far_wall(tab)
-  tab.finger_move(css(pad), 128.0, 70.0)
+  expect count_lit_arrows(tab) == 1 and not is_at_far_wall(tab)
+  slide_on_pad(tab, :right)
   wait(2s)
   expect is_at_far_wall(tab)
 }
@@ -244,21 +243,21 @@ test "a thumb that's on the pad as a race ends holds nothing in the next" {
   set_time_limit(120s)
   (tab, moves) = (racing_by_touch(), moves_at(0))
   play(tab, moves[..moves.size - 1], () => {})
-  tab.finger_down(css(pad), 125.0, 70.0, finger: 2)
+  touch_pad(tab, :right, finger: 2)
   dash_down(tab)
   wait(100ms)
   tab.tap("Race again")
-  tab.finger_move(css(pad), 128.0, 70.0, finger: 2)
+  slide_on_pad(tab, :right, finger: 2)
   wait(2s)
-  expect tab.count(css(".held")) == 0 and not is_at_far_wall(tab)
+  expect count_lit_arrows(tab) == 0 and not is_at_far_wall(tab)
 }
 
 test "a thumb can land in the pad's middle and slide to an arrow, and a key lights no arrow" {
   tab = playing_at(0, device: phone)
   tab.key_down("left")
-  tab.finger_down(css(pad), 70.0, 70.0)
-  expect tab.count(css(".held")) == 0
-  tab.finger_move(css(pad), 125.0, 70.0)
+  touch_pad(tab, none)
+  expect count_lit_arrows(tab) == 0
+  slide_on_pad(tab, :right)
   wait(2s)
-  expect tab.count(css(".held")) == 1 and is_at_far_wall(tab)
+  expect count_lit_arrows(tab) == 1 and is_at_far_wall(tab)
 }

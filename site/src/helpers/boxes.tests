@@ -2,6 +2,10 @@
 import test_tabs { BrowserTab, css }
 import ../picture/geometry { Rect }
 
+pub fn window_of(width: Int, height: Int) -> Rect {
+  Rect { left: 0.0, top: 0.0, right: F64(width), bottom: F64(height) }
+}
+
 // The least that's promised, some real screens, and the corners of each layout in hud.css.
 pub const windows: List<(Int, Int)> = [
   (568, 320), (667, 330), (568, 400), (640, 360), (844, 390), (2_000, 320), (569, 568), (568, 568),

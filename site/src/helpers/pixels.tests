@@ -28,6 +28,13 @@ pub fn seen_from(room: Block, block: Block) -> Vector {
 
 pub fn brightness(color: TestColor) -> Int { color.r + color.g + color.b }
 
+// This is the red of a bite, or of a warning's brackets.
+pub fn is_bright_red(color: TestColor) -> Bool { color.r > 200 and color.g < 110 and color.b < 130 }
+
+// This also takes in the darker wash with which a warning fills its block.
+pub fn is_reddish(color: TestColor) -> Bool { color.r > color.g * 2 and color.r > 120 }
+
+// This is the ghost, over a dark hole.
 pub fn is_pale(color: TestColor) -> Bool { 110 < color.r < 215 and color.b > color.r + 15 }
 
 // In the first level, the spot to her right is in her room until she has run across to its wall.

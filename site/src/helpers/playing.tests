@@ -1,5 +1,5 @@
 // Playing a level on the page, by its keys.
-import test_tabs { BrowserTab, wait }
+import test_tabs { BrowserTab, css, wait }
 import ../rules/bot
 import ../rules/journey { Journey, Tally, hideout_at }
 import ../rules/runner { Input }
@@ -41,3 +41,6 @@ pub fn dash_down(tab: BrowserTab) {
   tab.press("x")
   tab.key_up("down")
 }
+
+// How many dewdrops the page says she has, as in "1 of 4 dewdrops".
+pub fn drops(tab: BrowserTab) -> Text { tab.name_of(css(".drops")) }

@@ -1,6 +1,7 @@
+import ../helpers/boxes { window_of }
 import ../rules/journey { Journey, Tally, hideout_at }
 
-const screen = Rect { left: 0.0, top: 0.0, right: 1_200.0, bottom: 800.0 }
+const screen = window_of(1_200, 800)
 
 fn game_at(depth: Size) -> Game { Game(Journey(hideout_at(depth), Tally {})) }
 

@@ -1,6 +1,6 @@
 import test_tabs { BrowserTab, TestColor, wait }
 import ../helpers/opening { open_with, start_level }
-import ../helpers/pixels { color, seen_from }
+import ../helpers/pixels { color, is_bright_red, seen_from }
 import ../rules/journey { Hideout, hideout_at }
 import ../rules/progress { Progress }
 import ../rules/story { Chapter }
@@ -13,8 +13,6 @@ const corners = [
   Vector { x: -1.0, y: 1.0 },
   Vector { x: 1.0, y: 1.0 },
 ]
-
-fn is_bright_red(color: TestColor) -> Bool { color.r > 200 and color.g < 110 and color.b < 130 }
 
 // A spark or the drill's sight may pass over one corner, so this goes by most of them.
 fn has_red_corners(tab: BrowserTab, center: Vector, reach: F64) -> Bool {

@@ -1,4 +1,5 @@
 import test_tabs { BrowserTab, TestColor, css, wait }
+import ../helpers/boxes { window_of }
 import ../helpers/opening { open_at, playing_at }
 import ../helpers/pixels { brightness }
 import ../helpers/playing { moves_at, play }
@@ -104,7 +105,7 @@ test "in any window, the title marks every square of a pixel or more until its r
   (width, height) = each((300, 200), (390, 800), (800, 600), (1_920, 1_080))
   tab = open_at(9)
   tab.resize(width, height)
-  sponge = camera.whole_sponge(Rect { left: 0.0, top: 0.0, right: F64(width), bottom: F64(height) })
+  sponge = camera.whole_sponge(window_of(width, height))
   wait(100ms)
   plain = brightness_at(tab, square_of_round(sponge, 2).center())
 

@@ -1,5 +1,6 @@
 import test_tabs { wait }
 import ../game { Game, zooming_out_at }
+import ../helpers/boxes { window_of }
 import ../helpers/opening { owed_at }
 import ../rules/journey { Journey, Tally, hideout_at }
 import ../rules/runner { Input }
@@ -51,17 +52,17 @@ test "in any window, the zoom out shows the width of each arena in turn, from he
   widths = List.filled_by(depth + 1, levels => measure.arena_width(depth - levels))
   expect widths.first() == hers and widths.last() == "182 m"
 
-  sides = [280.0, 330.0, 390.0, 480.0, 600.0, 800.0, 1_080.0, 1_920.0]
-  for right in sides {
-    for bottom in sides {
-      screen = Rect { left: 0.0, top: 0.0, right, bottom }
+  sides = [280, 330, 390, 480, 600, 800, 1_080, 1_920]
+  for width in sides {
+    for height in sides {
+      screen = window_of(width, height)
       expect (screen, legible_labels(frames, screen)) == (screen, widths)
     }
   }
 }
 
 test "each outline goes around her, and its label is true to its size on the screen" {
-  screen = Rect { left: 0.0, top: 0.0, right: 800.0, bottom: 600.0 }
+  screen = window_of(800, 600)
   for shot in shots_of_ending(screen) {
     sponge_width = shot.ancestor(9).rect.width()
     for outline in outlines(shot, screen) {
@@ -77,14 +78,14 @@ test "each outline goes around her, and its label is true to its size on the scr
 }
 
 test "a phone that's held sideways shows the width of the arena above hers" {
-  screen = Rect { left: 0.0, top: 0.0, right: 667.0, bottom: 330.0 }
+  screen = window_of(667, 330)
   expect shots_of_ending(screen).flat_map(shot => outlines(shot, screen)).any(outline => {
     outline.label == "2.8 cm" and outline.label_opacity > 0.5 and screen.has(outline.label_center())
   })
 }
 
 test "the label of an arena isn't covered by that of the next, when they share a lower edge" {
-  screen = Rect { left: 0.0, top: 0.0, right: 800.0, bottom: 600.0 }
+  screen = window_of(800, 600)
   expect shots_of_ending(screen).any(shot => {
     shown = outlines(shot, screen).filter(outline => {
       outline.label_opacity > 0.0 and screen.has(outline.label_center())
@@ -101,7 +102,7 @@ test "the words that are painted on the labels are the true sizes, in order" wit
   tab.click("See the ending")
 
   // A Game beside the page's says where each label is, once it has fully come in.
-  screen = Rect { left: 0.0, top: 0.0, right: 800.0, bottom: 600.0 }
+  screen = window_of(800, 600)
   var game = Game(Journey(hideout_at(9), Tally {}))
   game.reveal()
   expect camera.shot_of(game, screen).levels_out == 0.0

@@ -1,7 +1,8 @@
+import ../helpers/boxes { window_of }
 import ../rules/arena { Tile }
 import ./camera
 
-const screen = Rect { left: 0.0, top: 0.0, right: 900.0, bottom: 600.0 }
+const screen = window_of(900, 600)
 const center = Vector { x: 450.0, y: 300.0 }
 
 type TileIndex = Int where 0 <= it < 81
@@ -65,7 +66,7 @@ test "in a window of any size, a level's doomed squares are large enough to be m
   height: WindowSide,
   is_drilled: Bool,
 ) {
-  window = Rect { left: 0.0, top: 0.0, right: F64(width), bottom: F64(height) }
+  window = window_of(width, height)
   tile = camera.tile_pixels(window)
 
   // The camera is on the first pocket, or once that's gone, on the middle of the tile below it.
