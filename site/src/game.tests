@@ -1,6 +1,7 @@
 import json
 import ./controls { Controls }
 import ./helpers/boxes { window_of }
+import ./helpers/driver { Driver }
 import ./picture/cast
 import ./picture/geometry { Rect, square_around }
 import ./picture/sights
@@ -11,84 +12,60 @@ import ./rules/journey { hideout_at }
 import ./rules/level { Level }
 import ./rules/recording { Step, idle_run }
 
-fn playing_at(depth: Size) -> Game {
-  var game = Game(Journey(hideout_at(depth), Tally {}))
-  game.dive()
-  game.finish_scene()
-  game
-}
-
-fn wait(edit game: Game, seconds: F64) {
-  for _ in 0..(seconds * 50.0).to_int_clamped() { _ = game.advance(20.0, () => Input {}) }
-}
-
-fn reach_checkpoint(edit game: Game) {
-  for move in bot.moves_through(game.journey.level) {
-    for input in bot.inputs(move) { _ = game.tick(input) }
-  }
-}
-
-// The game as the camera begins to pull back, after this many checkpoints.
-pub fn zooming_out_at(depth: Size) -> Game {
-  var game = playing_at(depth - 1)
-  reach_checkpoint(edit game)
-  while game.scene != :revealing { wait(edit game, 0.02) }
-  game
-}
-
 test "the same buttons held for the same time go the same way at any frame rate" {
   frame_ms = each(4.0, 12.5, 20.0, 100.0)
-  var game = playing_at(0), controls = Controls()
+  var driver = Driver.in_descent(0), controls = Controls()
   controls.hold(:finger(1), [:arrow(:right), :jump])
   for _ in 0..(300.0 / frame_ms).to_int_clamped() {
-    _ = game.advance(frame_ms, () => controls.next_input())
+    _ = driver.game.advance(frame_ms, () => controls.next_input())
   }
 
   // In 30 ticks she rises 1,100 + 1,066 + … + 114 units. She runs 90, then 145, 200 and so on up to
   // 695, and then 700 for the last 18.
-  expect game.journey.level.runner.at.y == 176_400 - 18_210
-  expect game.journey.level.runner.at.x == 105_000 + 4_710 + 12_600
+  expect driver.level().runner.at.y == 176_400 - 18_210
+  expect driver.level().runner.at.x == 105_000 + 4_710 + 12_600
 }
 
 test "a frame after a long absence moves the game on by a tenth of a second" {
-  var game = playing_at(0)
-  _ = game.advance(60_000.0, () => Input {})
-  expect game.journey.tally.ticks == 10
+  var driver = Driver.in_descent(0)
+  driver.show_frame(60_000.0)
+  expect driver.game.journey.tally.ticks == 10
 }
 
 test "the level's countdown doesn't run until the camera has arrived" {
-  var game = Game(Journey(hideout_at(0), Tally {}))
-  wait(edit game, 5.0)
-  game.dive()
-  wait(edit game, 1.4)
-  expect game.scene == :diving and game.journey.level.clock == 0
-  wait(edit game, 0.2)
-  expect game.scene == :playing
+  var driver = Driver.at_title(0)
+  driver.let_pass(5.0)
+  driver.game.dive()
+  driver.let_pass(1.4)
+  expect driver.game.scene == :diving and driver.level().clock == 0
+  driver.let_pass(0.2)
+  expect driver.game.scene == :playing
 }
 
 test "a checkpoint shrinks her to a third, and then the next level begins" {
-  var game = playing_at(0)
-  reach_checkpoint(edit game)
-  expect game.journey.depth() == 1 and game.runner_scale() == 3.0
-  wait(edit game, 1.5)
-  expect game.scene == :playing and game.runner_scale() == 1.0
+  var driver = Driver.in_descent(0)
+  driver.reach_checkpoint()
+  expect driver.game.journey.depth() == 1 and driver.game.runner_scale() == 3.0
+  driver.let_pass(1.5)
+  expect driver.game.scene == :playing and driver.game.runner_scale() == 1.0
 }
 
 test "every ninth checkpoint is followed by the zoom out, and she can then go on down" {
   depth = each(8, 17)
-  var game = playing_at(depth)
-  reach_checkpoint(edit game)
-  wait(edit game, 1.5)
-  expect game.scene == :revealing
-  wait(edit game, 30.0)
-  expect game.scene == :revealed
-  game.dive()
-  wait(edit game, 6.1)
-  expect game.scene == :playing and game.journey.depth() == depth + 1
+  var driver = Driver.in_descent(depth)
+  driver.reach_checkpoint()
+  driver.let_pass(1.5)
+  expect driver.game.scene == :revealing
+  driver.let_pass(30.0)
+  expect driver.game.scene == :revealed
+  driver.game.dive()
+  driver.let_pass(6.1)
+  expect driver.game.scene == :playing and driver.game.journey.depth() == depth + 1
 }
 
+// This takes bare ticks, since in a whole frame the camera would also move on after her.
 test "the picture doesn't jump as she shrinks" {
-  var game = playing_at(1)
+  var game = Driver.in_descent(1).game
   inputs = bot.inputs_through(game.journey.level)
   var before = copy game
   for input in inputs {
@@ -105,51 +82,21 @@ test "the picture doesn't jump as she shrinks" {
 }
 
 test "each level's run is timed from its own countdown, with catches and without zooms" {
-  var game = Game(Journey(hideout_at(0), Tally { ticks: 9_000 }))
-  game.dive()
-  wait(edit game, 1.5)
-  reach_checkpoint(edit game)
-  first = game.last_run else panic("no run was kept")
-  expect first.depth == 0 and first.ticks == game.journey.tally.ticks - 9_000
+  var driver = Driver.at_title(0, tally: Tally { ticks: 9_000 })
+  driver.game.dive()
+  driver.let_pass(1.5)
+  driver.reach_checkpoint()
+  first = driver.last_run()
+  expect first.depth == 0 and first.ticks == driver.game.journey.tally.ticks - 9_000
 
-  while game.journey.tally.catches == 0 or game.journey.level.state != :running {
-    wait(edit game, 0.02)
+  while driver.game.journey.tally.catches == 0 or driver.level().state != :running {
+    driver.let_pass(0.02)
   }
 
-  reach_checkpoint(edit game)
-  second = game.last_run else panic("no run was kept")
-  expect second.depth == 1 and first.ticks + second.ticks == game.journey.tally.ticks - 9_000
+  driver.reach_checkpoint()
+  second = driver.last_run()
+  expect second.depth == 1 and first.ticks + second.ticks == driver.game.journey.tally.ticks - 9_000
   expect second.ticks > 795 and second.steps()?.size == second.ticks
-}
-
-fn racing(depth: Size, best: Run?) -> Game {
-  var game = Game.race(hideout_at(depth), best)
-  game.finish_scene()
-  game
-}
-
-// A level in play, with where she was drawn after each tick, or none if she was out of sight.
-data Watched { game: Game, levels: List<Level> = [], places: List<Vector?> = [] }
-
-fn Watched.take_step(edit self, step: Step) {
-  if @game.scene != :playing { return }
-  if step.retries { @game.retry() }
-  _ = @game.tick(step.input)
-  @levels.push(@game.journey.level)
-  is_in_sight = @game.scene == :playing and @game.journey.level.state == :running
-  @places.push(if is_in_sight { @game.pose.at } else { none })
-}
-
-fn Watched.make_moves(edit self, moves: [Input]) {
-  for input in moves.flat_map(bot.inputs) { @take_step(Step { input }) }
-}
-
-// Goes back to the start, and has the bot do the rest.
-fn Watched.retry_and_finish(edit self) {
-  while @game.journey.level.state is :caught(_) { @take_step(Step { input: Input {} }) }
-  @take_step(Step { input: Input {}, retries: true })
-  if @game.scene != :playing { return }
-  @make_moves(bot.moves_through(@game.journey.level))
 }
 
 fn ghost_place(game: Game) -> Vector? {
@@ -161,21 +108,17 @@ fn tile_of(at: Vector) -> Tile {
   Tile { x: at.x.floor().to_int_clamped(), y: at.y.floor().to_int_clamped() }
 }
 
-fn Watched.wait_for_a_catch(edit self) {
-  while @game.journey.level.state == :running { @take_step(Step { input: Input {} }) }
-}
-
 // In the second level she's caught at the start, gathers a drop, and is caught again. She comes
 // back at the drop, goes back to the start, and then finishes.
-fn eventful_run() -> Watched {
-  var first = Watched { game: playing_at(1) }
+fn eventful_run() -> Driver {
+  var first = Driver.in_descent(1)
   first.make_moves(List.filled(40, Input {}))
   expect first.game.journey.tally.catches == 1
-  for move in bot.moves_through(first.game.journey.level) {
-    if first.game.journey.level.gathered() == 0 { first.make_moves([move]) }
+  for move in bot.moves_through(first.level()) {
+    if first.level().gathered() == 0 { first.make_moves([move]) }
   }
 
-  first.wait_for_a_catch()
+  first.stand_until_caught()
   first.retry_and_finish()
   expect first.places.has(Vector { x: 67.5, y: 67.5 })
   first
@@ -183,23 +126,24 @@ fn eventful_run() -> Watched {
 
 test "the ghost makes a whole run with its catches and its retry, and touches nothing of hers" {
   first = eventful_run()
-  run = first.game.last_run else panic("no run was kept")
+  run = first.last_run()
   expect run.ticks == first.places.size and first.places.count(it => it is none) == 2 * 70 + 1
 
-  var race = racing(1, run), alone = playing_at(1)
-  checkpoint = race.journey.level.course.checkpoint.center()
+  var race = Driver.in_race(1, run), alone = Driver.in_descent(1)
+  checkpoint = race.level().course.checkpoint.center()
   for clock in 1..run.ticks + 50 {
-    expect race.tick(Input {}) == alone.tick(Input {})
-    expect race.journey == alone.journey and race.effects.sparks == alone.effects.sparks
-    expect (race.ghost?.journey.level.runner.at.tile() == checkpoint) == (clock >= run.ticks)
-    if clock < run.ticks { expect ghost_place(race) == first.places[clock - 1] }
+    expect race.stand() == alone.stand()
+    expect race.game.journey == alone.game.journey
+      and race.game.effects.sparks == alone.game.effects.sparks
+    expect (race.game.ghost?.journey.level.runner.at.tile() == checkpoint) == (clock >= run.ticks)
+    if clock < run.ticks { expect ghost_place(race.game) == first.places[clock - 1] }
 
     // It's drawn passing through the last wall, like any other, for a tenth of a second.
-    if clock == run.ticks + 9 { expect ghost_place(race).map(tile_of) == checkpoint }
-    if clock >= run.ticks + 10 { expect ghost_place(race) is none }
+    if clock == run.ticks + 9 { expect ghost_place(race.game).map(tile_of) == checkpoint }
+    if clock >= run.ticks + 10 { expect ghost_place(race.game) is none }
   }
 
-  expect race.journey.level.gathered() == 0
+  expect race.level().gathered() == 0
 }
 
 // The page saved this when every catch sent her to the start. In the second level she gathers a
@@ -211,10 +155,10 @@ const older_best = `{"depth":1,"ticks":1683,"checksum":1569314413,"packed":"`
 
 test "an older best's ghost goes back to the start as she did, and finishes in its time" {
   run = json.try_decode<Run>(older_best) else panic("the saved run wasn't read")
-  var race = racing(1, run)
+  var race = Driver.in_race(1, run)
   ghost_at = List.filled_by(run.ticks, _ => {
-    _ = race.tick(Input {})
-    race.ghost?.journey.level else panic("there's no ghost")
+    race.stand()
+    race.game.ghost?.journey.level else panic("there's no ghost")
   })
 
   expect ghost_at[1_141].state == :caught(70) and ghost_at[1_141].gathered() == 1
@@ -225,28 +169,28 @@ test "an older best's ghost goes back to the start as she did, and finishes in i
 
 test "whatever is pressed, the ghost is where she was at every tick" (stretches: List<(Step, u8)>) {
   set_time_limit(120s)
-  var first = Watched { game: playing_at(0) }
+  var first = Driver.in_descent(0)
   for (step, ticks) in stretches[..min(stretches.size, 12)] {
     first.take_step(step)
     for _ in 0..ticks % 40 { first.take_step(Step { input: step.input }) }
   }
 
-  var race = racing(0, first.game.last_run else first.game.recording.finish(0))
+  var race = Driver.in_race(0, first.game.last_run else first.game.recording.finish(0))
   for place in first.places[..max(first.places.size - 1, 0)] {
-    _ = race.tick(Input {})
-    expect ghost_place(race) == place
+    race.stand()
+    expect ghost_place(race.game) == place
   }
 }
 
 test "with the same buttons, a race plays just as the descent did, ghost or no ghost" {
   set_time_limit(120s)
   depth = each(0..11)
-  var descent = Watched { game: playing_at(depth) }
+  var descent = Driver.in_descent(depth)
   descent.make_moves(List.filled(40, Input {}))
   descent.retry_and_finish()
-  run = descent.game.last_run else panic("no run was kept")
+  run = descent.last_run()
   for best in [none, some(run), some(idle_run(depth, 900))] {
-    var race = Watched { game: racing(depth, best) }
+    var race = Driver.in_race(depth, best)
     for step in run.steps() else panic("the run has no steps") { race.take_step(step) }
 
     // The two differ only in the last tick, when the descent goes on to its next level.
@@ -256,14 +200,13 @@ test "with the same buttons, a race plays just as the descent did, ghost or no g
 }
 
 test "in a race she comes back at her drop just as in the descent, even beside an older ghost" {
-  moves = bot.moves_through(playing_at(1).journey.level)
-  levels = [playing_at(1), racing(1, none), racing(1, json.try_decode<Run>(older_best))].map(
-    game => {
-      var watched = Watched { game }
-      watched.make_moves(moves[..15] + List.filled(50, Input {}))
-      watched.levels
-    }
-  )
+  moves = bot.moves_through(Driver.in_descent(1).level())
+  older = json.try_decode<Run>(older_best)
+  levels = [Driver.in_descent(1), Driver.in_race(1, none), Driver.in_race(1, older)].map(start => {
+    var driver = start
+    driver.make_moves(moves[..15] + List.filled(50, Input {}))
+    driver.levels
+  })
 
   expect levels[0][1_210].state == :caught(1)
   expect levels[0][1_211].runner.at == Point { x: 675_000, y: 675_000 }
@@ -271,33 +214,35 @@ test "in a race she comes back at her drop just as in the descent, even beside a
 }
 
 test "the ghost of a run with R pressed during a catch comes back at the start, as she did" {
-  var first = Watched { game: playing_at(1) }
-  moves = bot.moves_through(first.game.journey.level)
+  var first = Driver.in_descent(1)
+  moves = bot.moves_through(first.level())
   first.make_moves(moves[..15])
-  first.wait_for_a_catch()
-  first.take_step(Step { input: Input {}, retries: true })
+  first.stand_until_caught()
+  first.press_retry()
   first.make_moves(List.filled(4, Input {}))
   expect first.places[1_211] == Vector { x: 67.5, y: 59.64 }
 
-  var race = racing(1, first.game.recording.finish(1))
+  var race = Driver.in_race(1, first.game.recording.finish(1))
   for place in first.places {
-    _ = race.tick(Input {})
-    expect ghost_place(race) == place
+    race.stand()
+    expect ghost_place(race.game) == place
   }
 }
 
 test "at a race's checkpoint she doesn't shrink, the clock stops, and no ending follows" {
-  var game = racing(8, none)
-  reach_checkpoint(edit game)
-  wait(edit game, 40.0)
-  expect game.scene == :finished and game.journey.depth() == 8 and game.runner_scale() == 1.0
-  expect game.last_run?.ticks == game.journey.level.clock
-  expect tile_of(game.runner_at()) == game.journey.level.course.checkpoint.center()
+  var driver = Driver.in_race(8, none)
+  driver.reach_checkpoint()
+  driver.let_pass(40.0)
+  expect driver.game.scene == :finished
+    and driver.game.journey.depth() == 8
+    and driver.game.runner_scale() == 1.0
+  expect driver.game.last_run?.ticks == driver.level().clock
+  expect tile_of(driver.game.runner_at()) == driver.level().course.checkpoint.center()
 }
 
 test "a best of five minutes has a ghost, and one of a tick more has none" {
-  expect racing(0, idle_run(0, 30_000)).ghost is not none
-  expect racing(0, idle_run(0, 30_001)).ghost is none
+  expect Driver.in_race(0, idle_run(0, 30_000)).game.ghost is not none
+  expect Driver.in_race(0, idle_run(0, 30_001)).game.ghost is none
 }
 
 const sideways_phone = window_of(568, 320)
@@ -307,72 +252,52 @@ fn in_view(game: Game) -> Rect {
   cast.view_of(camera.shot_of(game, sideways_phone).ancestor(0).rect, sideways_phone)
 }
 
-// The bot plays in frames of one tick, until she has this many drops and `more_ticks` have gone by.
-fn gather(edit game: Game, drops: Size, more_ticks: Size = 0) {
-  var ticks_left = more_ticks
-  moves = bot.moves_through(game.journey.level)
-  for input in moves.flat_map(bot.inputs) {
-    if game.journey.level.gathered() >= drops {
-      if ticks_left == 0 { return }
-      ticks_left -= 1
-    }
-
-    _ = game.advance(10.0, () => input)
-  }
-}
-
-fn show_frame(edit game: Game, ms: F64) { _ = game.advance(ms, () => Input {}) }
-
-fn stand_until_caught(edit game: Game) {
-  while game.scene == :playing and game.journey.level.state == :running {
-    show_frame(edit game, 10.0)
-  }
-}
-
 test "after a catch beside the ninth checkpoint, the view is at her last drop before she is" {
   set_time_limit(120s)
-  var game = if each(false, true) { racing(8, none) } else { playing_at(8) }
-  gather(edit game, 6, more_ticks: 30)
-  stand_until_caught(edit game)
+  var driver = if each(false, true) { Driver.in_race(8, none) } else { Driver.in_descent(8) }
+  driver.gather(6, more_ticks: 30)
+  driver.stand_until_caught()
   last_drop = Vector { x: 10.5, y: 10.5 }
-  expect game.pose.at.y - last_drop.y > 14.0
+  expect driver.game.pose.at.y - last_drop.y > 14.0
   for ticks in 1..=70 {
-    show_frame(edit game, 10.0)
-    if ticks >= 40 { expect (in_view(game).center() - last_drop).length() <= 2.0 }
+    driver.show_frame(10.0)
+    if ticks >= 40 {
+      expect (in_view(driver.game).center() - last_drop).length() <= 2.0
+    }
   }
 
-  expect game.pose.at == last_drop
+  expect driver.game.pose.at == last_drop
 }
 
 test "the bit under the ninth level's fifth drop shows 0.3 seconds before she's back above it" {
   set_time_limit(120s)
-  var game = playing_at(8)
-  gather(edit game, 5)
-  stand_until_caught(edit game)
-  expect game.journey.level.clock == 1_328
+  var driver = Driver.in_descent(8)
+  driver.gather(5)
+  driver.stand_until_caught()
+  expect driver.level().clock == 1_328
   bit = square_around(Vector { x: 10.5, y: 13.5 }, 3.0)
   for ticks in 1..=70 {
-    show_frame(edit game, 10.0)
-    view = in_view(game)
+    driver.show_frame(10.0)
+    view = in_view(driver.game)
     if ticks >= 40 {
       expect view.has(bit.corner()) and view.has(bit.corner() + Vector { x: 3.0, y: 3.0 })
     }
   }
 
   // Nothing shields her, so the bit has her at the tick that it always did.
-  stand_until_caught(edit game)
-  expect game.journey.level.clock == 1_428
+  driver.stand_until_caught()
+  expect driver.level().clock == 1_428
 }
 
 test "while she's caught, words give way to the bits around the place where she'll come back" {
-  var game = playing_at(8)
-  gather(edit game, 6, more_ticks: 30)
-  stand_until_caught(edit game)
-  for _ in 0..5 { show_frame(edit game, 100.0) }
+  var driver = Driver.in_descent(8)
+  driver.gather(6, more_ticks: 30)
+  driver.stand_until_caught()
+  for _ in 0..5 { driver.show_frame(100.0) }
 
   // A bit is jammed three tiles to the left of her drop, and a tile is 23 pixels.
   bit = sideways_phone.center() - Vector { x: 69.0 }
-  expect sights.of(game, sideways_phone).any(sight => sight.is_near and sight.rect.has(bit))
+  expect sights.of(driver.game, sideways_phone).any(sight => sight.is_near and sight.rect.has(bit))
 }
 
 // The rules are played on to find this, so that it owes nothing to the camera's own idea of it.
@@ -382,17 +307,17 @@ fn where_she_comes_back(take level: Level) -> Vector {
 }
 
 // Watches a catch to its end. R is pressed once `retry_ms` of it have gone by.
-fn expect_catch_and_return_in_view(take game: Game, frame_ms: F64, retry_ms: F64?) {
-  (caught_at, caught_clock) = (game.pose.at, game.journey.level.clock)
-  var place = where_she_comes_back(game.journey.level)
-  while game.journey.level.state != :running {
-    if retry_ms is some(ms) and F64(game.journey.level.clock - caught_clock) * 10.0 >= ms {
-      game.retry()
-      place = where_she_comes_back(game.journey.level)
+fn expect_catch_and_return_in_view(take driver: Driver, frame_ms: F64, retry_ms: F64?) {
+  (caught_at, caught_clock) = (driver.game.pose.at, driver.level().clock)
+  var place = where_she_comes_back(driver.level())
+  while driver.level().state != :running {
+    if retry_ms is some(ms) and F64(driver.level().clock - caught_clock) * 10.0 >= ms {
+      driver.game.retry()
+      place = where_she_comes_back(driver.level())
     }
 
-    show_frame(edit game, frame_ms)
-    (ticks, view) = (game.journey.level.clock - caught_clock, in_view(game))
+    driver.show_frame(frame_ms)
+    (ticks, view) = (driver.level().clock - caught_clock, in_view(driver.game))
     if ticks <= 20 { expect view.grown(-2.0).has(caught_at) }
     if ticks >= 40 { expect (view.center() - place).length() <= 2.0 }
   }
@@ -402,23 +327,23 @@ fn expect_catch_and_return_in_view(take game: Game, frame_ms: F64, retry_ms: F64
 test "any catch is seen, and from 0.4 seconds on so is the place where she'll come back" {
   set_time_limit(240s)
   depth = each(1..12)
-  var played = playing_at(depth), catches = 0
-  moves = bot.moves_through(played.journey.level)
+  var played = Driver.in_descent(depth), catches = 0
+  moves = bot.moves_through(played.level())
   for number, move in moves {
     if number % 6 == 0 {
-      var game = copy played
-      stand_until_caught(edit game)
-      if game.scene != :playing { break }
+      var driver = Driver { game: played.game }
+      driver.stand_until_caught()
+      if driver.game.scene != :playing { break }
       catches += 1
       for (frame_ms, retry_ms) in [
         (7.0, none), (16.7, none), (100.0, none), (16.7, some(0.0)), (16.7, some(300.0)),
         (100.0, some(600.0)), (10.0, some(690.0)),
       ] {
-        expect_catch_and_return_in_view(copy game, frame_ms, retry_ms)
+        expect_catch_and_return_in_view(copy driver, frame_ms, retry_ms)
       }
     }
 
-    for input in bot.inputs(move) { _ = played.advance(10.0, () => input) }
+    played.make_moves([move])
   }
 
   expect catches >= 2

@@ -3,6 +3,7 @@ import test_tabs { BrowserTab, css, wait }
 import ./controls { Button, Controls }
 import ./game { Game }
 import ./helpers/boxes { overlays, rects, window_of }
+import ./helpers/driver { Driver }
 import ./helpers/opening { Device, playing_at, touch_screen }
 import ./helpers/pixels { is_bright_red }
 import ./helpers/playing { moves_at, play_by_frames }
@@ -34,9 +35,7 @@ fn watch_level(width: Int, height: Int, depth: Size, watch: fn(BrowserTab, Game,
   tab.set_storage_full(true)
   tab.click("Mute")
   screen = window_of(width, height)
-  var game = Game(Journey(hideout_at(depth), Tally {})), controls = Controls()
-  game.dive()
-  game.finish_scene()
+  var game = Driver.in_descent(depth).game, controls = Controls()
   var is_new_move = true
   play_by_frames(tab, moves_at(depth), (move, is_over) => {
     if is_new_move {

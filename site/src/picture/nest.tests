@@ -1,6 +1,7 @@
 import test_tabs { wait }
-import ../game { Game, zooming_out_at }
+import ../game { Game }
 import ../helpers/boxes { window_of }
+import ../helpers/driver { Driver }
 import ../helpers/opening { owed_at }
 import ../rules/journey { Journey, Tally, hideout_at }
 import ../rules/runner { Input }
@@ -9,11 +10,12 @@ import ./labels { read_label }
 
 // Each frame of the zoom out that follows this many checkpoints, at ten frames a second.
 fn frames_of_ending(depth: Size) -> List<Game> {
-  var game = zooming_out_at(depth)
-  var frames = List<Game>()
-  while game.scene == :revealing {
-    _ = game.advance(100.0, () => Input {})
-    frames.push(game)
+  var driver = Driver.in_descent(depth - 1), frames = List<Game>()
+  driver.reach_checkpoint()
+  while driver.game.scene != :revealing { driver.let_pass(0.02) }
+  while driver.game.scene == :revealing {
+    driver.show_frame(100.0)
+    frames.push(driver.game)
   }
 
   frames
@@ -103,14 +105,14 @@ test "the words that are painted on the labels are the true sizes, in order" wit
 
   // A Game beside the page's says where each label is, once it has fully come in.
   screen = window_of(800, 600)
-  var game = Game(Journey(hideout_at(9), Tally {}))
-  game.reveal()
-  expect camera.shot_of(game, screen).levels_out == 0.0
+  var driver = Driver.at_title(9)
+  driver.game.reveal()
+  expect camera.shot_of(driver.game, screen).levels_out == 0.0
   var painted = Map<Text, Text>()
-  while game.scene == :revealing {
+  while driver.game.scene == :revealing {
     wait(100ms)
-    _ = game.advance(100.0, () => Input {})
-    for outline in outlines(camera.shot_of(game, screen), screen) {
+    driver.show_frame(100.0)
+    for outline in outlines(camera.shot_of(driver.game, screen), screen) {
       is_whole = outline.label_opacity == 1.0 and screen.grown(-45.0).has(outline.label_center())
       if is_whole and not painted.has(outline.label) {
         painted[outline.label] = read_label(tab, outline.label_center())
