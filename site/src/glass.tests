@@ -10,7 +10,6 @@ import ./helpers/playing { moves_at, play_by_frames }
 import ./picture/camera
 import ./picture/geometry { Rect, Vector, square_around }
 import ./rules/arena { Block }
-import ./rules/journey { Journey, Tally, hideout_at }
 import ./rules/runner { Input }
 
 with test_tabs

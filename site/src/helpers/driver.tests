@@ -1,6 +1,7 @@
 // Drives a Game with no page, a frame at a time.
 import ../game { Game }
 import ../picture/geometry { Vector }
+import ../rules/arena { Tile }
 import ../rules/bot
 import ../rules/journey { Journey, Tally, hideout_at }
 import ../rules/level { Event, Level }
@@ -84,3 +85,7 @@ pub fn Driver.retry_and_finish(edit self) {
 }
 
 pub fn Driver.last_run(self) -> Run { @game.last_run else panic("no run was kept") }
+
+pub fn tile_of(at: Vector) -> Tile {
+  Tile { x: at.x.floor().to_int_clamped(), y: at.y.floor().to_int_clamped() }
+}

@@ -3,8 +3,6 @@ import ../game { Game }
 import ../helpers/boxes { window_of }
 import ../helpers/driver { Driver }
 import ../helpers/opening { owed_at }
-import ../rules/journey { Journey, Tally, hideout_at }
-import ../rules/runner { Input }
 import ./camera
 import ./labels { read_label }
 
