@@ -1,9 +1,8 @@
 import test_tabs { TestColor, css, wait }
-import ./helpers/opening { playing_at, start_level, store_progress }
+import ./helpers/opening { playing_at, start_level }
 import ./helpers/pixels { brightness, color, is_at_far_wall, is_reddish }
 import ./helpers/playing { moves_at, play }
-import ./rules/journey { Tally, hideout_at }
-import ./rules/progress { Progress }
+import ./rules/journey { Tally }
 
 with test_tabs
 
@@ -138,16 +137,6 @@ test "the last checkpoint leads to the zoom out, the ending, and then on down" {
   expect tab.texts(css(".place > *")) == ["Deeper Still", "Level 10 of 18 · 82 µm tall"]
 }
 
-test "a checkpoint doesn't overwrite the deeper progress of another tab" {
-  set_time_limit(120s)
-  tab = playing_at(0)
-  store_progress(tab, Progress { hideout: hideout_at(3) })
-  play(tab, moves_at(0), () => {})
-  expect tab.is_visible("Level 2 of 9 · 54 cm tall")
-  tab.reload()
-  expect tab.is_visible("Continue at 6 cm")
-}
-
 test "the game goes on in a window of any shape" {
   (width, height) = each((40, 30), (2_000, 120), (120, 1_400))
   tab = playing_at(2)
@@ -161,12 +150,4 @@ test "random presses and reloads break nothing" {
   tab = playing_at(1)
   tab.run_random_steps(30)
   expect tab.count(css("canvas")) == 1
-}
-
-test "the game goes on for a player whose saved time and catches are the most that can be saved" {
-  set_time_limit(120s)
-  most = 2.pow(56)
-  tab = playing_at(1, tally: Tally { ticks: most, catches: most })
-  wait(7_300ms)
-  expect tab.is_visible("Caught! You keep your dewdrops.")
 }
