@@ -2,7 +2,7 @@
 // A page test's Back and Forward load the page afresh, so this has Chromium keep it and bring it back.
 const assert = require("node:assert/strict");
 const { runScript, startBrowser } = require("./support/browser.js");
-const { click, openAt, sleep, startLevel, texts, waitFor } = require("./support/player.js");
+const { click, openWithOlderSave, sleep, startLevel, texts, waitFor } = require("./support/player.js");
 
 const key = (tab, type, code, key = code) => tab.send("Input.dispatchKeyEvent", { type, code, key });
 const touch = (tab, type, touchPoints) => tab.send("Input.dispatchTouchEvent", { type, touchPoints });
@@ -35,7 +35,7 @@ const starts = {
   },
 
   async race(tab) {
-    await openAt(tab, 2);
+    await openWithOlderSave(tab, 2);
     await click(tab, "Levels");
     await click(tab, "The First Cut");
     await waitFor(tab, "progress");

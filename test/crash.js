@@ -2,16 +2,17 @@
 // Kills all of the browser's processes two seconds after a save, and opens the page again.
 const assert = require("node:assert/strict");
 const { newProfile, runScript, startBrowser } = require("./support/browser.js");
-const { addBot, click, openAt, sleep, texts, waitFor } = require("./support/player.js");
+const { addBot, click, openWithOlderSave, sleep, texts, waitFor } = require("./support/player.js");
 
 // A small window makes the frames quick.
 const screen = { width: 400, height: 300 };
 
-// Returns a player in a profile that was left at this level. `bot` lists the levels to be played.
+// Returns a player in a profile that an earlier version left at this level. `bot` lists the levels
+// to be played.
 async function playerAt(level, { owesEnding, bot = [] }) {
   const profile = newProfile();
   let browser = startBrowser(profile);
-  await openAt(await browser.openTab(screen), level, { owesEnding });
+  await openWithOlderSave(await browser.openTab(screen), level, { owesEnding });
   await browser.close();
 
   const player = {

@@ -3,7 +3,7 @@
 // checks on the built site that fingers which miss the controls get nothing from the browser.
 const assert = require("node:assert/strict");
 const { runScript, startBrowser } = require("./support/browser.js");
-const { openAt, sleep, startLevel, texts, waitFor } = require("./support/player.js");
+const { openWithOlderSave, sleep, startLevel, texts, waitFor } = require("./support/player.js");
 
 // Each finger is [x, y, how far it slides to the right].
 async function slide(tab, fingers) {
@@ -28,7 +28,7 @@ async function expectGameRunning(tab) {
 
 runScript(async () => {
   const tab = await startBrowser().openTab({ width: 844, height: 390, isTouch: true });
-  await openAt(tab, 2);
+  await openWithOlderSave(tab, 2);
   await startLevel(tab);
   await slide(tab, [[80, 200, 300]]);
   await expectGameRunning(tab);

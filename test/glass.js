@@ -2,13 +2,10 @@
 // A page test can read only the canvas's own pixels, so this looks at the built site's screen. With
 // the canvas painted red, each see-through piece of glass has to show the red, and its words too.
 const { runScript, startBrowser } = require("./support/browser.js");
+const { startLevel } = require("./support/player.js");
 
-// Runs in the page, and stops it in the first level's countdown, after a save has failed.
+// Runs in the page during the first level's countdown, and stops it there after a save has failed.
 async function freezeOverRed() {
-  const pause = ms => new Promise(resolve => setTimeout(resolve, ms));
-  while (!document.querySelector("button.primary")) await pause(20);
-  document.querySelector("button.primary").click();
-  while (!document.querySelector("progress")) await pause(20);
   Storage.prototype.setItem = () => { throw new DOMException("", "QuotaExceededError"); };
   document.querySelector("[aria-label=Mute]").click();
   const lastFrame = window.requestAnimationFrame.bind(window);
@@ -39,6 +36,7 @@ async function measure(png) {
 async function check(browser, width, height, isTouch) {
   const tab = await browser.openTab({ width, height, isTouch, density: 2 });
   await tab.visit("/");
+  await startLevel(tab);
   await tab.run(freezeOverRed);
   const pieces = await tab.run(measure, (await tab.send("Page.captureScreenshot")).data);
   await tab.close();

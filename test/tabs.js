@@ -2,7 +2,7 @@
 // A page test's tabs always hear of each other's best times at once, so this has one that doesn't.
 const assert = require("node:assert/strict");
 const { runScript, startBrowser } = require("./support/browser.js");
-const { addBot, click, openAt, sleep, texts, waitFor } = require("./support/player.js");
+const { addBot, click, openWithOlderSave, sleep, texts, waitFor } = require("./support/player.js");
 
 const screen = { width: 400, height: 300 };
 
@@ -36,7 +36,7 @@ runScript(async () => {
   const browser = startBrowser();
   const first = await browser.openTab(screen);
   await addBot(first, [1]);
-  await openAt(first, 2);
+  await openWithOlderSave(first, 2);
   const second = await browser.openTab(screen);
   await addBot(second, [1], { restMoves: 5 });
   await second.send("Page.addScriptToEvaluateOnNewDocument", { source: `(${hearNoOtherTab})()` });

@@ -1,7 +1,6 @@
 import ../helpers/boxes { window_of }
 import ../helpers/driver { Driver }
 
-
 test "while she's caught, words give way to the bits around the place where she'll come back" {
   screen = window_of(568, 320)
   var driver = Driver.in_descent(8)
