@@ -2,7 +2,7 @@
 // Kills all of the browser's processes two seconds after a save, and opens the page again.
 const assert = require("node:assert/strict");
 const { newProfile, runScript, startBrowser } = require("./support/browser.js");
-const { addBot, click, openWithOlderSave, sleep, texts, waitFor } = require("./support/player.js");
+const { addBot, click, openWithOlderSave, sleep, texts, waitFor, waitForBestOnDisk } = require("./support/player.js");
 
 // A small window makes the frames quick.
 const screen = { width: 400, height: 300 };
@@ -75,6 +75,7 @@ const checks = {
     const player = await playerAt(7, { bot: [7] });
     await click(player.tab, "Continue at 2.2 mm");
     await waitFor(player.tab, ".place", "Level 8");
+    await waitForBestOnDisk(player.tab);
     await player.tab.visit("/");
     await click(player.tab, "Start over");
     await click(player.tab, "Forget my progress");

@@ -2,7 +2,7 @@
 // A page test's tabs always hear of each other's best times at once, so this has one that doesn't.
 const assert = require("node:assert/strict");
 const { runScript, startBrowser } = require("./support/browser.js");
-const { addBot, click, openWithOlderSave, sleep, texts, waitFor } = require("./support/player.js");
+const { addBot, click, openWithOlderSave, texts, waitFor, waitForBestOnDisk } = require("./support/player.js");
 
 const screen = { width: 400, height: 300 };
 
@@ -19,13 +19,12 @@ async function raceFirstLevel(tab) {
   await click(tab, "Levels");
   await click(tab, "The First Cut");
   await waitFor(tab, ".result");
+  await waitForBestOnDisk(tab);
   return texts(tab, ".outcome > *");
 }
 
-// The page is given time to put its last run on disk.
 async function bestsAfterReload(tab) {
   await tab.send("Page.bringToFront");
-  await sleep(1_000);
   await tab.visit("/");
   await click(tab, "Levels");
   await waitFor(tab, "tbody", "The First Cut");

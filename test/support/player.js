@@ -60,6 +60,12 @@ async function startLevel(tab) {
   await waitFor(tab, "progress");
 }
 
+// A best time is on disk a moment after a finish, and until then the page has the browser ask before
+// it's left. A script's `visit` isn't asked, and would lose the time.
+async function waitForBestOnDisk(tab) {
+  while (!await tab.run(() => dispatchEvent(new Event("beforeunload", { cancelable: true })))) await sleep(20);
+}
+
 // Runs in the page, before its own script. Each frame then counts as ten ticks, however long it
 // took, so that a route plays the same on a busy machine, and the bot plays the next of `routes` as
 // each countdown begins.
@@ -106,4 +112,4 @@ function addBot(tab, levels, { restMoves = 0 } = {}) {
   return tab.send("Page.addScriptToEvaluateOnNewDocument", { source });
 }
 
-module.exports = { addBot, click, openWithOlderSave, sleep, startLevel, texts, waitFor };
+module.exports = { addBot, click, openWithOlderSave, sleep, startLevel, texts, waitFor, waitForBestOnDisk };
