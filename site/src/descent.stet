@@ -44,17 +44,17 @@ fn follow_save() {
 }
 
 // Apart from starting over, only these two change the saved descent, and no race can call them.
-pub fn save_checkpoint(game: Game) {
-  proved require not game.is_race
+pub fn save_checkpoint() {
+  proved require not session.game.is_race
 
-  (hideout, tally) = (game.journey.hideout, game.journey.tally)
+  (hideout, tally) = (session.game.journey.hideout, session.game.journey.tally)
   @saved.change(it => it.reach_checkpoint(hideout, tally))
 }
 
-pub fn settle_ending(game: Game) {
-  proved require not game.is_race
+pub fn settle_ending() {
+  proved require not session.game.is_race
 
-  (hideout, tally) = (game.journey.hideout, game.journey.tally)
+  (hideout, tally) = (session.game.journey.hideout, session.game.journey.tally)
   @saved.change(it => it.settle_ending(hideout, tally))
 }
 

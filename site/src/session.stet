@@ -24,13 +24,13 @@ pub fn advance(frame_ms: F64) {
   events = @game.advance(frame_ms, () => held.next_input())
   if had_controls and not @has_controls { held.let_go_of_fingers() }
   if events.has(:reached_checkpoint) { finish_level() }
-  if @game.scene == :revealed and last_scene != :revealed { descent.settle_ending(@game) }
+  if @game.scene == :revealed and last_scene != :revealed { descent.settle_ending() }
   sound.play(notes.for_frame(events, @game.journey, last_clock))
 }
 
 fn finish_level() {
   records.keep_if_best(@game.last_run else panic("a checkpoint always ends a run"))
-  if not @game.is_race { descent.save_checkpoint(@game) }
+  if not @game.is_race { descent.save_checkpoint() }
 }
 
 // Only a level can be paused, so any other scene closes the pause menu.
@@ -50,7 +50,7 @@ pub fn dive_into(take next: Game) {
 
 pub fn skip_zoom() {
   @game.finish_scene()
-  if @game.scene == :revealed { descent.settle_ending(@game) }
+  if @game.scene == :revealed { descent.settle_ending() }
 }
 
 pub fn return_to_start() { @game.retry() }
