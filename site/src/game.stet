@@ -103,6 +103,9 @@ fn Game.tick(edit self, input: Input) -> List<Event> {
 
   if events.has(:returned) { @camera.end_pan(@pose.at) }
 
+  // This step only makes the proof quicker.
+  prove if old @scene == :playing { ticked(old @journey, input) == some(@journey) }
+
   // A shrink clears the effects, so the checkpoint's own come after it.
   for event in events {
     if event != :reached_checkpoint { @show_effect_of(event) }
